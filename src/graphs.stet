@@ -1,0 +1,64 @@
+// Graphs whose nodes and edges have labels.
+
+pub type Direction = undirected | directed
+
+// The nodes that an edge goes from and to.
+pub type Ends = (Size, Size)
+
+// Nodes are numbered from 0, in the order that they were added. An edge may join a node to itself.
+pub type Graph {
+  pub readonly direction: Direction,
+  pub readonly nodes: List<Text>,       // Each node's label.
+  pub readonly edges: Map<Ends, Text>,  // An undirected edge has its lower node first.
+}
+
+pub Graph is Equal
+
+pub type GraphError = no_such_node(Int) | duplicate_edge(Int, Int)
+
+pub GraphError is Shown {
+  fn text(self) -> Text {
+    match self {
+      :no_such_node(node) => "the graph has no node {node}"
+      :duplicate_edge(from, to) => "the graph already has an edge from {from} to {to}"
+    }
+  }
+}
+
+// Builds a graph from its nodes' labels and its edges, each as `(from, to, label)`.
+pub fn Graph.new(direction: Direction, nodes: [Str] = [], edges: [(Int, Int, Str)] = []) -> Graph
+    fails GraphError {
+  var graph = Graph { direction, nodes: [], edges: Map() }
+  for label in nodes { _ = graph.add_node(label) }
+  for (from, to, label) in edges { graph.add_edge(from, to, label) }
+  graph
+}
+
+// Returns the new node's number.
+pub fn Graph.add_node(edit self, label: Str) -> Size {
+  @nodes.push(label)
+  @nodes.size - 1
+}
+
+pub fn Graph.add_edge(edit self, from: Int, to: Int, label: Str) fails GraphError {
+  claim if fails { identical(self, old self) }
+
+  ends = @direction.ends(@known_node(from), @known_node(to))
+
+  // Keeping just one of two parallel edges would silently measure another graph.
+  if @edges.has(ends) { fail GraphError.duplicate_edge(from, to) }
+  @edges[ends] = label
+}
+
+// Returns the label of the edge from one node to another, if there is one.
+pub fn Graph.edge(self, from: Size, to: Size) -> Str? { try @edges.get(@direction.ends(from, to)) }
+
+fn Graph.known_node(self, node: Int) -> Size {
+  if not (0 <= node < @nodes.size) { fail GraphError.no_such_node(node) }
+  node
+}
+
+// Returns the key that an edge is stored under.
+internal fn Direction.ends(self, from: Size, to: Size) -> Ends {
+  if self == :undirected and to < from { (to, from) } else { (from, to) }
+}
