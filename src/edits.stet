@@ -1,0 +1,111 @@
+// Changes to a graph: what they cost, and what they make of it.
+
+import ./costs { Cost, Costs }
+import ./graphs { Ends, Graph }
+
+// All through a list of edits, nodes keep the numbers that they had at its start, and each node
+// that's added takes the next number. A node can only be removed once its edges have been.
+pub type Edit =
+  | add_node(node: Size, label: Text)
+  | remove_node(node: Size, label: Text)
+  | relabel_node(node: Size, label: Text, new_label: Text)
+  | add_edge(from: Size, to: Size, label: Text)
+  | remove_edge(from: Size, to: Size, label: Text)
+  | relabel_edge(from: Size, to: Size, label: Text, new_label: Text)
+
+pub Edit is Shown {
+  fn text(self) -> Text {
+    match self {
+      :add_node(node, label) => "add node {node} ({label})"
+      :remove_node(node, label) => "remove node {node} ({label})"
+      :relabel_node(node, label, new_label) => "relabel node {node} ({label} to {new_label})"
+      :add_edge(from, to, label) => "add edge {from}-{to} ({label})"
+      :remove_edge(from, to, label) => "remove edge {from}-{to} ({label})"
+      :relabel_edge(from, to, label, new_label) =>
+        "relabel edge {from}-{to} ({label} to {new_label})"
+    }
+  }
+}
+
+pub fn Edit.cost(self, costs: Costs) -> Cost {
+  match self {
+    :add_node(_, label) => costs.nodes.to_add(label)
+    :remove_node(_, label) => costs.nodes.to_remove(label)
+    :relabel_node(_, label, new_label) => costs.nodes.to_relabel(label, new_label)
+    :add_edge(_, _, label) => costs.edges.to_add(label)
+    :remove_edge(_, _, label) => costs.edges.to_remove(label)
+    :relabel_edge(_, _, label, new_label) => costs.edges.to_relabel(label, new_label)
+  }
+}
+
+// The edit at this position in the list doesn't fit the graph as the earlier ones left it.
+pub data InvalidEdit { position: Size }
+
+pub InvalidEdit is Shown {
+  fn text(self) -> Text { "edit {@position} doesn't fit the graph" }
+}
+
+// Returns the edited graph. Its nodes keep their order, and are renumbered to close the gaps that
+// removed nodes leave.
+pub fn apply(graph: Graph, edits: [Edit]) -> Graph fails InvalidEdit {
+  var draft = Draft {
+    direction: graph.direction,
+    nodes: graph.nodes.map(label => some(label)),
+    edges: graph.edges,
+  }
+
+  for position, change in edits {
+    if not draft.fits(change) { fail InvalidEdit { position } }
+    draft.make(change)
+  }
+
+  draft.renumbered()
+}
+
+// A graph that's being edited, in which a removed node leaves a gap.
+type Draft { direction: graphs.Direction, nodes: List<Text?>, edges: Map<Ends, Text> }
+
+fn Draft.fits(self, change: Edit) -> Bool {
+  match change {
+    :add_node(node, _) => node == @nodes.size
+    :remove_node(node, label) => @label(node) == label and not @has_edges_at(node)
+    :relabel_node(node, label, _) => @label(node) == label
+    :add_edge(from, to, _) =>
+      @label(from) is not none and @label(to) is not none and @edge(from, to) is none
+    :remove_edge(from, to, label) | :relabel_edge(from, to, label, _) => @edge(from, to) == label
+  }
+}
+
+fn Draft.make(edit self, change: Edit) {
+  match change {
+    :add_node(_, label) => @nodes.push(label)
+    :remove_node(node, _) => @nodes[node] = none
+    :relabel_node(node, _, label) => @nodes[node] = label
+    :add_edge(from, to, label) | :relabel_edge(from, to, _, label) =>
+      @edges[@direction.ends(from, to)] = label
+    :remove_edge(from, to, _) => _ = @edges.swap_remove(@direction.ends(from, to))
+  }
+}
+
+fn Draft.label(self, node: Size) -> Str? {
+  slot = try @nodes.get(node)
+  try slot
+}
+
+fn Draft.edge(self, from: Size, to: Size) -> Str? { try @edges.get(@direction.ends(from, to)) }
+
+fn Draft.has_edges_at(self, node: Size) -> Bool {
+  @edges.any((ends, _) => ends.0 == node or ends.1 == node)
+}
+
+fn Draft.renumbered(self) -> Graph {
+  var labels = List<Str>(), numbers = List<Size>()
+  for slot in @nodes {
+    numbers.push(labels.size)
+    if slot is some(label) { labels.push(label) }
+  }
+
+  var edges = List<(Int, Int, Str)>()
+  for (from, to), label in @edges { edges.push((numbers[from], numbers[to], label)) }
+  Graph(@direction, labels, edges) catch e { panic("edits that fit leave a sound graph, but {e}") }
+}
