@@ -1,0 +1,44 @@
+import random
+import /tests/model
+import /tests/samples
+
+test "every correspondence's edits give the second graph, at the model's cost" (seed: u32) {
+  var rng = random.new(seed)
+  samples.Pair { first, second, costs: prices } = samples.pair(edit rng, 4)
+  for partners in model.correspondences(first.nodes.size, second.nodes.size) {
+    found = align(first, second, prices, partners)
+    numbers = found.correspondence + found.added.map(node => some(node))
+    expect found.turns(first, second)
+    expect found.cost(prices) == model.replay(first, second, prices, found.edits, numbers)
+    expect found.cost(prices) == model.cost_of(first, second, prices, partners)
+  }
+}
+
+test "an edge is replaced when relabeling it would cost more" {
+  first = Graph(:directed, ["a", "b"], [(0, 1, "x")])
+  second = Graph(:directed, ["a", "b"], [(0, 1, "y")])
+  expect align(first, second, Costs { edges: Prices { relabel: 2 } }, [0, 1]).edits
+    == [:relabel_edge(0, 1, "x", "y")]
+  expect align(first, second, Costs { edges: Prices { relabel: 3 } }, [0, 1]).edits
+    == [:remove_edge(0, 1, "x"), :add_edge(0, 1, "y")]
+}
+
+test "the check rejects a missing edit, an extra one and a wrong correspondence" {
+  first = Graph(:directed, ["a", "a", "b"], [(0, 1, "x"), (1, 2, "x")])
+  second = Graph(:directed, ["a", "a", "c", "d"], [(0, 1, "y"), (2, 3, "x")])
+  right = align(first, second, Costs {}, [0, 1, 2])
+  expect right.turns(first, second) and right.edits.size == 5
+
+  for at in 0..right.edits.size {
+    expect not Alignment { ..right, edits: right.edits[..at] + right.edits[at + 1..] }.turns(
+      first, second,
+    )
+  }
+
+  expect not Alignment { ..right, edits: right.edits + [:add_edge(1, 0, "y")] }.turns(first, second)
+  expect not Alignment { ..right, edits: right.edits + [:add_node(4, "a")] }.turns(first, second)
+  expect not Alignment { ..right, correspondence: [1, 0, 2] }.turns(first, second)
+  expect not Alignment { ..right, correspondence: [0, 0, 2] }.turns(first, second)
+  expect not Alignment { ..right, correspondence: [0, 1, 2, 3], added: [] }.turns(first, second)
+  expect not Alignment { ..right, added: [7] }.turns(first, second)
+}
