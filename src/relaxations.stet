@@ -1,0 +1,186 @@
+// Bounds the cost of completing a partial correspondence, by an assignment of local neighborhoods.
+//
+// Matching a free row with a free column saves at most what these add up to:
+// - the two nodes' own saving
+// - the savings of their links to the nodes that are matched already
+// - half of the most that their other links could save, if those could be paired in any way. The
+//   other half is counted at those links' far ends.
+// The best assignment of those gains gives both a lower bound and a way to match the free rows.
+// The gains are doubled, to keep the halves whole.
+
+import ./assignment { Assignment }
+import ./problems { Neighbor, Problem, Side }
+
+// A row and the column that it's matched with, if any.
+pub data Choice { row: Size, column: Size? }
+
+// A solver, and the answer for the latest choices that it was given.
+pub type Relaxation {
+  pub readonly partners: List<Size?> = [],  // The choices, completed by the assignment.
+  rows: FreeNodes = FreeNodes {},
+  columns: FreeNodes = FreeNodes {},
+  chosen_saving: Int = 0,
+  gains: List<Int> = [],  // For each free row and free column.
+  total_gain: Int = 0,
+  assignment: Assignment = Assignment(),
+  // These are scratch space for the neighborhoods.
+  shape_gains: List<Int> = [],
+  link_gains: List<Int> = [],
+  link_assignment: Assignment = Assignment(),
+}
+
+// The nodes on one side that no choice names.
+//
+// A node's shape is the kinds of its links to other free nodes. Real graphs have few shapes, so
+// neighborhoods are compared once for each pair of shapes and not for each pair of nodes.
+type FreeNodes {
+  nodes: List<Size> = [],
+  positions: List<Size?> = [],    // Where each of the side's nodes is in `nodes`.
+  shapes: List<Size> = [],        // For each of `nodes`.
+  shape_kinds: List<Size> = [],   // Each shape's kinds, one shape after another.
+  shape_starts: List<Size> = [],  // Where each shape begins in `shape_kinds`, and then its size.
+}
+
+pub fn Relaxation.new() -> Relaxation { Relaxation {} }
+
+// No two choices may name the same row or the same column.
+pub fn Relaxation.solve(edit self, problem: Problem, choices: [Choice]) {
+  @partners.clear()
+  @partners.grow_by(problem.rows.size, none)
+  for choice in choices { @partners[choice.row] = choice.column }
+  @chosen_saving = problem.rebuild_cost - problem.cost(@partners)
+
+  @rows.reset(problem.rows, choices, choice => choice.row)
+  @columns.reset(problem.columns, choices, choice => choice.column)
+  @compare_shapes(problem)
+  @fill_gains(problem)
+  for choice in choices {
+    if choice.column is some(column) { @add_matched_links(problem, choice.row, column) }
+  }
+
+  width = @columns.nodes.size
+  @total_gain = @assignment.solve(@rows.nodes.size, width, @gains)
+  for at, row in @rows.nodes {
+    position = @assignment.column(at)
+    if @gains[at * width + position] >= 0 { @partners[row] = @columns.nodes[position] }
+  }
+}
+
+// No correspondence that keeps the choices costs less than this.
+pub fn Relaxation.bound(self, problem: Problem) -> Int { @bound_after_loss(problem, 0) }
+
+fn Relaxation.bound_after_loss(self, problem: Problem, loss: Int) -> Int {
+  saving = @chosen_saving + (@total_gain - loss).floor_div(2)
+  problem.rebuild_cost - saving.floor_div(problem.unit) * problem.unit
+}
+
+fn Relaxation.compare_shapes(edit self, problem: Problem) {
+  @shape_gains.clear()
+  for a in 0..@rows.shape_count() {
+    for b in 0..@columns.shape_count() {
+      row_kinds = @rows.shape(a)
+      column_kinds = @columns.shape(b)
+      @shape_gains.push(
+        most_saved(problem, row_kinds, column_kinds, edit @link_gains, edit @link_assignment)
+      )
+    }
+  }
+}
+
+// The most that two nodes' links can save, if each is paired with at most one of the other's.
+fn most_saved(
+  problem: Problem,
+  row_kinds: [Size],
+  column_kinds: [Size],
+  edit gains: List<Int>,
+  edit solver: Assignment,
+) -> Int {
+  fewer = min(row_kinds.size, column_kinds.size)
+  if fewer == 0 { return 0 }
+
+  // The kinds are sorted, so this tests that each node has links of just one kind.
+  if row_kinds.first() == row_kinds.last() and column_kinds.first() == column_kinds.last() {
+    return fewer * problem.link_saving(row_kinds[0], column_kinds[0])
+  }
+
+  gains.clear()
+  if row_kinds.size == fewer {
+    for a in row_kinds {
+      for b in column_kinds { gains.push(problem.link_saving(a, b)) }
+    }
+  } else {
+    for b in column_kinds {
+      for a in row_kinds { gains.push(problem.link_saving(a, b)) }
+    }
+  }
+
+  solver.solve(fewer, max(row_kinds.size, column_kinds.size), gains)
+}
+
+fn Relaxation.fill_gains(edit self, problem: Problem) {
+  @gains.clear()
+  for at, row in @rows.nodes {
+    by_shape = @shape_gains[@rows.shapes[at] * @columns.shape_count()..]
+    for position, column in @columns.nodes {
+      @gains.push(2 * problem.node_saving(row, column) + by_shape[@columns.shapes[position]])
+    }
+  }
+}
+
+// Adds what each free neighbor of a matched row would save with each free neighbor of its column.
+fn Relaxation.add_matched_links(edit self, problem: Problem, row: Size, column: Size) {
+  for near_row in problem.rows.neighbors[row] {
+    at = @rows.positions[near_row.node] else continue
+    for near_column in problem.columns.neighbors[column] {
+      position = @columns.positions[near_column.node] else continue
+      @gains[at * @columns.nodes.size + position] += 2
+        * problem.link_saving(near_row.kind, near_column.kind)
+    }
+  }
+}
+
+fn FreeNodes.reset(edit self, side: Side, choices: [Choice], node_of: fn(Choice) -> Size?) {
+  @positions.clear()
+  @positions.grow_by(side.size, 0)
+  for choice in choices {
+    if node_of(choice) is some(node) { @positions[node] = none }
+  }
+
+  @nodes.clear()
+  for node in 0..side.size {
+    if @positions[node] is none { continue }
+    @positions[node] = @nodes.size
+    @nodes.push(node)
+  }
+
+  @shapes.clear()
+  @shape_kinds.clear()
+  @shape_starts.clear()
+  @shape_starts.push(0)
+  for at in 0..@nodes.size { @push_shape(side.neighbors[@nodes[at]]) }
+}
+
+// Records the next node's shape, which is added unless an earlier node has it.
+fn FreeNodes.push_shape(edit self, neighbors: [Neighbor]) {
+  start = @shape_kinds.size
+  for neighbor in neighbors {
+    if @positions[neighbor.node] is not none { @shape_kinds.push(neighbor.kind) }
+  }
+
+  for shape in 0..@shape_count() {
+    if @shape(shape) == @shape_kinds[start..] {
+      @shape_kinds.truncate(start)
+      @shapes.push(shape)
+      return
+    }
+  }
+
+  @shapes.push(@shape_count())
+  @shape_starts.push(@shape_kinds.size)
+}
+
+fn FreeNodes.shape_count(self) -> Size { @shape_starts.size - 1 }
+
+fn FreeNodes.shape(self, shape: Size) -> [Size] {
+  @shape_kinds[@shape_starts[shape]..@shape_starts[shape + 1]]
+}

@@ -1,0 +1,58 @@
+import random { Rng }
+import ./costs { Costs }
+import ./graphs { Graph }
+import /tests/model
+import /tests/samples
+
+// Chooses a column, or none, for some of the rows.
+fn any_choices(edit rng: Rng, problem: Problem) -> List<Choice> {
+  var columns = List.filled_by(problem.columns.size, column => Size(column))
+  var choices = List<Choice>()
+  rng.shuffle(edit columns)
+  for row in 0..problem.rows.size {
+    if rng.chance(0.4) {
+      choices.push(Choice { row, column: if rng.chance(0.8) { columns[row] } else { none } })
+    }
+  }
+
+  choices
+}
+
+fn follows(partners: [Size?], choices: [Choice]) -> Bool {
+  choices.all(choice => partners[choice.row] == choice.column)
+}
+
+fn completions(problem: Problem, choices: [Choice]) -> List<List<Size?>> {
+  model.correspondences(problem.rows.size, problem.columns.size)
+    .filter(partners => follows(partners, choices))
+}
+
+test "no completion of the choices costs less than the bound" (seed: u32) {
+  var rng = random.new(seed), relaxation = Relaxation()
+  for _ in 0..3 {
+    sample = samples.pair(edit rng, 5)
+    problem = Problem(sample.first, sample.second, sample.costs)
+    choices = any_choices(edit rng, problem)
+    relaxation.solve(problem, choices)
+
+    all = completions(problem, choices)
+    expect all.has(relaxation.partners)
+    expect all.all(partners => relaxation.bound(problem) <= problem.cost(partners))
+
+    // A single free row has no free neighbors, so nothing about it is relaxed.
+    if choices.size + 1 >= problem.rows.size {
+      expect relaxation.bound(problem) == problem.cost(relaxation.partners)
+    }
+  }
+}
+
+test "neighborhoods tell a path from a star, though their labels are the same" {
+  path = Graph(:undirected, ["", "", "", ""], [(0, 1, ""), (1, 2, ""), (2, 3, "")])
+  star = Graph(:undirected, ["", "", "", ""], [(0, 1, ""), (0, 2, ""), (0, 3, "")])
+  problem = Problem(path, star, Costs {})
+  var relaxation = Relaxation()
+  relaxation.solve(problem, [])
+
+  // At most two and a half of the three edges line up, so one is removed and another added.
+  expect relaxation.bound(problem) == 2
+}
