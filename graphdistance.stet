@@ -3,7 +3,10 @@
 
 pub module
 
-import ./src/costs
+import ./src/alignments
+import ./src/bounds
+import ./src/comparisons
+import ./src/costs as pricing
 import ./src/edits
 import ./src/graphs
 
@@ -11,12 +14,23 @@ pub type Direction = graphs.Direction
 pub type Graph = graphs.Graph
 pub type GraphError = graphs.GraphError
 
-pub type Cost = costs.Cost
-pub type Costs = costs.Costs
-pub type Prices = costs.Prices
+pub type Cost = pricing.Cost
+pub type Costs = pricing.Costs
+pub type Prices = pricing.Prices
 
 pub type Edit = edits.Edit
 pub type InvalidEdit = edits.InvalidEdit
+
+pub type Alignment = alignments.Alignment
+pub type Bounds = bounds.Bounds
+pub type Comparison = comparisons.Comparison
+pub type MixedDirections = comparisons.MixedDirections
+
+// Bounds the cost of turning `first` into `second`.
+pub fn compare(take first: Graph, take second: Graph, take costs: Costs) -> Comparison
+    fails MixedDirections {
+  comparisons.start(first, second, costs)
+}
 
 // Returns the edited graph. Its nodes keep their order, and are renumbered to close the gaps that
 // removed nodes leave.

@@ -1,0 +1,13 @@
+// What's known about a distance.
+
+// The distance is at least `lower` and at most `upper`.
+pub data Bounds { lower: Int, upper: Int } where 0 <= lower <= upper
+
+pub Bounds is Shown {
+  fn text(self) -> Text {
+    if @is_exact() { "exactly {@upper}" } else { "{@lower} to {@upper}" }
+  }
+}
+
+// Whether the bounds leave just one possible distance.
+pub fn Bounds.is_exact(self) -> Bool { @lower == @upper }

@@ -1,0 +1,46 @@
+// The distance between two graphs.
+
+import ./alignments { Alignment }
+import ./bounds { Bounds }
+import ./costs { Costs }
+import ./graphs { Graph }
+import ./problems { Problem }
+import ./relaxations { Relaxation }
+import ./searches { Search }
+
+// No edit turns a directed graph into an undirected one, or the other way around.
+pub data MixedDirections {}
+
+pub MixedDirections is Shown {
+  fn text(self) -> Text { "a directed graph can't be compared with an undirected one" }
+}
+
+pub type Comparison {
+  pub readonly first: Graph,
+  pub readonly second: Graph,
+  pub readonly costs: Costs,
+  problem: Problem,
+  search: Search,
+  relaxation: Relaxation,
+}
+
+pub fn start(take first: Graph, take second: Graph, take costs: Costs) -> Comparison
+    fails MixedDirections {
+  if first.direction != second.direction { fail MixedDirections {} }
+  problem = Problem(first, second, costs)
+  var relaxation = Relaxation()
+  search = Search(problem, edit relaxation)
+  Comparison { first, second, costs, problem, search, relaxation }
+}
+
+pub fn Comparison.bounds(self) -> Bounds { @search.bounds }
+
+// Returns the best correspondence so far, and its edits, which cost `bounds().upper`.
+pub fn Comparison.alignment(self) -> Alignment {
+  found = alignments.align(@first, @second, @costs, @problem.correspondence(@search.best))
+
+  // The search never sees an edit or a label, so its answer is checked against the real ones.
+  if not found.turns(@first, @second) { panic("the edits don't give the second graph") }
+  if found.cost(@costs) != @bounds().upper { panic("the edits don't cost the upper bound") }
+  found
+}
