@@ -26,10 +26,13 @@ pub type Bounds = bounds.Bounds
 pub type Comparison = comparisons.Comparison
 pub type MixedDirections = comparisons.MixedDirections
 
-// Bounds the cost of turning `first` into `second`.
-pub fn compare(take first: Graph, take second: Graph, take costs: Costs) -> Comparison
+// Bounds the cost of turning `first` into `second`, with up to `budget` steps of search after the
+// first assignment. `refine` carries on from there.
+pub fn compare(take first: Graph, take second: Graph, take costs: Costs, budget: Size) -> Comparison
     fails MixedDirections {
-  comparisons.start(first, second, costs)
+  var comparison = comparisons.start(first, second, costs)
+  _ = comparison.refine(budget)
+  comparison
 }
 
 // Returns the edited graph. Its nodes keep their order, and are renumbered to close the gaps that

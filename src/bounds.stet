@@ -11,3 +11,8 @@ pub Bounds is Shown {
 
 // Whether the bounds leave just one possible distance.
 pub fn Bounds.is_exact(self) -> Bool { @lower == @upper }
+
+// Whether these bounds allow no distance that the others rule out.
+pub fn Bounds.is_within(self, other: Bounds) -> Bool {
+  other.lower <= @lower and @upper <= other.upper
+}

@@ -35,6 +35,18 @@ pub fn start(take first: Graph, take second: Graph, take costs: Costs) -> Compar
 
 pub fn Comparison.bounds(self) -> Bounds { @search.bounds }
 
+// Searches for up to `budget` more steps, and returns how many it took, which is fewer only if the
+// distance is now exact.
+pub fn Comparison.refine(edit self, budget: Size) -> Size {
+  var spent: Size = 0
+  while spent < budget and not @search.bounds.is_exact() {
+    @search.step(@problem, edit @relaxation)
+    spent += 1
+  }
+
+  spent
+}
+
 // Returns the best correspondence so far, and its edits, which cost `bounds().upper`.
 pub fn Comparison.alignment(self) -> Alignment {
   found = alignments.align(@first, @second, @costs, @problem.correspondence(@search.best))

@@ -14,6 +14,9 @@ import ./problems { Neighbor, Problem, Side }
 // A row and the column that it's matched with, if any.
 pub data Choice { row: Size, column: Size? }
 
+// One more choice, and the least that a correspondence with it can cost.
+pub data Branch { choice: Choice, bound: Int }
+
 // A solver, and the answer for the latest choices that it was given.
 pub type Relaxation {
   pub readonly partners: List<Size?> = [],  // The choices, completed by the assignment.
@@ -68,6 +71,48 @@ pub fn Relaxation.solve(edit self, problem: Problem, choices: [Choice]) {
 
 // No correspondence that keeps the choices costs less than this.
 pub fn Relaxation.bound(self, problem: Problem) -> Int { @bound_after_loss(problem, 0) }
+
+// Splits the completions by what they do with one free row, of which there has to be one. Some
+// cheapest completion is in one of the branches.
+pub fn Relaxation.branches(self, problem: Problem, upper: Int) -> List<Branch> {
+  at = @most_constrained_row(problem, upper)
+  row = @rows.nodes[at]
+  var found = List<Branch>(), harmless_columns = 0
+  for position, column in @columns.nodes {
+    harmless_columns += Int(problem.node_saving(row, column) >= 0)
+    bound = @bound_after_loss(problem, @loss(at, position))
+    found.push(Branch { choice: Choice { row, column }, bound })
+  }
+
+  // If the other rows can't use up the columns that this one loses nothing by, it may as well have
+  // one.
+  if harmless_columns < @rows.nodes.size {
+    bound = @bound_after_loss(problem, @assignment.loss_without(at))
+    found.push(Branch { choice: Choice { row, column: none }, bound })
+  }
+
+  found
+}
+
+// Returns the position of the free row whose branches leave the least room to get under `upper`.
+fn Relaxation.most_constrained_row(self, problem: Problem, upper: Int) -> Size {
+  slack = 2 * (upper - @bound(problem))
+  var best: Size = 0, least_room = Int.max_value()
+  for at in 0..@rows.nodes.size {
+    var room = 0
+    for position in 0..@columns.nodes.size { room += max(slack - @loss(at, position), 0) }
+    if room < least_room {
+      least_room = room
+      best = at
+    }
+  }
+
+  best
+}
+
+fn Relaxation.loss(self, at: Size, position: Size) -> Int {
+  @assignment.loss_with(at, position, @gains[at * @columns.nodes.size + position])
+}
 
 fn Relaxation.bound_after_loss(self, problem: Problem, loss: Int) -> Int {
   saving = @chosen_saving + (@total_gain - loss).floor_div(2)

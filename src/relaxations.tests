@@ -46,6 +46,26 @@ test "no completion of the choices costs less than the bound" (seed: u32) {
   }
 }
 
+test "the branches are bounded soundly, and keep a cheapest completion" (seed: u32) {
+  var rng = random.new(seed), relaxation = Relaxation()
+  sample = samples.pair(edit rng, 5)
+  problem = Problem(sample.first, sample.second, sample.costs)
+  choices = any_choices(edit rng, problem)
+  if choices.size == problem.rows.size { return }
+  relaxation.solve(problem, choices)
+
+  all = completions(problem, choices)
+  var kept_costs = List<Int>()
+  for branch in relaxation.branches(problem, problem.rebuild_cost) {
+    for partners in all.filter(partners => follows(partners, [branch.choice])) {
+      expect branch.bound <= problem.cost(partners)
+      kept_costs.push(problem.cost(partners))
+    }
+  }
+
+  expect kept_costs.min() == all.map(partners => problem.cost(partners)).min()
+}
+
 test "neighborhoods tell a path from a star, though their labels are the same" {
   path = Graph(:undirected, ["", "", "", ""], [(0, 1, ""), (1, 2, ""), (2, 3, "")])
   star = Graph(:undirected, ["", "", "", ""], [(0, 1, ""), (0, 2, ""), (0, 3, "")])

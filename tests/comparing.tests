@@ -14,7 +14,7 @@ fn expect_sound_edits(comparison: Comparison) {
 test "ethanol is one edit from ethylamine" {
   ethanol = Graph(:undirected, ["C", "C", "O"], [(0, 1, "-"), (1, 2, "-")])
   ethylamine = Graph(:undirected, ["N", "C", "C"], [(0, 1, "-"), (1, 2, "-")])
-  comparison = compare(ethanol, ethylamine, Costs {})
+  comparison = compare(ethanol, ethylamine, Costs {}, 0)
   expect "{comparison.bounds()}" == "exactly 1"
   expect comparison.alignment().correspondence == [2, 1, 0]
   expect comparison.alignment().edits == [:relabel_node(2, "O", "N")]
@@ -24,21 +24,56 @@ test "an empty graph is as far from another as it costs to add or remove that on
   empty = Graph(:directed)
   other = Graph(:directed, ["a", "b"], [(0, 1, "x"), (1, 1, "x")])
   costs = Costs { nodes: Prices { add: 1, remove: 10 }, edges: Prices { add: 100, remove: 1000 } }
-  expect compare(empty, empty, costs).bounds() == Bounds { lower: 0, upper: 0 }
-  expect compare(empty, other, costs).bounds() == Bounds { lower: 202, upper: 202 }
-  expect compare(other, empty, costs).bounds() == Bounds { lower: 2020, upper: 2020 }
+  expect compare(empty, empty, costs, 0).bounds() == Bounds { lower: 0, upper: 0 }
+  expect compare(empty, other, costs, 0).bounds() == Bounds { lower: 202, upper: 202 }
+  expect compare(other, empty, costs, 0).bounds() == Bounds { lower: 2020, upper: 2020 }
 }
 
 test "a directed graph isn't compared with an undirected one" {
-  expect compare(Graph(:directed), Graph(:undirected), Costs {}) fails MixedDirections {}
+  expect compare(Graph(:directed), Graph(:undirected), Costs {}, 0) fails MixedDirections {}
 }
 
-test "the first bounds hold the true distance" (seed: u32) {
+test "the bounds hold the true distance at every step, tighten, and meet" (seed: u32) {
   var rng = random.new(seed)
-  samples.Pair { first, second, costs } = samples.pair(edit rng, 5)
-  comparison = compare(first, second, costs)
-  expect comparison.bounds().lower
-    <= model.distance(first, second, costs)
-    <= comparison.bounds().upper
-  expect_sound_edits(comparison)
+  for _ in 0..3 {
+    samples.Pair { first, second, costs } = samples.pair(edit rng, 5)
+    distance = model.distance(first, second, costs)
+    var comparison = compare(first, second, costs, 0)
+    for _ in 0..10_000 {
+      before = comparison.bounds()
+      expect before.lower <= distance <= before.upper
+      expect_sound_edits(comparison)
+      if comparison.refine(1) == 0 { break }
+      expect comparison.bounds().lower >= before.lower and comparison.bounds().upper <= before.upper
+    }
+
+    expect comparison.bounds().is_exact()
+  }
+}
+
+test "a budget gives the same answer however it's split" (seed: u32, budgets: [u8; 3]) {
+  var rng = random.new(seed)
+  samples.Pair { first, second, costs } = samples.pair(edit rng, 10)
+  var in_parts = compare(first, second, costs, 0), at_once = compare(first, second, costs, 0)
+  var spent = 0
+  for budget in budgets { spent += in_parts.refine(budget) }
+  expect at_once.refine(budgets.sum(budget => Int(budget))) == spent
+  expect in_parts.bounds() == at_once.bounds() and in_parts.alignment() == at_once.alignment()
+}
+
+fn rings(count: Size, size: Size) -> Graph {
+  var graph = Graph(:undirected)
+  for _ in 0..count * size { _ = graph.add_node("C") }
+  for node in 0..count * size {
+    graph.add_edge(node, node - node % size + (node + 1) % size, "-")
+  }
+
+  graph
+}
+
+test "one ring is told from two, though all their neighborhoods are alike" {
+  var comparison = compare(rings(1, 12), rings(2, 6), Costs {}, 0)
+  expect comparison.bounds().lower == 0 and not comparison.bounds().is_exact()
+  expect comparison.refine(100_000) < 100_000
+  expect comparison.bounds() == Bounds { lower: 4, upper: 4 }
 }
