@@ -79,6 +79,13 @@ pub fn Problem.link_saving(self, row_kind: Size, column_kind: Size) -> Int {
   @link_savings.at(row_kind, column_kind)
 }
 
+// The most that a row's link of this kind can save.
+pub fn Problem.best_link_saving(self, row_kind: Size) -> Int {
+  width = @link_savings.width
+  @link_savings.cells[row_kind * width..(row_kind + 1) * width].max()
+    else panic("kind 0 is always there")
+}
+
 // The cost of the edits that follow from giving each row this column, or none.
 pub fn Problem.cost(self, partners: [Size?]) -> Int {
   require partners.size == @rows.size

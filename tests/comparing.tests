@@ -77,3 +77,13 @@ test "one ring is told from two, though all their neighborhoods are alike" {
   expect comparison.refine(100_000) < 100_000
   expect comparison.bounds() == Bounds { lower: 4, upper: 4 }
 }
+
+// Branch and bound alone is still over 70 after these steps.
+test "a small budget finds good edits for graphs that are too large to settle" {
+  var rng = random.new(1)
+  first = samples.tree(edit rng, 50)
+  second = samples.tree(edit rng, 50)
+  comparison = compare(first, second, Costs {}, 500)
+  expect comparison.bounds().upper <= 50
+  expect_sound_edits(comparison)
+}

@@ -37,6 +37,16 @@ pub fn graph(edit rng: Rng, direction: Direction, size: Size) -> Graph {
   made
 }
 
+pub fn tree(edit rng: Rng, size: Size) -> Graph {
+  var made = Graph(:undirected)
+  for node in 0..size {
+    _ = made.add_node(labels[rng.below(labels.size)])
+    if node > 0 { made.add_edge(rng.below(node), node, "a") }
+  }
+
+  made
+}
+
 // Costs that may be free, lopsided or as large as they can be, and that needn't make sense
 // together.
 pub fn costs(edit rng: Rng) -> Costs {

@@ -1,0 +1,108 @@
+// Lowers the upper bound by simulated annealing: a random walk among correspondences that grows
+// less willing to make things worse. Branch and bound finds the best one in the end, but on all but
+// the smallest graphs it spends its budget near the top of its tree.
+
+import random { Rng }
+import ./problems { Problem }
+
+// These were tuned on random molecules and dense graphs. Temperatures are in units of `Walk.scale`.
+const hot = 0.25
+const cold = 0.08
+const first_round_steps = 8
+const guided_share = 0.8
+
+// The walk cools in rounds. Each starts from the best correspondence and is longer than the last,
+// so that it suits any budget without knowing it.
+pub type Walk {
+  pub readonly partners: List<Size?> = [],
+  owners: List<Size?> = [],  // Each column's row.
+  rng: Rng = random.new(0),  // The seed is fixed, so that answers repeat.
+  scale: F64 = 0.0,
+  round_steps: Size = 0,
+  steps_left: Size = 0,
+}
+
+pub fn Walk.new() -> Walk { Walk {} }
+
+// Tries about one move for each pair of a row and a column.
+pub fn Walk.step(edit self, problem: Problem, best: [Size?]) {
+  if @steps_left == 0 { @start_round(problem, best) }
+  @steps_left -= 1
+  temperature = @scale * (cold + (hot - cold) * F64(@steps_left) / F64(@round_steps))
+  for _ in 0..problem.columns.size {
+    for row in 0..problem.rows.size { @try_move(problem, row, @propose(problem, row), temperature) }
+  }
+}
+
+fn Walk.start_round(edit self, problem: Problem, best: [Size?]) {
+  @round_steps = max(@round_steps + @round_steps / 2, first_round_steps)
+  @steps_left = @round_steps
+  @scale = typical_swing(problem)
+  @partners = best
+  @owners = List.filled_by(problem.columns.size, column => best.find(column))
+}
+
+// Roughly how much a move changes the cost: a link's saving, times the root of a node's links.
+fn typical_swing(problem: Problem) -> F64 {
+  var links = 0, savings = 0.0
+  for neighbors in problem.rows.neighbors {
+    links += neighbors.size
+    for neighbor in neighbors { savings += F64(problem.best_link_saving(neighbor.kind)) }
+  }
+
+  if links == 0 {
+    0.0
+  } else {
+    savings / F64(links) * (F64(links) / F64(problem.rows.size)).sqrt()
+  }
+}
+
+// Picks a column for a row, or none. Most are next to a neighbor's column, where a link lines up.
+fn Walk.propose(edit self, problem: Problem, row: Size) -> Size? {
+  if @rng.chance(guided_share)
+      and @rng.choice(problem.rows.neighbors[row]) is some(near_row)
+      and @partners[near_row.node] is some(column)
+      and @rng.choice(problem.columns.neighbors[column]) is some(near_column) {
+    return near_column.node
+  }
+
+  column = @rng.below(problem.columns.size + 1)
+  if column < problem.columns.size { column } else { none }
+}
+
+// Gives a row the target, and gives the target's row the column that this frees.
+fn Walk.try_move(edit self, problem: Problem, row: Size, target: Size?, temperature: F64) {
+  source = @partners[row]
+  if source == target { return }
+  displaced = if target is some(column) { @owners[column] } else { none }
+
+  var gain = @reassign(problem, row, target)
+  if displaced is some(other) { gain += @reassign(problem, other, source) }
+
+  if gain >= 0 or F64(gain) > temperature * @rng.float().ln() {
+    if source is some(column) { @owners[column] = displaced }
+    if target is some(column) { @owners[column] = row }
+  } else {
+    @partners[row] = source
+    if displaced is some(other) { @partners[other] = target }
+  }
+}
+
+// Changes a row's partner, and returns how much more is now saved. Halfway through a swap two rows
+// share a column, which is harmless, since a column has no link to itself.
+fn Walk.reassign(edit self, problem: Problem, row: Size, partner: Size?) -> Int {
+  before = replace(edit @partners[row], partner)
+  @saving(problem, row, partner) - @saving(problem, row, before)
+}
+
+fn Walk.saving(self, problem: Problem, row: Size, partner: Size?) -> Int {
+  column = partner else return 0
+  var total = problem.node_saving(row, column)
+  for neighbor in problem.rows.neighbors[row] {
+    if @partners[neighbor.node] is some(other) {
+      total += problem.link_saving(neighbor.kind, problem.columns.kind(column, other))
+    }
+  }
+
+  total
+}
