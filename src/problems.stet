@@ -25,9 +25,12 @@ pub type Problem {
   pub readonly columns: Side,
   pub readonly rebuild_cost: Int,
   pub readonly unit: Int,  // Every saving is a multiple of this.
-  is_flipped: Bool,        // Whether the rows are the second graph's nodes.
-  node_savings: Table,     // These include the nodes' loops.
-  link_savings: Table,     // By kind. None is negative.
+  // For each column, the last one before it that no correspondence could tell it from, such as
+  // another hydrogen on the same carbon.
+  pub readonly earlier_twins: List<Size?>,
+  is_flipped: Bool,     // Whether the rows are the second graph's nodes.
+  node_savings: Table,  // These include the nodes' loops.
+  link_savings: Table,  // By kind. None is negative.
 }
 
 type Table { width: Size, cells: List<Int> }
@@ -60,11 +63,14 @@ pub fn Problem.new(first: Graph, second: Graph, costs: Costs) -> Problem {
   for cell in link_savings.cells { unit = unit.gcd(cell) }
 
   (rows, columns) = if is_flipped { (second_side, first_side) } else { (first_side, second_side) }
+  earlier_twins =
+    List.filled_by(columns.size, column => earlier_twin(columns, node_savings, column))
   Problem {
     rows,
     columns,
     rebuild_cost: cost_to_rebuild(first, second, costs),
     unit: max(unit, 1),
+    earlier_twins,
     is_flipped,
     node_savings,
     link_savings,
@@ -108,6 +114,22 @@ pub fn Problem.cost(self, partners: [Size?]) -> Int {
 pub fn Problem.correspondence(self, partners: [Size?]) -> List<Size?> {
   if not @is_flipped { return copy partners }
   List.filled_by(@columns.size, column => partners.find(column))
+}
+
+fn earlier_twin(columns: Side, node_savings: Table, column: Size) -> Size? {
+  for other in reverse 0..column {
+    if columns.can_swap(column, other) and node_savings.has_equal_columns(column, other) {
+      return other
+    }
+  }
+
+  none
+}
+
+// Whether two nodes can trade places and leave every link as it was.
+fn Side.can_swap(self, a: Size, b: Size) -> Bool {
+  @neighbors[a].size == @neighbors[b].size
+    and @neighbors[a].all(near => @kind(b, if near.node == b { a } else { near.node }) == near.kind)
 }
 
 fn cost_to_rebuild(first: Graph, second: Graph, costs: Costs) -> Int {
@@ -182,3 +204,11 @@ fn table_of(
 }
 
 fn Table.at(self, row: Size, column: Size) -> Int { @cells[row * @width + column] }
+
+fn Table.has_equal_columns(self, a: Size, b: Size) -> Bool {
+  for start in 0..@cells.size by @width {
+    if @cells[start + a] != @cells[start + b] { return false }
+  }
+
+  true
+}

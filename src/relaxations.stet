@@ -80,6 +80,12 @@ pub fn Relaxation.branches(self, problem: Problem, upper: Int) -> List<Branch> {
   var found = List<Branch>(), harmless_columns = 0
   for position, column in @columns.nodes {
     harmless_columns += Int(problem.node_saving(row, column) >= 0)
+
+    // A twin's branch would only mirror the earlier one's.
+    if problem.earlier_twins[column] is some(twin) and @columns.positions[twin] is not none {
+      continue
+    }
+
     bound = @bound_after_loss(problem, @loss(at, position))
     found.push(Branch { choice: Choice { row, column }, bound })
   }
