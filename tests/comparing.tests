@@ -87,3 +87,33 @@ test "a small budget finds good edits for graphs that are too large to settle" {
   expect comparison.bounds().upper <= 50
   expect_sound_edits(comparison)
 }
+
+fn reversed(prices: Prices) -> Prices {
+  Prices {
+    add: prices.remove,
+    remove: prices.add,
+    relabel: prices.relabel,
+    add_by_label: prices.remove_by_label,
+    remove_by_label: prices.add_by_label,
+    relabel_by_labels: Map.of_pairs(
+      prices.relabel_by_labels.map((labels, cost) => ((labels.1, labels.0), cost))
+    ),
+  }
+}
+
+// These are too large for the model. With graphs of one size, the two searches have other rows.
+test "the way back is as far, at the reversed prices" (seed: u32) {
+  var rng = random.new(seed)
+  direction = samples.any_direction(edit rng)
+  first = samples.graph(edit rng, direction, 7)
+  second = samples.graph(edit rng, direction, 7)
+  costs = samples.costs(edit rng)
+  there = compare(first, second, costs, 1_000_000)
+  back = compare(
+    second,
+    first,
+    Costs { nodes: reversed(costs.nodes), edges: reversed(costs.edges) },
+    1_000_000,
+  )
+  expect there.bounds().is_exact() and there.bounds() == back.bounds()
+}
