@@ -9,6 +9,7 @@ import ./src/comparisons
 import ./src/costs as pricing
 import ./src/edits
 import ./src/graphs
+import ./src/rankings
 
 pub type Direction = graphs.Direction
 pub type Graph = graphs.Graph
@@ -26,6 +27,9 @@ pub type Bounds = bounds.Bounds
 pub type Comparison = comparisons.Comparison
 pub type MixedDirections = comparisons.MixedDirections
 
+pub type Match = rankings.Match
+pub type Ranking = rankings.Ranking
+
 // Bounds the cost of turning `first` into `second`, with up to `budget` steps of search after the
 // first assignment. `refine` carries on from there.
 pub fn compare(take first: Graph, take second: Graph, take costs: Costs, budget: Size) -> Comparison
@@ -33,6 +37,21 @@ pub fn compare(take first: Graph, take second: Graph, take costs: Costs, budget:
   var comparison = comparisons.start(first, second, costs)
   _ = comparison.refine(budget)
   comparison
+}
+
+// Looks for the `count` graphs that are cheapest to turn `query` into. Each gets a first
+// assignment, and then those that might be among the nearest share up to `budget` steps. `refine`
+// carries on from there.
+pub fn rank(
+  take query: Graph,
+  take collection: List<Graph>,
+  take costs: Costs,
+  count: Size,
+  budget: Size,
+) -> Ranking fails MixedDirections {
+  var ranking = rankings.start(query, collection, costs, count)
+  _ = ranking.refine(budget)
+  ranking
 }
 
 // Returns the edited graph. Its nodes keep their order, and are renumbered to close the gaps that

@@ -33,6 +33,17 @@ pub fn start(take first: Graph, take second: Graph, take costs: Costs) -> Compar
   Comparison { first, second, costs, problem, search, relaxation }
 }
 
+// Carries on a search that was begun for these graphs and costs.
+pub fn resume(
+  take first: Graph,
+  take second: Graph,
+  take costs: Costs,
+  take search: Search,
+) -> Comparison {
+  problem = Problem(first, second, costs)
+  Comparison { first, second, costs, problem, search, relaxation: Relaxation() }
+}
+
 pub fn Comparison.bounds(self) -> Bounds { @search.bounds }
 
 // Searches for up to `budget` more steps, and returns how many it took, which is fewer only if the

@@ -1,0 +1,120 @@
+// The graphs of a collection that are nearest to a query.
+
+import ./bounds { Bounds }
+import ./comparisons { Comparison, MixedDirections }
+import ./costs { Costs }
+import ./graphs { Graph }
+import ./problems { Problem }
+import ./relaxations { Relaxation }
+import ./searches { Search }
+import ./standings { Standings }
+
+// The graphs that are in doubt take turns of this many steps, so that a hard one can't starve the
+// rest. It's enough to make building a graph's tables a small part of its turn.
+const turn_steps = 64
+
+// A graph's index in the collection, and the bounds on its distance from the query.
+pub data Match { index: Size, bounds: Bounds }
+
+pub type Ranking {
+  pub readonly query: Graph,
+  pub readonly collection: List<Graph>,
+  pub readonly costs: Costs,
+  searches: List<Search>,
+  standings: Standings,
+  waiting: Deque<Size>,  // Every graph that's in doubt is here or has the turn.
+  turn: Turn? = none,
+  relaxation: Relaxation,
+}
+
+// Only the graph that's being refined has its tables in memory.
+type Turn { index: Size, problem: Problem, steps_left: Size }
+
+pub fn start(
+  take query: Graph,
+  take collection: List<Graph>,
+  take costs: Costs,
+  count: Size,
+) -> Ranking fails MixedDirections {
+  if collection.any(graph => graph.direction != query.direction) { fail MixedDirections {} }
+
+  var relaxation = Relaxation(), all = List<Search>()
+  for graph in collection {
+    all.push(Search(Problem(query, graph, costs), edit relaxation))
+  }
+
+  // The likeliest graphs go first, since their upper bounds rule others out.
+  var order = List.filled_by(all.size, index => Size(index)), waiting = Deque<Size>()
+  order.sort_by_int(index => all[index].bounds.lower)
+  for index in order { waiting.push_back(index) }
+
+  table = Standings(all.map(search => search.bounds), count)
+  Ranking { query, collection, costs, searches: all, standings: table, waiting, relaxation }
+}
+
+// The graphs with the least upper bounds, nearest first. They're only a best guess unless
+// `is_exact`.
+pub fn Ranking.nearest(self) -> List<Match> {
+  @standings.leaders.map(index => Match { index, bounds: @bounds(index) })
+}
+
+// Whether the bounds prove that `nearest` has the right graphs in the right order, with a tie going
+// to the lower index. That may be proved before their distances are.
+pub fn Ranking.is_exact(self) -> Bool { @standings.is_exact() }
+
+pub fn Ranking.bounds(self, index: Size) -> Bounds {
+  require index < @collection.size
+
+  @standings.bounds[index]
+}
+
+// Returns a copy of the query's comparison with one graph, which has the edits and can be refined
+// further.
+pub fn Ranking.comparison(self, index: Size) -> Comparison {
+  require index < @collection.size
+
+  comparisons.resume(@query, @collection[index], @costs, @searches[index])
+}
+
+// Searches for up to `budget` more steps in all, and returns how many it took, which is fewer only
+// if the ranking is now exact.
+pub fn Ranking.refine(edit self, budget: Size) -> Size {
+  var spent: Size = 0
+  while spent < budget {
+    turn = @turn.take() else { @next_turn() else break }
+    spent += @take_turn(turn, budget - spent)
+  }
+
+  spent
+}
+
+fn Ranking.next_turn(edit self) -> Turn? {
+  while @waiting.pop_front() is some(index) {
+    if @standings.is_in_doubt(index) {
+      return Turn {
+        index,
+        problem: Problem(@query, @collection[index], @costs),
+        steps_left: turn_steps,
+      }
+    }
+  }
+
+  none
+}
+
+// Refines one graph until it's no longer in doubt, or its turn or the budget runs out.
+fn Ranking.take_turn(edit self, take turn: Turn, budget: Size) -> Size {
+  index = turn.index
+  steps = min(budget, turn.steps_left)
+  for step in 0..steps {
+    @searches[index].step(turn.problem, edit @relaxation)
+    if @searches[index].bounds != @standings.bounds[index] {
+      @standings.tighten(index, @searches[index].bounds)
+      if not @standings.is_in_doubt(index) { return step + 1 }
+    }
+  }
+
+  turn.steps_left -= steps
+  if turn.steps_left == 0 { @waiting.push_back(index) } else { @turn = turn }
+  steps
+}

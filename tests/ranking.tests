@@ -1,0 +1,112 @@
+import random { Rng }
+import ../graphdistance { Costs, Graph, MixedDirections, Ranking, rank }
+import ./model
+import ./samples
+
+// The collection may be empty, have a graph twice, or have fewer graphs than are asked for.
+fn any_ranking(edit rng: Rng, size: Size) -> Ranking {
+  direction = samples.any_direction(edit rng)
+  query = samples.graph(edit rng, direction, size)
+  var collection = List<Graph>()
+  for _ in 0..rng.below(8) {
+    fresh = samples.graph(edit rng, direction, size - 1 + rng.below(3))
+    collection.push(
+      if rng.chance(0.2) and rng.choice(collection) is some(again) { again } else { fresh }
+    )
+  }
+
+  costs = samples.costs(edit rng)
+  rank(query, collection, costs, rng.below(5), 0)
+}
+
+fn indexes(ranking: Ranking) -> List<Size> { ranking.nearest().map(found => found.index) }
+
+test "at every step the bounds hold, an exact ranking is right, and only a contender is refined" (
+  seed: u32,
+) {
+  var rng = random.new(seed)
+  var ranking = any_ranking(edit rng, 4)
+  count = ranking.nearest().size
+  distances = ranking.collection.map(graph => model.distance(ranking.query, graph, ranking.costs))
+  all = List.filled_by(distances.size, index => Size(index))
+  expected = copy all.sorted_by(index => distances[index]).first_items(count)
+
+  for _ in 0..10_000 {
+    before = all.map(index => ranking.bounds(index))
+    expect all.all(index => before[index].lower <= distances[index] <= before[index].upper)
+    if ranking.is_exact() { break }
+    expect ranking.refine(1) == 1
+
+    for index, earlier in before {
+      now = ranking.bounds(index)
+      expect now.lower >= earlier.lower and now.upper <= earlier.upper
+      surely_nearer = all.count(other => (before[other].upper, other) < (earlier.lower, index))
+      expect now == earlier or surely_nearer < count
+    }
+  }
+
+  expect ranking.is_exact() and indexes(ranking) == expected
+  expect ranking.refine(1000) == 0
+  for index in all {
+    var comparison = ranking.comparison(index)
+    expect comparison.alignment().cost(ranking.costs) == ranking.bounds(index).upper
+    _ = comparison.refine(10_000)
+    expect comparison.bounds().is_exact() and comparison.bounds().upper == distances[index]
+  }
+}
+
+test "a budget gives the same ranking however it's split" (seed: u32, budgets: [u8; 3]) {
+  var rng = random.new(seed)
+  var in_parts = any_ranking(edit rng, 8)
+  var at_once = copy in_parts, spent = 0
+  for budget in budgets { spent += in_parts.refine(budget) }
+  expect at_once.refine(budgets.sum(budget => Int(budget))) == spent
+  expect in_parts.nearest() == at_once.nearest()
+  for index in 0..at_once.collection.size { expect in_parts.bounds(index) == at_once.bounds(index) }
+}
+
+test "graphs that take many turns end in the order of their exact distances" {
+  var rng = random.new(2)
+  query = samples.tree(edit rng, 13)
+  collection = List.filled_by(12, _ => samples.tree(edit rng, 13))
+  ranking = rank(query, collection, Costs {}, 4, 1_000_000)
+  distances =
+    collection.map(graph => graphdistance.compare(query, graph, Costs {}, 1_000_000).bounds())
+  expect ranking.is_exact() and distances.all(bounds => bounds.is_exact())
+  expect indexes(ranking)
+    == List.filled_by(12, index => Size(index)).sorted_by(index => distances[index].upper)[..4]
+}
+
+test "hard graphs that can't be nearest get no budget, and a hard contender doesn't starve the rest" {
+  var rng = random.new(3)
+  query = samples.tree(edit rng, 40)
+  collection: List<Graph> = [
+    samples.tree(edit rng, 150),
+    samples.tree(edit rng, 40),
+    samples.tree(edit rng, 40),
+  ]
+  var ranking = rank(query, collection, Costs {}, 1, 0)
+  before = List.filled_by(3, index => ranking.bounds(index))
+  expect ranking.refine(200) == 200 and not ranking.is_exact()
+  expect ranking.bounds(0) == before[0] and not before[0].is_exact()
+  expect ranking.bounds(1).upper < before[1].upper and ranking.bounds(2).upper < before[2].upper
+}
+
+test "a ranking can be exact while its distances aren't" {
+  var rng = random.new(4)
+  query = samples.tree(edit rng, 30)
+  var ranking =
+    rank(query, [samples.tree(edit rng, 100), samples.tree(edit rng, 30)], Costs {}, 9, 0)
+  expect ranking.is_exact() and indexes(ranking) == [1, 0] and ranking.refine(1000) == 0
+  expect ranking.nearest().all(found => not found.bounds.is_exact())
+}
+
+test "one directed graph in an undirected collection is refused" {
+  expect rank(
+    Graph(:undirected),
+    [Graph(:undirected), Graph(:directed)],
+    Costs {},
+    1,
+    0,
+  ) fails MixedDirections {}
+}
