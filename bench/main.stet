@@ -1,0 +1,140 @@
+// Times the package on made-up molecules and on dense graphs, with every change costing 1.
+
+import random { Rng }
+import ../graphdistance { Costs, Graph, compare, rank }
+
+const atoms: List<Text> = ["C", "C", "C", "C", "C", "C", "C", "N", "O", "O"]
+const bonds: List<Text> = ["-", "-", "-", "="]
+
+// A tree of mostly carbon, with a ring for about every eight atoms.
+fn molecule(edit rng: Rng, size: Size) -> Graph {
+  var graph = Graph(:undirected)
+  for node in 0..size {
+    _ = graph.add_node(atoms[rng.below(atoms.size)])
+    if node > 0 {
+      graph.add_edge(node - 1 - rng.below(min(node, 3)), node, bonds[rng.below(bonds.size)])
+    }
+
+    if node >= 5 and rng.chance(0.125) { graph.add_edge(node - 5, node, "-") }
+  }
+
+  graph
+}
+
+// Gives each atom hydrogens until it has four neighbors.
+fn with_hydrogens(take graph: Graph) -> Graph {
+  for node in 0..graph.nodes.size {
+    for _ in graph.edges.count((ends, _) => ends.0 == node or ends.1 == node)..4 {
+      hydrogen = graph.add_node("H")
+      graph.add_edge(node, hydrogen, "-")
+    }
+  }
+
+  graph
+}
+
+// A directed graph with a third of the possible edges.
+fn dense(edit rng: Rng, size: Size) -> Graph {
+  var graph = Graph(:directed)
+  for _ in 0..size { _ = graph.add_node(atoms[rng.below(atoms.size)]) }
+  for from in 0..size {
+    for to in 0..size {
+      if from != to and rng.below(3) == 0 { graph.add_edge(from, to, bonds[rng.below(bonds.size)]) }
+    }
+  }
+
+  graph
+}
+
+// A renumbered copy that's at most `changes` edits away.
+fn variant(edit rng: Rng, graph: Graph, changes: Size) -> Graph {
+  var labels = copy graph.nodes, edges = copy graph.edges
+  for _ in 0..changes {
+    if rng.chance(0.5) {
+      labels[rng.below(labels.size)] = "S"
+    } else if rng.choice(edges.keys()) is some(ends) {
+      _ = edges.swap_remove(ends)
+    }
+  }
+
+  var order = List.filled_by(labels.size, node => node), renumbered = Graph(graph.direction)
+  rng.shuffle(edit order)
+  var numbers = List.filled(labels.size, 0)
+  for node in order { numbers[node] = renumbered.add_node(labels[node]) }
+  for (from, to), label in edges { renumbered.add_edge(numbers[from], numbers[to], label) }
+  renumbered
+}
+
+// A variant's pair is 5 edits apart at most, and the others are unrelated.
+type Family = molecules | hydrogenated | variants | dense_graphs | dense_variants
+
+fn pair(edit rng: Rng, family: Family, size: Size) -> (Graph, Graph) {
+  first = match family {
+    :molecules | :variants => molecule(edit rng, size)
+    :hydrogenated => with_hydrogens(molecule(edit rng, size))
+    :dense_graphs | :dense_variants => dense(edit rng, size)
+  }
+
+  second = match family {
+    :molecules => molecule(edit rng, size)
+    :hydrogenated => with_hydrogens(molecule(edit rng, size))
+    :dense_graphs => dense(edit rng, size)
+    :variants | :dense_variants => variant(edit rng, first, 5)
+  }
+
+  (first, second)
+}
+
+fn time_pairs(family: Family, size: Size, budget: Size) {
+  count = 10
+  var rng = random.new(size), exact = 0, lower = 0, upper = 0, steps = 0
+  start = Clock.monotonic()
+  for _ in 0..count {
+    (first, second) = pair(edit rng, family, size)
+    var comparison = compare(first, second, Costs {}, 0)
+    steps += comparison.refine(budget)
+    bounds = comparison.bounds()
+    exact += Int(bounds.is_exact())
+    lower += bounds.lower
+    upper += comparison.alignment().cost(Costs {})
+  }
+
+  means = "bounds {F64(lower) / F64(count)} to {F64(upper) / F64(count)}, {steps / count} steps"
+  time = (Clock.monotonic() - start) / count
+  Console.print(
+    "{family.name} of {size}, budget {budget}: {exact} of {count} exact, {means}, {time.ms()} ms"
+  )
+}
+
+// Looks for the molecules that are nearest to one of 20 atoms. Ten of them are variants of it.
+fn time_ranking(size: Size, count: Size, budget: Size) {
+  var rng = random.new(size)
+  query = molecule(edit rng, 20)
+  var collection = List.filled_by(size - 10, _ => molecule(edit rng, rng.between(10, 30)))
+  for changes in 0..10 { collection.push(variant(edit rng, query, changes)) }
+  rng.shuffle(edit collection)
+
+  start = Clock.monotonic()
+  var ranking = rank(query, collection, Costs {}, count, 0)
+  assigned = Clock.monotonic()
+  steps = ranking.refine(budget)
+  times =
+    "{(assigned - start).ms()} ms to assign, {(Clock.monotonic() - assigned).ms()} ms to refine"
+  verdict = if ranking.is_exact() { "exact" } else { "not exact" }
+  Console.print("nearest {count} of {size}: {verdict} after {steps} steps, {times}")
+}
+
+fn main() {
+  for size in [10, 15, 20] { time_pairs(:molecules, size, 1_000_000) }
+  time_pairs(:hydrogenated, 10, 1_000_000)
+  time_pairs(:dense_graphs, 10, 1_000_000)
+  for budget in [0, 100, 1000, 10_000] { time_pairs(:molecules, 50, budget) }
+  for budget in [0, 1000] { time_pairs(:dense_graphs, 25, budget) }
+  time_pairs(:variants, 100, 10_000)
+  time_pairs(:dense_variants, 50, 1000)
+  time_pairs(:molecules, 500, 100)
+
+  time_ranking(1000, 20, 1_000_000)
+  time_ranking(100_000, 10, 1_000_000)
+  time_ranking(10_000, 10_000, 1_000_000)
+}
