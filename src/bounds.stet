@@ -10,9 +10,15 @@ pub Bounds is Shown {
 }
 
 // Whether the bounds leave just one possible distance.
-pub fn Bounds.is_exact(self) -> Bool { @lower == @upper }
+pub fn Bounds.is_exact(self) -> Bool {
+  claim result == every distance in @lower..=@upper { distance == @upper }
+
+  @lower == @upper
+}
 
 // Whether these bounds allow no distance that the others rule out.
 pub fn Bounds.is_within(self, other: Bounds) -> Bool {
+  claim result == every distance in @lower..=@upper { other.lower <= distance <= other.upper }
+
   other.lower <= @lower and @upper <= other.upper
 }

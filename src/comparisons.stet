@@ -49,6 +49,11 @@ pub fn Comparison.bounds(self) -> Bounds { @search.bounds }
 // Searches for up to `budget` more steps, and returns how many it took, which is fewer only if the
 // distance is now exact.
 pub fn Comparison.refine(edit self, budget: Size) -> Size {
+  claim @bounds().is_within((old self).bounds())
+  claim result == @search.steps - old @search.steps and result <= budget
+  claim result == budget or @bounds().is_exact()
+  claim if (old self).bounds().is_exact() { result == 0 }
+
   var spent: Size = 0
   while spent < budget and not @search.bounds.is_exact() {
     @search.step(@problem, edit @relaxation)
@@ -60,6 +65,8 @@ pub fn Comparison.refine(edit self, budget: Size) -> Size {
 
 // Returns the best correspondence so far, and its edits, which cost `bounds().upper`.
 pub fn Comparison.alignment(self) -> Alignment {
+  claim result.turns(@first, @second) and result.cost(@costs) == @bounds().upper
+
   found = alignments.align(@first, @second, @costs, @problem.correspondence(@search.best))
 
   // The search never sees an edit or a label, so its answer is checked against the real ones.

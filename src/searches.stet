@@ -18,7 +18,7 @@ pub type Search {
   pub readonly best: List<Size?>,  // The rows' partners that cost `bounds.upper`.
   pass: Pass,
   walk: Walk = Walk(),
-  steps: Int = 0,
+  pub readonly steps: Int = 0,
   improved_at: Int = 0,  // The step that found `best`.
 }
 
@@ -32,6 +32,8 @@ pub fn Search.new(problem: Problem, edit relaxation: Relaxation) -> Search {
 
 // Spends one unit of budget.
 pub fn Search.step(edit self, problem: Problem, edit relaxation: Relaxation) {
+  claim @bounds.is_within(old @bounds) and @steps == old @steps + 1
+
   is_idle = @steps > least_patience + 8 * @improved_at
   period = if is_idle { idle_walk_period } else { eager_walk_period }
   if @steps % period == 0 { @wander(problem) } else { @branch(problem, edit relaxation) }
