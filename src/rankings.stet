@@ -26,6 +26,9 @@ pub type Ranking {
   turn: Turn? = none,
   relaxation: Relaxation,
 }
+  claim @searches.size == @collection.size and @standings.bounds.size == @collection.size
+  claim every index, search in @searches { search.bounds == @standings.bounds[index] }
+  claim if @turn is some(turn) { not @standings.is_ruled_out(turn.index) }
 
 // Only the graph that's being refined has its tables in memory.
 type Turn { index: Size, problem: Problem, steps_left: Size }
@@ -36,6 +39,8 @@ pub fn start(
   take costs: Costs,
   count: Size,
 ) -> Ranking fails MixedDirections {
+  claim if succeeds { result.nearest().size == min(count, old collection.size) }
+
   if collection.any(graph => graph.direction != query.direction) { fail MixedDirections {} }
 
   var relaxation = Relaxation(), all = List<Search>()
@@ -79,8 +84,15 @@ pub fn Ranking.comparison(self, index: Size) -> Comparison {
 // Searches for up to `budget` more steps in all, and returns how many it took, which is fewer only
 // if the ranking is now exact.
 pub fn Ranking.refine(edit self, budget: Size) -> Size {
+  claim @is_tighter_than(old self)
+  claim result == @steps() - (old self).steps() and result <= budget
+
   var spent: Size = 0
   while spent < budget {
+    invariant @is_tighter_than(old self)
+      and spent == @steps() - (old self).steps()
+      and spent <= budget
+
     turn = @turn.take() else { @next_turn() else break }
     spent += @take_turn(turn, budget - spent)
   }
@@ -89,6 +101,8 @@ pub fn Ranking.refine(edit self, budget: Size) -> Size {
 }
 
 fn Ranking.next_turn(edit self) -> Turn? {
+  claim if result is some(turn) { not @standings.is_ruled_out(turn.index) }
+
   while @waiting.pop_front() is some(index) {
     if @standings.is_in_doubt(index) {
       return Turn {
@@ -104,17 +118,43 @@ fn Ranking.next_turn(edit self) -> Turn? {
 
 // Refines one graph until it's no longer in doubt, or its turn or the budget runs out.
 fn Ranking.take_turn(edit self, take turn: Turn, budget: Size) -> Size {
+  proved require @turn is none, not @standings.is_ruled_out(turn.index)
+  claim @is_tighter_than(old self)
+  claim result == @steps() - (old self).steps() and result <= budget
+
   index = turn.index
   steps = min(budget, turn.steps_left)
   for step in 0..steps {
-    @searches[index].step(turn.problem, edit @relaxation)
-    if @searches[index].bounds != @standings.bounds[index] {
-      @standings.tighten(index, @searches[index].bounds)
-      if not @standings.is_in_doubt(index) { return step + 1 }
-    }
+    invariant @is_tighter_than(old self) and step == @steps() - (old self).steps()
+    invariant not @standings.is_ruled_out(index)
+
+    before = @standings.bounds[index]
+    @step(index, turn.problem)
+    if @standings.bounds[index] != before and not @standings.is_in_doubt(index) { return step + 1 }
   }
 
   turn.steps_left -= steps
   if turn.steps_left == 0 { @waiting.push_back(index) } else { @turn = turn }
   steps
+}
+
+// This is the only place where a ranking spends its budget.
+fn Ranking.step(edit self, index: Size, problem: Problem) {
+  proved require @turn is none, not @standings.is_ruled_out(index)
+  claim @is_tighter_than(old self) and @steps() == (old self).steps() + 1
+
+  @searches[index].step(problem, edit @relaxation)
+  if @searches[index].bounds != @standings.bounds[index] {
+    @standings.tighten(index, @searches[index].bounds)
+  }
+}
+
+// How much budget has been spent in all.
+pub spec fn Ranking.steps(self) -> Int { @searches.sum(search => search.steps) }
+
+// No graph's bounds are looser, and as many graphs are listed.
+pub spec fn Ranking.is_tighter_than(self, before: Ranking) -> Bool {
+  @collection.size == before.collection.size
+    and @standings.leaders.size == before.standings.leaders.size
+    and every index in 0..@collection.size { @bounds(index).is_within(before.bounds(index)) }
 }

@@ -10,8 +10,17 @@ pub type Standings {
   // The graphs with the least upper bounds, in that order, and as many as were asked for.
   pub readonly leaders: List<Size>,
 }
+  claim every leader in @leaders { leader < @bounds.size }
+  claim every later in 0..@leaders.size {
+    every earlier in 0..later { leads(@bounds, @leaders[earlier], @leaders[later]) }
+  }
+  claim every index in 0..@bounds.size {
+    @leaders.has(index) or every leader in @leaders { leads(@bounds, leader, index) }
+  }
 
 pub fn Standings.new(take all: List<Bounds>, count: Size) -> Standings {
+  claim result.bounds == old all and result.leaders.size == min(count, old all.size)
+
   var leaders = List.filled_by(all.size, index => Size(index))
   leaders.sort_by(index => (all[index].upper, index))
   leaders.truncate(count)
@@ -20,6 +29,7 @@ pub fn Standings.new(take all: List<Bounds>, count: Size) -> Standings {
 
 pub fn Standings.tighten(edit self, index: Size, tighter: Bounds) {
   require index < @bounds.size, tighter.is_within(@bounds[index])
+  claim @bounds == (old @bounds).with_item_at(index, tighter) and @leaders.size == old @leaders.size
 
   @bounds[index] = tighter
   position = @leaders.find_where(leader => not leads(@bounds, leader, index)) else return
@@ -31,6 +41,12 @@ pub fn Standings.tighten(edit self, index: Size, tighter: Bounds) {
 
 // Whether the bounds prove that the leaders are the nearest graphs, and are in order.
 pub fn Standings.is_exact(self) -> Bool {
+  claim result == every at, leader in @leaders {
+    every other in 0..@bounds.size {
+      @leaders[..=at].has(other) or is_surely_nearer(@bounds, leader, other)
+    }
+  }
+
   last = @leaders.last() else return true
   for at in 1..@leaders.size {
     if not is_surely_nearer(@bounds, @leaders[at - 1], @leaders[at]) { return false }
@@ -47,9 +63,13 @@ pub fn Standings.is_exact(self) -> Bool {
 // stays false.
 pub fn Standings.is_in_doubt(self, index: Size) -> Bool {
   require index < @bounds.size
+  claim if result { not @is_ruled_out(index) }
 
   last = @leaders.last() else return false
   if @bounds[index].is_exact() or is_surely_nearer(@bounds, last, index) { return false }
+
+  // Any graph that's surely nearer than this one is a leader, and isn't the last of them.
+  proof nearer_fit_in(@leaders[..@leaders.size - 1], @bounds, index, @bounds.size)
   if leads(@bounds, last, index) { return true }
 
   for other in 0..@bounds.size {
@@ -63,5 +83,38 @@ pub fn Standings.is_in_doubt(self, index: Size) -> Bool {
 fn leads(all: [Bounds], a: Size, b: Size) -> Bool { (all[a].upper, a) < (all[b].upper, b) }
 
 fn is_surely_nearer(all: [Bounds], a: Size, b: Size) -> Bool {
+  claim result == (all[a].upper < all[b].lower or all[a].upper == all[b].lower and a < b)
+
   (all[a].upper, a) < (all[b].lower, b)
+}
+
+// Whether the bounds prove that as many graphs as were asked for are nearer than this one.
+pub spec fn Standings.is_ruled_out(self, index: Int) -> Bool {
+  0 <= index < @bounds.size and count_nearer(@bounds, index, @bounds.size) >= @leaders.size
+}
+
+// How many of the graphs before `end` are surely nearer than this one.
+spec fn count_nearer(all: [Bounds], index: Int, end: Int) -> Int {
+  require 0 <= index < all.size, end <= all.size <= 1 << 48
+
+  if end <= 0 { return 0 }
+  count_nearer(all, index, end - 1) + Int(is_surely_nearer(all, end - 1, index))
+}
+
+// A list that has every graph that's surely nearer is at least as long as their count.
+proof fn nearer_fit_in(list: [Size], all: [Bounds], index: Size, end: Int) {
+  require index < all.size, end <= all.size <= 1 << 48
+  require every other in 0..end {
+    if is_surely_nearer(all, other, index) { list.has(other) }
+  }
+
+  claim count_nearer(all, index, end) <= list.size
+
+  if end > 0 {
+    if list.find(end - 1) is some(at) {
+      nearer_fit_in(list.without(at), all, index, end - 1)
+    } else {
+      nearer_fit_in(list, all, index, end - 1)
+    }
+  }
 }

@@ -58,6 +58,7 @@ test "a budget gives the same answer however it's split" (seed: u32, budgets: [u
   var spent = 0
   for budget in budgets { spent += in_parts.refine(budget) }
   expect at_once.refine(budgets.sum(budget => Int(budget))) == spent
+  expect compare(first, second, costs, spent).bounds() == at_once.bounds()
   expect in_parts.bounds() == at_once.bounds() and in_parts.alignment() == at_once.alignment()
 }
 

@@ -62,6 +62,9 @@ test "a budget gives the same ranking however it's split" (seed: u32, budgets: [
   for budget in budgets { spent += in_parts.refine(budget) }
   expect at_once.refine(budgets.sum(budget => Int(budget))) == spent
   expect in_parts.nearest() == at_once.nearest()
+  from_scratch =
+    rank(at_once.query, at_once.collection, at_once.costs, at_once.nearest().size, spent)
+  expect from_scratch.nearest() == at_once.nearest()
   for index in 0..at_once.collection.size { expect in_parts.bounds(index) == at_once.bounds(index) }
 }
 
