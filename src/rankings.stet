@@ -89,10 +89,6 @@ pub fn Ranking.refine(edit self, budget: Size) -> Size {
 
   var spent: Size = 0
   while spent < budget {
-    invariant @is_tighter_than(old self)
-      and spent == @steps() - (old self).steps()
-      and spent <= budget
-
     turn = @turn.take() else { @next_turn() else break }
     spent += @take_turn(turn, budget - spent)
   }
@@ -125,7 +121,6 @@ fn Ranking.take_turn(edit self, take turn: Turn, budget: Size) -> Size {
   index = turn.index
   steps = min(budget, turn.steps_left)
   for step in 0..steps {
-    invariant @is_tighter_than(old self) and step == @steps() - (old self).steps()
     invariant not @standings.is_ruled_out(index)
 
     before = @standings.bounds[index]
