@@ -31,7 +31,7 @@ pub type Ranking {
   claim if @turn is some(turn) { not @standings.is_ruled_out(turn.index) }
 
 // Only the graph that's being refined has its tables in memory.
-type Turn { index: Size, problem: Problem, steps_left: Size }
+type Turn { index: Size, problem: Problem, steps_left: Size } where steps_left > 0
 
 pub fn start(
   take query: Graph,
@@ -89,6 +89,8 @@ pub fn Ranking.refine(edit self, budget: Size) -> Size {
 
   var spent: Size = 0
   while spent < budget {
+    decreases budget - spent
+
     turn = @turn.take() else { @next_turn() else break }
     spent += @take_turn(turn, budget - spent)
   }
@@ -114,9 +116,9 @@ fn Ranking.next_turn(edit self) -> Turn? {
 
 // Refines one graph until it's no longer in doubt, or its turn or the budget runs out.
 fn Ranking.take_turn(edit self, take turn: Turn, budget: Size) -> Size {
-  proved require @turn is none, not @standings.is_ruled_out(turn.index)
+  proved require budget > 0, @turn is none, not @standings.is_ruled_out(turn.index)
   claim @is_tighter_than(old self)
-  claim result == @steps() - (old self).steps() and result <= budget
+  claim result == @steps() - (old self).steps() and 0 < result <= budget
 
   index = turn.index
   steps = min(budget, turn.steps_left)
@@ -128,8 +130,13 @@ fn Ranking.take_turn(edit self, take turn: Turn, budget: Size) -> Size {
     if @standings.bounds[index] != before and not @standings.is_in_doubt(index) { return step + 1 }
   }
 
-  turn.steps_left -= steps
-  if turn.steps_left == 0 { @waiting.push_back(index) } else { @turn = turn }
+  if steps == turn.steps_left {
+    @waiting.push_back(index)
+  } else {
+    turn.steps_left -= steps
+    @turn = turn
+  }
+
   steps
 }
 
