@@ -1,5 +1,5 @@
 import random { Rng }
-import ./costs { Costs }
+import ./costs { Costs, Prices }
 import ./graphs { Graph }
 import /tests/model
 import /tests/samples
@@ -75,4 +75,12 @@ test "neighborhoods tell a path from a star, though their labels are the same" {
 
   // At most two and a half of the three edges line up, so one is removed and another added.
   expect relaxation.bound(problem) == 2
+}
+
+test "a row may go without a column when another row could take the only one that suits it" {
+  costly = Costs { nodes: Prices { relabel: 9 } }
+  problem = Problem(Graph(:directed, ["a", "a"]), Graph(:directed, ["a", "b"]), costly)
+  var relaxation = Relaxation()
+  relaxation.solve(problem, [])
+  expect relaxation.branches(problem, 99).map(branch => branch.choice.column) == [0, 1, none]
 }
