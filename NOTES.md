@@ -11,3 +11,12 @@
 4. Spending more budget never loosens a bound, and no call spends more than I gave it.
 5. A distance or a ranking is called exact only when the bounds prove it.
 6. In a collection, budget is spent only on graphs that might still be among the nearest.
+
+## Other rules
+- Labels are compared byte for byte, and may be empty. Keeping a label is free, whatever the price table says.
+- An edge whose ends both stay is removed and added again if that's cheaper than relabeling it.
+- All through a list of edits, the first graph's nodes keep their numbers, and each added node takes the next one. A node's edges are removed before it is.
+- The edits are the cheapest that were found, and not the fewest. If some changes are free, there may be needless ones.
+- Until a ranking is exact, it's in order of upper bound. If the collection has fewer graphs than were asked for, it lists them all.
+- Every graph in a collection gets its first assignment outside the budget. Those in doubt then take turns, least lower bound first, and none is refined once the ranking is exact.
+- One graph of the other direction makes a whole ranking fail.
