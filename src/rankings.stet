@@ -86,6 +86,7 @@ pub fn Ranking.comparison(self, index: Size) -> Comparison {
 pub fn Ranking.refine(edit self, budget: Size) -> Size {
   claim @is_tighter_than(old self)
   claim result == @steps() - (old self).steps() and result <= budget
+  claim terminates
 
   var spent: Size = 0
   while spent < budget {
