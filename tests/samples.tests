@@ -47,6 +47,45 @@ pub fn tree(edit rng: Rng, size: Size) -> Graph {
   made
 }
 
+// A chain of mostly carbon, with branches and rings. Its neighborhoods are so alike that the search
+// has to go deep.
+pub fn molecule(edit rng: Rng, size: Size) -> Graph {
+  var made = Graph(:undirected)
+  for node in 0..size {
+    _ = made.add_node(if rng.chance(0.85) { "C" } else { "O" })
+    if node > 0 {
+      bond = if rng.chance(0.85) { "-" } else { "=" }
+      made.add_edge(node - 1 - rng.below(min(node, 3)), node, bond)
+    }
+
+    if node >= 5 and rng.chance(0.125) { made.add_edge(node - 5, node, "-") }
+  }
+
+  made
+}
+
+// A renumbered copy of a graph, and the number that each of the original's nodes has in it.
+pub data Variant { graph: Graph, numbers: List<Size?> }
+
+// Each change relabels a node or removes an edge.
+pub fn variant(edit rng: Rng, original: Graph, changes: Size) -> Variant {
+  var nodes = copy original.nodes, edges = copy original.edges
+  for _ in 0..changes {
+    if rng.chance(0.5) {
+      nodes[rng.below(nodes.size)] = "S"
+    } else if rng.choice(edges.keys()) is some(ends) {
+      _ = edges.swap_remove(ends)
+    }
+  }
+
+  var order = List.filled_by(nodes.size, node => node)
+  rng.shuffle(edit order)
+  var made = Graph(original.direction), numbers = List.filled(nodes.size, Size(0))
+  for node in order { numbers[node] = made.add_node(nodes[node]) }
+  for (from, to), label in edges { made.add_edge(numbers[from], numbers[to], label) }
+  Variant { graph: made, numbers: numbers.map(number => some(number)) }
+}
+
 // Costs that may be free, lopsided or as large as they can be, and that needn't make sense
 // together.
 pub fn costs(edit rng: Rng) -> Costs {
