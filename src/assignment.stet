@@ -3,6 +3,10 @@
 // std's `graph.min_cost_assignment` doesn't give the dual values, which the search bounds its
 // branches with, and it allocates on each of what would be millions of calls.
 
+part proofs/assignment
+
+import ./tables { cell }
+
 const unassigned = -1
 
 // A solver, and the answer to its latest problem.
@@ -10,14 +14,15 @@ const unassigned = -1
 // The answer splits the total into a share for each row and each column. No cell gains more than
 // its row's share plus its column's, which is why no assignment can beat the total.
 pub type Assignment {
-  row_shares: List<Int> = [],
-  column_shares: List<Int> = [],
-  column_of: List<Int> = [],
+  pub readonly row_shares: List<Int> = [],
+  pub readonly column_shares: List<Int> = [],
+  pub readonly column_of: List<Int> = [],
   row_of: List<Int> = [],
   // These are scratch space for `add_row`, by column.
   distances: List<Int> = [],
   reached_from: List<Int> = [],
   pending: List<Int> = [],
+  places: ProofOnly<List<Int>> = proof_only([]),  // Where each column is in `pending`.
 }
 
 pub fn Assignment.new() -> Assignment { Assignment {} }
@@ -26,6 +31,8 @@ pub fn Assignment.new() -> Assignment { Assignment {} }
 // row can go without a column instead.
 pub fn Assignment.solve(edit self, rows: Size, columns: Size, gains: [Int]) -> Int {
   require rows <= columns, gains.size == rows * columns
+  claim @answers(rows, columns, gains)
+  claim result == @row_shares.sum() + @column_shares.sum()
 
   refill(edit @row_shares, rows, 0)
   refill(edit @column_of, rows, unassigned)
@@ -35,8 +42,30 @@ pub fn Assignment.solve(edit self, rows: Size, columns: Size, gains: [Int]) -> I
   refill(edit @reached_from, columns, 0)
   refill(edit @pending, columns, 0)
 
-  for row in 0..rows { @add_row(row, gains) }
+  for row in 0..rows {
+    invariant @has_sizes() and @row_shares.size == rows and @row_of.size == columns
+    invariant @assigns(row) and @covers(row, gains)
+
+    @add_row(row, gains)
+  }
+
   @row_shares.sum() + @column_shares.sum()
+}
+
+// No share is negative, the shares cover every cell, and each row has a column of its own.
+pub spec fn Assignment.answers(self, rows: Int, columns: Int, gains: [Int]) -> Bool {
+  @row_shares.size == rows
+    and @column_shares.size == columns
+    and @column_of.size == rows
+    and (every share in @row_shares { share >= 0 })
+    and (every share in @column_shares { share >= 0 })
+    and (every row in 0..rows {
+      every column in 0..columns {
+        cell(gains, columns, row, column) <= @row_shares[row] + @column_shares[column]
+      }
+    })
+    and (every column in @column_of { 0 <= column < columns })
+    and @column_of.all_distinct(column => column)
 }
 
 // The row's column. If that cell's gain is negative, the total is for leaving the row without one.
@@ -54,36 +83,130 @@ pub fn Assignment.loss_without(self, row: Size) -> Int { max(@row_shares[row], 0
 // Makes room for one more row along a shortest augmenting path, as in Jonker and Volgenant's
 // method.
 fn Assignment.add_row(edit self, new_row: Size, gains: [Int]) {
+  proved require @has_sizes(),
+    new_row < @row_shares.size,
+    @assigns(new_row),
+    @covers(new_row, gains)
+  claim @has_sizes(), @row_shares.size == old @row_shares.size, @row_of.size == old @row_of.size
+  claim @assigns(new_row + 1), @covers(new_row + 1, gains)
+
+  end = @find_path(new_row, gains)
+  @shift_shares(new_row, end)
+  prove @column_shares[@pending[end]] == 0
+  prove every row in 0..=new_row {
+    every column in 0..@row_of.size { @slack(gains, row, column) >= 0 }
+  }
+
+  prove every row in 0..=new_row { @row_shares[row] >= 0 } by {
+    prove @slack(gains, row, @pending[end]) >= 0
+  }
+
+  @follow_path(new_row, end)
+}
+
+// This is Dijkstra's search for a free column, whose position in `pending` it returns. The columns
+// that it settled earlier come after that one.
+fn Assignment.find_path(edit self, new_row: Size, gains: [Int]) -> Size {
+  proved require @has_sizes(),
+    new_row < @row_shares.size,
+    @assigns(new_row),
+    @covers(new_row, gains)
+  claim @has_sizes(), @has_places(), result < @pending.size, @row_of[@pending[result]] == unassigned
+  claim @has_paths(new_row, result), @has_distances(new_row, result, gains)
+
   columns = @row_of.size
   for column in 0..columns {
+    invariant every done in 0..column {
+      @pending[done] == done and @distances[done] == Int.max_value()
+    }
+
     @pending[column] = column
     @distances[column] = Int.max_value()
   }
 
-  // This is Dijkstra's search for a free column. The ones it has settled go to the end of
-  // `pending`.
+  @places = proof_only(@pending)
   var row: Int = new_row, distance = 0, pending_count: Int = columns
   while row != unassigned {
     decreases pending_count
+    invariant @has_sizes(), @has_places(), 0 <= pending_count <= columns
+    invariant if pending_count == columns {
+      row == new_row and distance == 0 and every far in @distances { far == Int.max_value() }
+    } else {
+      row == @row_of[@pending[pending_count]] and distance == @distances[@pending[pending_count]]
+    }
 
-    at = @relax(row, gains[row * columns..(row + 1) * columns], distance, pending_count)
+    invariant pending_count == columns or @has_paths(new_row, pending_count)
+    invariant pending_count == columns or @has_distances(new_row, pending_count, gains)
+
+    row_gains = gains[row * columns..(row + 1) * columns]
+    prove every column in 0..columns { row_gains[column] == cell(gains, columns, row, column) }
+    at = @relax(row, row_gains, distance, pending_count)
     column = @pending[at]
     pending_count -= 1
     @pending.swap(at, pending_count)
+    @places = proof_only(@places.with_item_at(@pending[at], at).with_item_at(column, pending_count))
     distance = @distances[column]
     row = @row_of[column]
   }
 
+  pending_count
+}
+
+// Moves to each settled column, from its row, as much as it's nearer than the path's end.
+fn Assignment.shift_shares(edit self, new_row: Size, end: Size) {
+  proved require @has_sizes(), new_row < @row_shares.size, @assigns(new_row), @has_places()
+  proved require end < @pending.size, @has_paths(new_row, end)
+  claim @row_shares[new_row] == (old @row_shares)[new_row] - @distances[@pending[end]]
+  claim every column in 0..@row_of.size {
+    @column_shares[column] == (old @column_shares)[column] + @lead(column, end, @pending.size)
+  }
+
+  claim every row in 0..new_row {
+    @row_shares[row] == (old @row_shares)[row] - @lead(@column_of[row], end, @pending.size)
+  }
+
+  distance = @distances[@pending[end]]
   @row_shares[new_row] -= distance
-  for column in @pending[pending_count + 1..] {
+  for at in end + 1..@pending.size {
+    invariant @row_shares[new_row] == (old @row_shares)[new_row] - distance
+    invariant every column in 0..@row_of.size {
+      @column_shares[column] == (old @column_shares)[column] + @lead(column, end, at)
+    }
+
+    invariant every row in 0..new_row {
+      @row_shares[row] == (old @row_shares)[row] - @lead(@column_of[row], end, at)
+    }
+
+    column = @pending[at]
     lead = distance - @distances[column]
     @column_shares[column] += lead
     @row_shares[@row_of[column]] -= lead
   }
+}
 
-  // Each row on the path moves to the column that it reached.
-  var column = @pending[pending_count]
-  for _ in pending_count..columns {
+// Each row on the path moves to the column that it reached.
+fn Assignment.follow_path(edit self, new_row: Size, end: Size) {
+  proved require @has_sizes(), new_row < @row_shares.size, @assigns(new_row), @has_places()
+  proved require end < @pending.size, @has_paths(new_row, end), @row_of[@pending[end]] == unassigned
+  claim @assigns(new_row + 1)
+  claim every at, row in @row_of { row != unassigned or (old @row_of)[at] == unassigned }
+
+  var column = @pending[end]
+  for place in end..@pending.size {
+    invariant 0 <= column < @row_of.size and @places[column] >= place
+    invariant every at, row in @row_of { row != unassigned or (old @row_of)[at] == unassigned }
+    invariant every at, row in @row_of {
+      at == column or row == unassigned or 0 <= row < new_row and @column_of[row] == at
+    }
+
+    invariant every row in 0..new_row {
+      @column_of[row] != column and @row_of.get(@column_of[row]) == row
+    }
+
+    invariant every row in 0..new_row {
+      @column_of[row] == (old @column_of)[row] or @places[(old @column_of)[row]] <= @places[column]
+    }
+
     row = @reached_from[column]
     @row_of[column] = row
     column = replace(edit @column_of[row], column)
@@ -100,9 +223,32 @@ fn Assignment.relax(
   distance: Int,
   pending_count: Size,
 ) -> Size {
+  proved require @has_sizes(), @has_places(), gains.size == @row_of.size, row < @row_shares.size
+  claim every column in 0..@row_of.size {
+    through_row = distance + @row_shares[row] + @column_shares[column] - max(gains[column], 0)
+    @is_relaxed(old self, column, row, through_row, pending_count)
+  }
+
+  claim pending_count <= @pending.size and (result < pending_count or pending_count == 0)
+  claim every at in 0..pending_count { @distances[@pending[result]] <= @distances[@pending[at]] }
+  claim every at in 0..pending_count { @distances[@pending[at]] < Int.max_value() }
+
   start = distance + @row_shares[row]
   var nearest: Size = 0, least = Int.max_value()
   for at, column in @pending[..pending_count] {
+    invariant every other in 0..@row_of.size {
+      @is_relaxed(old self, other, row, start + @column_shares[other] - max(gains[other], 0), at)
+    }
+
+    invariant if at == 0 {
+      nearest == 0 and least == Int.max_value()
+    } else {
+      nearest < at and 0 <= least - 2 * @distances[@pending[nearest]] <= 1
+    }
+
+    invariant every done in 0..at { @distances[@pending[nearest]] <= @distances[@pending[done]] }
+    invariant every done in 0..at { @distances[@pending[done]] < Int.max_value() }
+
     through_row = start + @column_shares[column] - max(gains[column], 0)
     if through_row < @distances[column] {
       @distances[column] = through_row
