@@ -11,6 +11,9 @@ pub type Graph {
   pub readonly nodes: List<Text>,       // Each node's label.
   pub readonly edges: Map<Ends, Text>,  // An undirected edge has its lower node first.
 }
+  claim every ends, _ in @edges {
+    ends.0 < @nodes.size and ends.1 < @nodes.size and (@direction == :directed or ends.0 <= ends.1)
+  }
 
 pub Graph is Equal
 

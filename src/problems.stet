@@ -8,17 +8,7 @@
 
 import ./costs { Costs, Prices }
 import ./graphs { Graph }
-
-// A link is all that joins one node to another, which in a directed graph may be an edge each way.
-// Links with the same labels are of one kind, and kind 0 means that there's no edge.
-pub data Neighbor { node: Size, kind: Size }
-
-// One graph's links.
-pub type Side {
-  pub readonly size: Size,
-  pub readonly neighbors: List<List<Neighbor>>,  // For each node, in order of kind.
-  kinds: List<u32>,                              // For each pair of nodes.
-}
+import ./sides { Side, side_of }
 
 pub type Problem {
   pub readonly rows: Side,
@@ -34,10 +24,6 @@ pub type Problem {
 }
 
 type Table { width: Size, cells: List<Int> }
-
-// The labels of a link's edges, as one of its nodes sees them. An undirected edge counts as
-// outgoing.
-type Link { outgoing: Str?, incoming: Str? }
 
 pub fn Problem.new(first: Graph, second: Graph, costs: Costs) -> Problem {
   require first.direction == second.direction
@@ -76,8 +62,6 @@ pub fn Problem.new(first: Graph, second: Graph, costs: Costs) -> Problem {
     link_savings,
   }
 }
-
-pub fn Side.kind(self, from: Size, to: Size) -> Size { @kinds[from * @size + to] }
 
 pub fn Problem.node_saving(self, row: Size, column: Size) -> Int { @node_savings.at(row, column) }
 
@@ -126,12 +110,6 @@ fn earlier_twin(columns: Side, node_savings: Table, column: Size) -> Size? {
   none
 }
 
-// Whether two nodes can trade places and leave every link as it was.
-fn Side.can_swap(self, a: Size, b: Size) -> Bool {
-  @neighbors[a].size == @neighbors[b].size
-    and @neighbors[a].all(near => @kind(b, if near.node == b { a } else { near.node }) == near.kind)
-}
-
 fn cost_to_rebuild(first: Graph, second: Graph, costs: Costs) -> Int {
   var total = 0
   for label in first.nodes { total += costs.nodes.to_remove(label) }
@@ -157,32 +135,6 @@ fn edge_saving(prices: Prices, from: Str?, to: Str?) -> Int {
 
 fn loops_of(graph: Graph) -> List<Str?> {
   List.filled_by(graph.nodes.size, node => graph.edge(node, node))
-}
-
-// Returns a graph's links, and the labels of each kind.
-fn side_of(graph: Graph) -> (Side, List<Link>) {
-  size = graph.nodes.size
-  var side = Side {
-    size,
-    neighbors: List.filled(size, List<Neighbor>()),
-    kinds: List.filled(size * size, u32(0)),
-  }
-
-  var links: List<Link> = [Link { outgoing: none, incoming: none }]
-  for (a, b), _ in graph.edges {
-    if a == b or side.kind(a, b) != 0 { continue }
-    for (from, to) in [(a, b), (b, a)] {
-      incoming = if graph.direction == :directed { graph.edge(to, from) } else { none }
-      link = Link { outgoing: graph.edge(from, to), incoming }
-      kind = links.find(link) else links.size
-      if kind == links.size { links.push(link) }
-      side.kinds[from * size + to] = u32(kind)
-      side.neighbors[from].push(Neighbor { node: to, kind })
-    }
-  }
-
-  for edit neighbors in side.neighbors { neighbors.sort_by(neighbor => neighbor.kind) }
-  (side, links)
 }
 
 // `cell` is given the first graph's index and then the second's, whichever of them the rows are.

@@ -9,7 +9,8 @@
 // The gains are doubled, to keep the halves whole.
 
 import ./assignment { Assignment }
-import ./problems { Neighbor, Problem, Side }
+import ./problems { Problem }
+import ./sides { Neighbor, Side }
 
 // A row and the column that it's matched with, if any.
 pub data Choice { row: Size, column: Size? }
