@@ -6,9 +6,11 @@
 //
 // The smaller graph's nodes are called rows, and the other's columns.
 
-import ./costs { Costs, Prices }
+import ./costs { Costs }
 import ./graphs { Graph }
-import ./sides { Side, side_of }
+import ./savings
+import ./sides { Side, link_of, side_of }
+import ./tables { Table, divides }
 
 pub type Problem {
   pub readonly rows: Side,
@@ -22,11 +24,17 @@ pub type Problem {
   node_savings: Table,  // These include the nodes' loops.
   link_savings: Table,  // By kind. None is negative.
 }
-
-type Table { width: Size, cells: List<Int> }
+  claim @rows.size <= @columns.size and @rows.is_in_order() and @columns.is_in_order()
+  claim @node_savings.height == @rows.size and @has_sound_links()
+  claim @unit > 0 and divides_all(@unit, @node_savings) and divides_all(@unit, @link_savings)
+  claim @earlier_twins.size == @columns.size
+  claim every column, earlier in @earlier_twins {
+    if earlier is some(twin) { twin < column and @are_twins(column, twin) }
+  }
 
 pub fn Problem.new(first: Graph, second: Graph, costs: Costs) -> Problem {
   require first.direction == second.direction
+  claim result.is_for(first, second, costs)
 
   is_flipped = first.nodes.size > second.nodes.size
   (first_side, first_links) = side_of(first)
@@ -34,19 +42,14 @@ pub fn Problem.new(first: Graph, second: Graph, costs: Costs) -> Problem {
   first_loops = loops_of(first)
   second_loops = loops_of(second)
 
-  node_savings = table_of(first.nodes.size, second.nodes.size, is_flipped, (a, b) => {
-    saving(costs.nodes, first.nodes[a], second.nodes[b])
-      + edge_saving(costs.edges, first_loops[a], second_loops[b])
+  node_savings = Table(first.nodes.size, second.nodes.size, is_flipped, (a, b) => {
+    savings.of_labels(costs.nodes, first.nodes[a], second.nodes[b])
+      + savings.of_edges(costs.edges, first_loops[a], second_loops[b])
   })
 
-  link_savings = table_of(first_links.size, second_links.size, is_flipped, (a, b) => {
-    edge_saving(costs.edges, first_links[a].outgoing, second_links[b].outgoing)
-      + edge_saving(costs.edges, first_links[a].incoming, second_links[b].incoming)
+  link_savings = Table(first_links.size, second_links.size, is_flipped, (a, b) => {
+    savings.of_links(costs.edges, first_links[a], second_links[b])
   })
-
-  var unit = 0
-  for cell in node_savings.cells { unit = unit.gcd(cell) }
-  for cell in link_savings.cells { unit = unit.gcd(cell) }
 
   (rows, columns) = if is_flipped { (second_side, first_side) } else { (first_side, second_side) }
   earlier_twins =
@@ -54,8 +57,8 @@ pub fn Problem.new(first: Graph, second: Graph, costs: Costs) -> Problem {
   Problem {
     rows,
     columns,
-    rebuild_cost: cost_to_rebuild(first, second, costs),
-    unit: max(unit, 1),
+    rebuild_cost: savings.cost_to_rebuild(first, second, costs),
+    unit: unit_of(node_savings, link_savings),
     earlier_twins,
     is_flipped,
     node_savings,
@@ -101,6 +104,10 @@ pub fn Problem.correspondence(self, partners: [Size?]) -> List<Size?> {
 }
 
 fn earlier_twin(columns: Side, node_savings: Table, column: Size) -> Size? {
+  claim if result is some(twin) {
+    twin < column and are_alike(columns, node_savings, column, twin)
+  }
+
   for other in reverse 0..column {
     if columns.can_swap(column, other) and node_savings.has_equal_columns(column, other) {
       return other
@@ -110,57 +117,103 @@ fn earlier_twin(columns: Side, node_savings: Table, column: Size) -> Size? {
   none
 }
 
-fn cost_to_rebuild(first: Graph, second: Graph, costs: Costs) -> Int {
-  var total = 0
-  for label in first.nodes { total += costs.nodes.to_remove(label) }
-  for _, label in first.edges { total += costs.edges.to_remove(label) }
-  for label in second.nodes { total += costs.nodes.to_add(label) }
-  for _, label in second.edges { total += costs.edges.to_add(label) }
-  total
-}
+fn unit_of(node_savings: Table, link_savings: Table) -> Int {
+  claim result > 0 and divides_all(result, node_savings) and divides_all(result, link_savings)
 
-// How much less it costs to relabel a part than to remove it and add the other.
-fn saving(prices: Prices, from: Str, to: Str) -> Int {
-  Int(prices.to_remove(from)) + Int(prices.to_add(to)) - Int(prices.to_relabel(from, to))
-}
-
-// An edge never loses by lining up with another, since it can still be removed and added.
-fn edge_saving(prices: Prices, from: Str?, to: Str?) -> Int {
-  if from is some(label) and to is some(new_label) {
-    max(saving(prices, label, new_label), 0)
-  } else {
-    0
+  of_nodes = node_savings.common_divisor(0)
+  of_both = link_savings.common_divisor(of_nodes)
+  prove every value in node_savings.cells { divides(of_both, value) } by {
+    tables.divides_in_turn(of_both, of_nodes, value)
   }
+
+  max(of_both, 1)
 }
 
 fn loops_of(graph: Graph) -> List<Str?> {
   List.filled_by(graph.nodes.size, node => graph.edge(node, node))
 }
 
-// `cell` is given the first graph's index and then the second's, whichever of them the rows are.
-fn table_of(
-  first_size: Size,
-  second_size: Size,
-  is_flipped: Bool,
-  cell: fn(Size, Size) -> Int,
-) -> Table {
-  (height, width) = if is_flipped { (second_size, first_size) } else { (first_size, second_size) }
-  var cells = List<Int>()
-  for row in 0..height {
-    for column in 0..width {
-      cells.push(if is_flipped { cell(column, row) } else { cell(row, column) })
-    }
-  }
-
-  Table { width, cells }
+// What matching a row with a column saves.
+pub spec fn Problem.for_node(self, row: Int, column: Int) -> Int {
+  @node_savings.value(row, column)
 }
 
-fn Table.at(self, row: Size, column: Size) -> Int { @cells[row * @width + column] }
+// What the link between two rows saves, if they're matched with these two columns.
+pub spec fn Problem.for_link(
+  self,
+  row: Int,
+  other_row: Int,
+  column: Int,
+  other_column: Int,
+) -> Int {
+  @for_kinds(@rows.kind_at(row, other_row), @columns.kind_at(column, other_column))
+}
 
-fn Table.has_equal_columns(self, a: Size, b: Size) -> Bool {
-  for start in 0..@cells.size by @width {
-    if @cells[start + a] != @cells[start + b] { return false }
+pub spec fn Problem.for_kinds(self, row_kind: Int, column_kind: Int) -> Int {
+  @link_savings.value(row_kind, column_kind)
+}
+
+// A link saves the same from either end, never loses, and saves nothing unless both sides have it.
+pub spec fn Problem.has_sound_links(self) -> Bool {
+  opaque
+
+  every a in 0..@rows.size {
+    every b in 0..@rows.size {
+      every x in 0..@columns.size {
+        every y in 0..@columns.size {
+          saved = @for_link(a, b, x, y)
+          saved == @for_link(b, a, y, x)
+            and saved >= 0
+            and (saved == 0 or @rows.kind_at(a, b) != 0 and @columns.kind_at(x, y) != 0)
+        }
+      }
+    }
   }
+}
 
-  true
+pub spec fn Problem.are_twins(self, a: Int, b: Int) -> Bool {
+  are_alike(@columns, @node_savings, a, b)
+}
+
+spec fn are_alike(columns: Side, node_savings: Table, a: Int, b: Int) -> Bool {
+  opaque
+
+  columns.mirrors(a, b) and every row in 0..node_savings.height {
+    node_savings.value(row, a) == node_savings.value(row, b)
+  }
+}
+
+// The tables are those of these graphs and costs.
+pub spec fn Problem.is_for(self, first: Graph, second: Graph, costs: Costs) -> Bool {
+  opaque
+
+  (size, other_size) = (first.nodes.size, second.nodes.size)
+  first.direction == second.direction
+    and @is_flipped == (size > other_size)
+    and @rows.size == min(size, other_size)
+    and @columns.size == max(size, other_size)
+    and (every a in 0..size {
+      every x in 0..other_size {
+        savings.of_nodes(first, second, costs, a, x)
+          == if @is_flipped { @for_node(x, a) } else { @for_node(a, x) }
+      }
+    })
+    and every a in 0..size {
+      every b in 0..size {
+        every x in 0..other_size {
+          every y in 0..other_size {
+            a == b
+              or x == y
+              or savings.of_links(costs.edges, link_of(first, a, b), link_of(second, x, y))
+                == if @is_flipped { @for_link(x, y, a, b) } else { @for_link(a, b, x, y) }
+          }
+        }
+      }
+    }
+}
+
+spec fn divides_all(unit: Int, table: Table) -> Bool {
+  opaque
+
+  every value in table.cells { divides(unit, value) }
 }

@@ -1,5 +1,95 @@
 // Tables of numbers that are kept in one list, row after row.
 
+pub type Table {
+  pub readonly height: Size,
+  pub readonly width: Size,
+  pub readonly cells: List<Int>,
+}
+
+// `value_of` is given the first index and then the second. The rows go by the first, unless the
+// table is flipped.
+pub fn Table.new(
+  first_size: Size,
+  second_size: Size,
+  is_flipped: Bool,
+  value_of: fn(Size, Size) -> Int,
+) -> Table {
+  claim result.height == if is_flipped { second_size } else { first_size }
+  claim every a in 0..first_size {
+    every b in 0..second_size {
+      value_of(a, b) == if is_flipped { result.value(b, a) } else { result.value(a, b) }
+    }
+  }
+
+  (height, width) = if is_flipped { (second_size, first_size) } else { (first_size, second_size) }
+  var cells = List<Int>()
+  for row in 0..height {
+    invariant cells.size == row * width
+    invariant every a in 0..row {
+      every b in 0..width {
+        cell(cells, width, a, b) == if is_flipped { value_of(b, a) } else { value_of(a, b) }
+      }
+    }
+
+    for column in 0..width {
+      invariant cells.size == row * width + column
+      invariant every a in 0..=row {
+        every b in 0..width {
+          a == row and b >= column
+            or cell(cells, width, a, b) == if is_flipped { value_of(b, a) } else { value_of(a, b) }
+        }
+      }
+
+      value = if is_flipped { value_of(column, row) } else { value_of(row, column) }
+      proof pushing_fills_one_cell(cells, width, row, column, value)
+      cells.push(value)
+    }
+  }
+
+  Table { height, width, cells }
+}
+
+pub fn Table.at(self, row: Size, column: Size) -> Int {
+  claim result == @value(row, column)
+
+  @cells[row * @width + column]
+}
+
+pub fn Table.has_equal_columns(self, a: Size, b: Size) -> Bool {
+  claim result == every row in 0..@height { @value(row, a) == @value(row, b) }
+
+  for row in 0..@height {
+    if @at(row, a) != @at(row, b) { return false }
+  }
+
+  true
+}
+
+// The greatest common divisor of a number and all the cells.
+pub fn Table.common_divisor(self, number: Int) -> Int {
+  require number >= 0
+  claim result >= 0, divides(result, number), every value in @cells { divides(result, value) }
+
+  var divisor = number
+  for at, value in @cells {
+    invariant divisor >= 0,
+      divides(divisor, number),
+      every done in 0..at { divides(divisor, @cells[done]) }
+
+    next = divisor.gcd(value)
+    proof divides_in_turn(next, divisor, number)
+    prove every done in 0..at { divides(next, @cells[done]) } by {
+      divides_in_turn(next, divisor, @cells[done])
+    }
+
+    divisor = next
+  }
+
+  divisor
+}
+
+pub spec fn Table.value(self, row: Int, column: Int) -> Int { cell(@cells, @width, row, column) }
+
 // A cell that's outside the list counts as 0.
 pub spec fn cell(cells: [Int], width: Int, row: Int, column: Int) -> Int {
   opaque
@@ -21,4 +111,28 @@ pub proof fn writing_changes_one_cell(cells: [Int], width: Int, row: Int, column
     index_splits(a, b, width)
     index_splits(row, column, width)
   }
+}
+
+pub proof fn pushing_fills_one_cell(cells: [Int], width: Int, row: Int, column: Int, value: Int) {
+  require 0 <= row, 0 <= column < width, cells.size == row * width + column
+  claim every a: Size {
+    every b in 0..width {
+      cell(cells + [value], width, a, b)
+        == if a == row and b == column { value } else { cell(cells, width, a, b) }
+    }
+  } by {
+    index_splits(a, b, width)
+    index_splits(row, column, width)
+  }
+}
+
+pub spec fn divides(divisor: Int, number: Int) -> Bool {
+  opaque
+
+  number == 0 or divisor > 0 and number % divisor == 0
+}
+
+pub proof fn divides_in_turn(a: Int, b: Int, c: Int) {
+  require divides(a, b), divides(b, c)
+  claim divides(a, c)
 }
