@@ -6,10 +6,14 @@
 //
 // The smaller graph's nodes are called rows, and the other's columns.
 
+part proofs/problems
+
+import ./correspondences { is_correspondence, partner_of }
 import ./costs { Costs }
 import ./graphs { Graph }
 import ./savings
 import ./sides { Side, link_of, side_of }
+import ./sums
 import ./tables { Table, divides }
 
 pub type Problem {
@@ -82,15 +86,34 @@ pub fn Problem.best_link_saving(self, row_kind: Size) -> Int {
 // The cost of the edits that follow from giving each row this column, or none.
 pub fn Problem.cost(self, partners: [Size?]) -> Int {
   require partners.size == @rows.size
+  claim if @allows(partners) { result == @price(partners) }
 
   var total = @rebuild_cost
   for row, partner in partners {
+    invariant if @allows(partners) {
+      total == @rebuild_cost - range_list(0, row).sum(done => @saved_at(partners, done))
+    }
+
     column = partner else continue
     total -= @node_saving(row, column)
-    for neighbor in @rows.neighbors[row] {
+    spec start = total
+    for at, neighbor in @rows.neighbors[row] {
+      invariant total
+        == start
+          - @rows.neighbors[row][..at].sum(near => @saved_with_earlier(partners, row, near.node))
+
       if neighbor.node < row and partners[neighbor.node] is some(other) {
         total -= @link_saving(neighbor.kind, @columns.kind(column, other))
       }
+    }
+
+    proof if @allows(partners) {
+      sides.sum_over_neighbors(
+        @rows,
+        row,
+        other => @saved_with_earlier(partners, row, other),
+        near => @saved_with_earlier(partners, row, near.node),
+      )
     }
   }
 
@@ -131,6 +154,33 @@ fn unit_of(node_savings: Table, link_savings: Table) -> Int {
 
 fn loops_of(graph: Graph) -> List<Str?> {
   List.filled_by(graph.nodes.size, node => graph.edge(node, node))
+}
+
+pub spec fn Problem.allows(self, partners: [Size?]) -> Bool {
+  is_correspondence(partners, @rows.size, @columns.size)
+}
+
+// What `cost` works out.
+pub spec fn Problem.price(self, partners: [Size?]) -> Int {
+  opaque
+
+  @rebuild_cost - range_list(0, @rows.size).sum(row => @saved_at(partners, row))
+}
+
+// What two rows save together. A link is counted from both ends, so a row with itself counts its
+// node's saving twice.
+pub spec fn Problem.saved(self, partners: [Size?], row: Int, other: Int) -> Int {
+  column = partner_of(partners, row) else return 0
+  other_column = partner_of(partners, other) else return 0
+  if row == other {
+    2 * @for_node(row, column)
+  } else {
+    @for_link(row, other, column, other_column)
+  }
+}
+
+pub spec fn Problem.saved_with_all(self, partners: [Size?], row: Int) -> Int {
+  range_list(0, @rows.size).sum(other => @saved(partners, row, other))
 }
 
 // What matching a row with a column saves.

@@ -1,6 +1,7 @@
 // One graph's edges, in the form that the search reads them in.
 
 import ./graphs { Graph }
+import ./sums
 import ./tables { cell }
 
 // A link is all that joins one node to another, which in a directed graph may be an edge each way.
@@ -175,4 +176,27 @@ spec fn lists_links(list: [Neighbor], kinds: [u32], size: Int, node: Int) -> Boo
     and every other in 0..size {
       cell(kinds, size, node, other) == 0 or any near in list { near.node == other }
     }
+}
+
+// A sum over all the nodes only needs one node's neighbors, if the others' terms are 0.
+pub proof fn sum_over_neighbors(
+  side: Side,
+  node: Int,
+  by_node: fn(Int) -> Int,
+  by_neighbor: fn(Neighbor) -> Int,
+) {
+  require 0 <= node < side.size
+  require every other in 0..side.size { side.kind_at(node, other) != 0 or by_node(other) == 0 }
+  require every near in side.neighbors[node] { by_neighbor(near) == by_node(near.node) }
+  claim side.neighbors[node].sum(by_neighbor) == range_list(0, side.size).sum(by_node)
+
+  prove every near in side.neighbors[node] { range_list(0, side.size)[near.node] == near.node }
+
+  sums.equal_by_pairs(
+    side.neighbors[node],
+    range_list(0, side.size),
+    by_neighbor,
+    by_node,
+    (near, other) => near.node == other,
+  )
 }

@@ -1,0 +1,103 @@
+// Facts about a correspondence's price.
+
+part of problems
+
+// What a row saves by its node, and by its links to earlier rows.
+spec fn Problem.saved_at(self, partners: [Size?], row: Int) -> Int {
+  column = partner_of(partners, row) else return 0
+  @for_node(row, column)
+    + range_list(0, @rows.size).sum(other => @saved_with_earlier(partners, row, other))
+}
+
+spec fn Problem.saved_with_earlier(self, partners: [Size?], row: Int, other: Int) -> Int {
+  if other < row { @saved(partners, row, other) } else { 0 }
+}
+
+pub proof fn saved_is_symmetric(problem: Problem, partners: [Size?], a: Int, b: Int) {
+  require problem.allows(partners)
+  claim problem.saved(partners, a, b) == problem.saved(partners, b, a)
+
+  unfold problem.has_sound_links()
+}
+
+// Adding up every two rows, in both orders, counts all that's saved twice.
+pub proof fn price_by_pairs(problem: Problem, partners: [Size?]) {
+  require problem.allows(partners)
+  claim 2 * (problem.rebuild_cost - problem.price(partners))
+    == range_list(0, problem.rows.size).sum(row => problem.saved_with_all(partners, row))
+
+  square_is_two_triangles(problem, partners, problem.rows.size)
+}
+
+proof fn square_is_two_triangles(problem: Problem, partners: [Size?], size: Int) {
+  require problem.allows(partners), 0 <= size <= problem.rows.size
+
+  spec rows = range_list(0, size)
+  claim 2 * rows.sum(a => problem.saved_at(partners, a))
+    == rows.sum(a => range_list(0, size).sum(b => problem.saved(partners, a, b)))
+
+  if size > 0 {
+    last = size - 1
+    earlier = range_list(0, last)
+    square_is_two_triangles(problem, partners, last)
+    prove every a in earlier {
+      problem.saved(partners, a, last) == problem.saved(partners, last, a)
+    } by {
+      saved_is_symmetric(problem, partners, a, last)
+    }
+
+    prove earlier.sum(a => range_list(0, size).sum(b => problem.saved(partners, a, b)))
+      == earlier.sum(a => range_list(0, last).sum(b => problem.saved(partners, a, b)))
+        + earlier.sum(b => problem.saved(partners, last, b))
+    sums.stops_at(
+      last,
+      problem.rows.size,
+      b => problem.saved_with_earlier(partners, last, b),
+      b => problem.saved(partners, last, b),
+    )
+    prove 2 * problem.saved_at(partners, last)
+      == problem.saved(partners, last, last)
+        + 2 * earlier.sum(b => problem.saved(partners, last, b))
+  }
+}
+
+// So a bound on the saving can be rounded down to a multiple of the unit.
+pub proof fn saving_is_in_units(problem: Problem, partners: [Size?]) {
+  claim divides(problem.unit, problem.rebuild_cost - problem.price(partners))
+
+  rows = range_list(0, problem.rows.size)
+  prove every row in rows { divides(problem.unit, problem.saved_at(partners, row)) } by {
+    row_is_in_units(problem, partners, row)
+  }
+
+  sum_is_in_units(rows, row => problem.saved_at(partners, row), problem.unit)
+}
+
+proof fn row_is_in_units(problem: Problem, partners: [Size?], row: Int) {
+  claim divides(problem.unit, problem.saved_at(partners, row))
+
+  if partner_of(partners, row) is some(column) {
+    rows = range_list(0, problem.rows.size)
+    sum_is_in_units(rows, other => problem.saved_with_earlier(partners, row, other), problem.unit)
+    divides_both(
+      problem.unit,
+      problem.for_node(row, column),
+      rows.sum(other => problem.saved_with_earlier(partners, row, other)),
+    )
+  }
+}
+
+proof fn sum_is_in_units(xs: [Int], f: fn(Int) -> Int, unit: Int) {
+  require every x in xs { divides(unit, f(x)) }
+  claim divides(unit, xs.sum(f))
+
+  if xs.last() is some(x) {
+    sum_is_in_units(xs[..xs.size - 1], f, unit)
+    divides_both(unit, xs[..xs.size - 1].sum(f), f(x))
+  }
+}
+
+proof fn divides_both(unit: Int, a: Int, b: Int) {
+  require divides(unit, a), divides(unit, b)
+  claim divides(unit, a + b)
+}
