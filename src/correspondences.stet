@@ -1,5 +1,7 @@
 // What claims say of a correspondence: a list of each node's partner on the other side, if any.
 
+import ./sums
+
 // Each of `size` nodes has one of `other_size` nodes to itself, or none.
 pub spec fn is_correspondence(partners: [Size?], size: Int, other_size: Int) -> Bool {
   partners.size == size
@@ -13,4 +15,37 @@ pub spec fn is_correspondence(partners: [Size?], size: Int, other_size: Int) -> 
 
 pub spec fn partner_of(partners: [Size?], node: Int) -> Size? {
   if 0 <= node < partners.size { partners[node] } else { none }
+}
+
+// A sum over the matched nodes is the same from either side.
+pub proof fn sum_by_partners(
+  partners: [Size?],
+  other_size: Int,
+  by_node: fn(Int) -> Int,
+  by_partner: fn(Int) -> Int,
+) {
+  require other_size >= 0, is_correspondence(partners, partners.size, other_size)
+  require every node, partner in partners {
+    by_node(node) == if partner is some(other) { by_partner(other) } else { 0 }
+  }
+
+  require every other in 0..other_size {
+    by_partner(other) == 0 or any partner in partners { partner == other }
+  }
+
+  claim range_list(0, partners.size).sum(by_node) == range_list(0, other_size).sum(by_partner)
+
+  nodes = range_list(0, partners.size)
+  others = range_list(0, other_size)
+  prove every node, partner in partners {
+    nodes[node] == node and if partner is some(other) { others[other] == other }
+  }
+
+  sums.equal_by_pairs(
+    nodes,
+    others,
+    by_node,
+    by_partner,
+    (node, other) => partner_of(partners, node) == other,
+  )
 }

@@ -1,11 +1,18 @@
 // How much less it costs to turn one part into another than to remove it and add the other.
 
+part proofs/savings
+
+import ./correspondences { partner_of }
 import ./costs { Costs, Prices }
-import ./graphs { Graph }
-import ./sides { Link }
+import ./distances { Pair }
+import ./graphs { Ends, Graph }
+import ./sides { Link, link_of }
+import ./sums
 
 // What it costs to remove all of the first graph and add all of the second.
 pub fn cost_to_rebuild(first: Graph, second: Graph, costs: Costs) -> Int {
+  claim result == rebuilding(Pair { first, second, costs })
+
   var total = 0
   for label in first.nodes { total += costs.nodes.to_remove(label) }
   for _, label in first.edges { total += costs.edges.to_remove(label) }
@@ -37,4 +44,30 @@ pub spec fn of_nodes(first: Graph, second: Graph, costs: Costs, node: Size, part
 
   of_labels(costs.nodes, first.nodes[node], second.nodes[partner])
     + of_edges(costs.edges, first.edge(node, node), second.edge(partner, partner))
+}
+
+pub spec fn rebuilding(pair: Pair) -> Int {
+  pair.first.nodes.sum(label => Int(pair.costs.nodes.to_remove(label)))
+    + pair.first.edges.entry_list().sum(edge => Int(pair.costs.edges.to_remove(edge.value)))
+    + pair.second.nodes.sum(label => Int(pair.costs.nodes.to_add(label)))
+    + pair.second.edges.entry_list().sum(edge => Int(pair.costs.edges.to_add(edge.value)))
+}
+
+// What two of the first graph's nodes save together. A link is counted from both ends, so a node
+// with itself counts its own saving twice.
+pub spec fn together(pair: Pair, partners: [Size?], a: Int, b: Int) -> Int {
+  opaque
+
+  x = partner_of(partners, a) else return 0
+  y = partner_of(partners, b) else return 0
+  if max(a, b) >= pair.first.nodes.size or x >= pair.second.nodes.size { return 0 }
+  if a == b {
+    2 * of_nodes(pair.first, pair.second, pair.costs, a, x)
+  } else {
+    of_links(pair.costs.edges, link_of(pair.first, a, b), link_of(pair.second, x, y))
+  }
+}
+
+pub spec fn with_all(pair: Pair, partners: [Size?], a: Int) -> Int {
+  range_list(0, pair.first.nodes.size).sum(b => together(pair, partners, a, b))
 }

@@ -60,3 +60,17 @@ pub proof fn stops_at(end: Int, size: Int, whole: fn(Int) -> Int, short: fn(Int)
 
   if size > 0 { stops_at(min(end, size - 1), size - 1, whole, short) }
 }
+
+pub proof fn by_position<T: Exact>(xs: [T], by_item: fn(T) -> Int, by_index: fn(Int) -> Int) {
+  require every at, x in xs { by_item(x) == by_index(at) }
+  claim xs.sum(by_item) == range_list(0, xs.size).sum(by_index)
+
+  if xs.size > 0 { by_position(xs[..xs.size - 1], by_item, by_index) }
+}
+
+pub proof fn splits<T: Exact>(xs: [T], whole: fn(T) -> Int, f: fn(T) -> Int, g: fn(T) -> Int) {
+  require every x in xs { whole(x) == f(x) + g(x) }
+  claim xs.sum(whole) == xs.sum(f) + xs.sum(g)
+
+  if xs.size > 0 { splits(xs[..xs.size - 1], whole, f, g) }
+}
