@@ -1,6 +1,14 @@
-// What claims say of a correspondence: a list of each node's partner on the other side, if any.
+// A correspondence is a list of each node's partner on the other side, if any.
 
 import ./sums
+
+// Restates a correspondence from the other side.
+pub fn inverse(partners: [Size?], other_size: Size) -> List<Size?> {
+  claim result.size == other_size
+  claim if is_correspondence(partners, partners.size, other_size) { are_inverse(partners, result) }
+
+  List.filled_by(other_size, other => partners.find(other))
+}
 
 // Each of `size` nodes has one of `other_size` nodes to itself, or none.
 pub spec fn is_correspondence(partners: [Size?], size: Int, other_size: Int) -> Bool {
@@ -15,6 +23,16 @@ pub spec fn is_correspondence(partners: [Size?], size: Int, other_size: Int) -> 
 
 pub spec fn partner_of(partners: [Size?], node: Int) -> Size? {
   if 0 <= node < partners.size { partners[node] } else { none }
+}
+
+// The two lists match the same nodes, from opposite sides.
+pub spec fn are_inverse(there: [Size?], back: [Size?]) -> Bool {
+  (every node, partner in there {
+    if partner is some(other) { partner_of(back, other) == node }
+  })
+    and every node, partner in back {
+      if partner is some(other) { partner_of(there, other) == node }
+    }
 }
 
 // A sum over the matched nodes is the same from either side.

@@ -8,8 +8,9 @@
 
 part proofs/problems
 
-import ./correspondences { is_correspondence, partner_of }
+import ./correspondences { are_inverse, inverse, is_correspondence, partner_of }
 import ./costs { Costs }
+import ./distances { Pair }
 import ./graphs { Graph }
 import ./savings
 import ./sides { Side, link_of, side_of }
@@ -122,8 +123,9 @@ pub fn Problem.cost(self, partners: [Size?]) -> Int {
 
 // Restates the rows' partners as those of the first graph's nodes.
 pub fn Problem.correspondence(self, partners: [Size?]) -> List<Size?> {
-  if not @is_flipped { return copy partners }
-  List.filled_by(@columns.size, column => partners.find(column))
+  claim if @allows(partners) { @restates(partners, result) }
+
+  if @is_flipped { inverse(partners, @columns.size) } else { copy partners }
 }
 
 fn earlier_twin(columns: Side, node_savings: Table, column: Size) -> Size? {
@@ -158,6 +160,14 @@ fn loops_of(graph: Graph) -> List<Str?> {
 
 pub spec fn Problem.allows(self, partners: [Size?]) -> Bool {
   is_correspondence(partners, @rows.size, @columns.size)
+}
+
+pub spec fn Problem.restates(self, partners: [Size?], correspondence: [Size?]) -> Bool {
+  if @is_flipped {
+    correspondence.size == @columns.size and are_inverse(partners, correspondence)
+  } else {
+    correspondence == partners
+  }
 }
 
 // What `cost` works out.
@@ -239,6 +249,7 @@ pub spec fn Problem.is_for(self, first: Graph, second: Graph, costs: Costs) -> B
 
   (size, other_size) = (first.nodes.size, second.nodes.size)
   first.direction == second.direction
+    and @rebuild_cost == savings.rebuilding(Pair { first, second, costs })
     and @is_flipped == (size > other_size)
     and @rows.size == min(size, other_size)
     and @columns.size == max(size, other_size)

@@ -101,3 +101,131 @@ proof fn divides_both(unit: Int, a: Int, b: Int) {
   require divides(unit, a), divides(unit, b)
   claim divides(unit, a + b)
 }
+
+// The tables price every correspondence as the graphs do.
+pub proof fn price_is_cost(problem: Problem, pair: Pair, partners: [Size?], restated: [Size?]) {
+  require problem.is_for(pair.first, pair.second, pair.costs)
+  require problem.allows(partners), problem.restates(partners, restated)
+  claim pair.allows(restated) and pair.cost(restated) == problem.price(partners)
+
+  sizes_agree(problem, pair)
+  prove pair.allows(restated)
+  price_by_pairs(problem, partners)
+  savings.cost_by_pairs(pair, restated)
+  if problem.is_flipped {
+    prove every node, partner in restated {
+      savings.with_all(pair, restated, node)
+        == if partner is some(row) { problem.saved_with_all(partners, row) } else { 0 }
+    } by {
+      flipped_row_agrees(problem, pair, partners, restated, node)
+    }
+
+    prove every row in 0..partners.size {
+      partners[row] is not none or problem.saved_with_all(partners, row) == 0
+    } by {
+      if partners[row] is none {
+        sum_bounds(
+          range_list(0, problem.rows.size),
+          other => problem.saved(partners, row, other),
+          0,
+          0,
+        )
+      }
+    }
+
+    correspondences.sum_by_partners(
+      restated,
+      problem.rows.size,
+      node => savings.with_all(pair, restated, node),
+      row => problem.saved_with_all(partners, row),
+    )
+  } else {
+    prove every row in 0..partners.size {
+      savings.with_all(pair, restated, row) == problem.saved_with_all(partners, row)
+    } by {
+      row_agrees(problem, pair, partners, row)
+    }
+
+    sum_same(
+      range_list(0, problem.rows.size),
+      node => savings.with_all(pair, restated, node),
+      row => problem.saved_with_all(partners, row),
+    )
+  }
+}
+
+proof fn sizes_agree(problem: Problem, pair: Pair) {
+  spec size = pair.first.nodes.size
+  spec other_size = pair.second.nodes.size
+
+  require problem.is_for(pair.first, pair.second, pair.costs)
+
+  claim pair.first.direction == pair.second.direction,
+    problem.rebuild_cost == savings.rebuilding(pair)
+  claim problem.is_flipped == (size > other_size),
+    problem.rows.size == min(size, other_size),
+    problem.columns.size == max(size, other_size)
+}
+
+proof fn row_agrees(problem: Problem, pair: Pair, partners: [Size?], row: Int) {
+  require problem.is_for(pair.first, pair.second, pair.costs),
+    not problem.is_flipped,
+    pair.allows(partners)
+  claim savings.with_all(pair, partners, row) == problem.saved_with_all(partners, row)
+
+  sizes_agree(problem, pair)
+  prove every other in 0..partners.size {
+    savings.together(pair, partners, row, other) == problem.saved(partners, row, other)
+  } by {
+    unfold savings.together(pair, partners, row, other)
+    unfold problem.is_for(pair.first, pair.second, pair.costs)
+  }
+
+  sum_same(
+    range_list(0, problem.rows.size),
+    other => savings.together(pair, partners, row, other),
+    other => problem.saved(partners, row, other),
+  )
+}
+
+proof fn flipped_row_agrees(
+  problem: Problem,
+  pair: Pair,
+  partners: [Size?],
+  restated: [Size?],
+  node: Int,
+) {
+  require problem.is_for(pair.first, pair.second, pair.costs), problem.is_flipped
+  require problem.allows(partners), pair.allows(restated), are_inverse(partners, restated)
+  claim savings.with_all(pair, restated, node)
+    == if partner_of(restated, node) is some(row) {
+      problem.saved_with_all(partners, row)
+    } else {
+      0
+    }
+
+  sizes_agree(problem, pair)
+  if partner_of(restated, node) is some(row) {
+    prove every other, partner in restated {
+      savings.together(pair, restated, node, other)
+        == if partner is some(other_row) { problem.saved(partners, row, other_row) } else { 0 }
+    } by {
+      unfold savings.together(pair, restated, node, other)
+      unfold problem.is_for(pair.first, pair.second, pair.costs)
+    }
+
+    correspondences.sum_by_partners(
+      restated,
+      problem.rows.size,
+      other => savings.together(pair, restated, node, other),
+      other => problem.saved(partners, row, other),
+    )
+  } else {
+    sum_bounds(
+      range_list(0, pair.first.nodes.size),
+      other => savings.together(pair, restated, node, other),
+      0,
+      0,
+    )
+  }
+}
