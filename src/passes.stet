@@ -4,8 +4,9 @@
 // counts the others. When it ends, nothing that it hasn't seen can cost less than the least of
 // those. A best-first search would repeat less, but would fill memory as the budget grew.
 
+import ./choices { Choice }
 import ./problems { Problem }
-import ./relaxations { Branch, Choice, Relaxation }
+import ./relaxations { Branch, Relaxation }
 
 const bucket_count = 32
 

@@ -9,11 +9,9 @@
 // The gains are doubled, to keep the halves whole.
 
 import ./assignment { Assignment }
+import ./choices as choosing { Choice, are_choices, completes }
+import ./free_nodes { FreeNodes }
 import ./problems { Problem }
-import ./sides { Neighbor, Side }
-
-// A row and the column that it's matched with, if any.
-pub data Choice { row: Size, column: Size? }
 
 // One more choice, and the least that a correspondence with it can cost.
 pub data Branch { choice: Choice, bound: Int }
@@ -21,10 +19,11 @@ pub data Branch { choice: Choice, bound: Int }
 // A solver, and the answer for the latest choices that it was given.
 pub type Relaxation {
   pub readonly partners: List<Size?> = [],  // The choices, completed by the assignment.
-  rows: FreeNodes = FreeNodes {},
-  columns: FreeNodes = FreeNodes {},
+  rows: FreeNodes = FreeNodes(),
+  columns: FreeNodes = FreeNodes(),
   chosen_saving: Int = 0,
-  gains: List<Int> = [],  // For each free row and free column.
+  chosen: ProofOnly<List<Size?>> = proof_only([]),  // The partners that the choices alone give.
+  gains: List<Int> = [],                            // For each free row and free column.
   total_gain: Int = 0,
   assignment: Assignment = Assignment(),
   // These are scratch space for the neighborhoods.
@@ -33,27 +32,13 @@ pub type Relaxation {
   link_assignment: Assignment = Assignment(),
 }
 
-// The nodes on one side that no choice names.
-//
-// A node's shape is the kinds of its links to other free nodes. Real graphs have few shapes, so
-// neighborhoods are compared once for each pair of shapes and not for each pair of nodes.
-type FreeNodes {
-  nodes: List<Size> = [],
-  positions: List<Size?> = [],    // Where each of the side's nodes is in `nodes`.
-  shapes: List<Size> = [],        // For each of `nodes`.
-  shape_kinds: List<Size> = [],   // Each shape's kinds, one shape after another.
-  shape_starts: List<Size> = [],  // Where each shape begins in `shape_kinds`, and then its size.
-}
-
 pub fn Relaxation.new() -> Relaxation { Relaxation {} }
 
 // No two choices may name the same row or the same column.
 pub fn Relaxation.solve(edit self, problem: Problem, choices: [Choice]) {
-  @partners.clear()
-  @partners.grow_by(problem.rows.size, none)
-  for choice in choices { @partners[choice.row] = choice.column }
-  @chosen_saving = problem.rebuild_cost - problem.cost(@partners)
+  claim if are_choices(problem, choices) { completes(problem, choices, @partners) }
 
+  @follow(problem, choices)
   @rows.reset(problem.rows, choices, choice => choice.row)
   @columns.reset(problem.columns, choices, choice => choice.column)
   @compare_shapes(problem)
@@ -62,9 +47,46 @@ pub fn Relaxation.solve(edit self, problem: Problem, choices: [Choice]) {
     if choice.column is some(column) { @add_matched_links(problem, choice.row, column) }
   }
 
+  @total_gain = @assignment.solve(@rows.nodes.size, @columns.nodes.size, @gains)
+  @match_free_rows()
+}
+
+fn Relaxation.follow(edit self, problem: Problem, choices: [Choice]) {
+  claim @partners == @chosen, @chosen.size == problem.rows.size
+  claim if are_choices(problem, choices) {
+    is_just(problem, choices, @chosen)
+      and @chosen_saving == problem.rebuild_cost - problem.price(@chosen)
+  }
+
+  @partners.clear()
+  @partners.grow_by(problem.rows.size, none)
+  for at, choice in choices {
+    invariant if are_choices(problem, choices) {
+      every done in 0..at { @partners[choices[done].row] == choices[done].column }
+    }
+
+    invariant every row, partner in @partners {
+      partner is none or any done in 0..at { choices[done].row == row }
+    }
+
+    @partners[choice.row] = choice.column
+  }
+
+  @chosen = proof_only(@partners)
+  @chosen_saving = problem.rebuild_cost - problem.cost(@partners)
+}
+
+fn Relaxation.match_free_rows(edit self) {
+  claim every row, partner in @partners {
+    partner == (old @partners)[row] or @is_assigned(row, partner)
+  }
+
   width = @columns.nodes.size
-  @total_gain = @assignment.solve(@rows.nodes.size, width, @gains)
   for at, row in @rows.nodes {
+    invariant every other, partner in @partners {
+      partner == (old @partners)[other] or @is_assigned(other, partner)
+    }
+
     position = @assignment.column(at)
     if @gains[at * width + position] >= 0 { @partners[row] = @columns.nodes[position] }
   }
@@ -191,48 +213,18 @@ fn Relaxation.add_matched_links(edit self, problem: Problem, row: Size, column: 
   }
 }
 
-fn FreeNodes.reset(edit self, side: Side, choices: [Choice], node_of: fn(Choice) -> Size?) {
-  @positions.clear()
-  @positions.grow_by(side.size, 0)
-  for choice in choices {
-    if node_of(choice) is some(node) { @positions[node] = none }
+// These partners follow the choices, and leave every other row without a column.
+spec fn is_just(problem: Problem, choices: [Choice], partners: [Size?]) -> Bool {
+  completes(problem, choices, partners) and every row, partner in partners {
+    partner is none or any choice in choices { choice.row == row }
   }
-
-  @nodes.clear()
-  for node in 0..side.size {
-    if @positions[node] is none { continue }
-    @positions[node] = @nodes.size
-    @nodes.push(node)
-  }
-
-  @shapes.clear()
-  @shape_kinds.clear()
-  @shape_starts.clear()
-  @shape_starts.push(0)
-  for at in 0..@nodes.size { @push_shape(side.neighbors[@nodes[at]]) }
 }
 
-// Records the next node's shape, which is added unless an earlier node has it.
-fn FreeNodes.push_shape(edit self, neighbors: [Neighbor]) {
-  start = @shape_kinds.size
-  for neighbor in neighbors {
-    if @positions[neighbor.node] is not none { @shape_kinds.push(neighbor.kind) }
+spec fn Relaxation.is_assigned(self, row: Int, partner: Size?) -> Bool {
+  any at, node in @rows.nodes {
+    node == row
+      and @assignment.column_of.get(at) is some(position)
+      and @columns.nodes.get(position) is some(column)
+      and partner == column
   }
-
-  for shape in 0..@shape_count() {
-    if @shape(shape) == @shape_kinds[start..] {
-      @shape_kinds.truncate(start)
-      @shapes.push(shape)
-      return
-    }
-  }
-
-  @shapes.push(@shape_count())
-  @shape_starts.push(@shape_kinds.size)
-}
-
-fn FreeNodes.shape_count(self) -> Size { @shape_starts.size - 1 }
-
-fn FreeNodes.shape(self, shape: Size) -> [Size] {
-  @shape_kinds[@shape_starts[shape]..@shape_starts[shape + 1]]
 }

@@ -1,0 +1,25 @@
+// Partial correspondences, which settle some rows and leave the others free.
+
+import ./correspondences { partner_of }
+import ./problems { Problem }
+
+// A row and the column that it's matched with, if any.
+pub data Choice { row: Size, column: Size? }
+
+// The choices are among the problem's rows and columns, and name none of them twice.
+pub spec fn are_choices(problem: Problem, choices: [Choice]) -> Bool {
+  (every choice in choices {
+    choice.row < problem.rows.size
+      and if choice.column is some(column) { column < problem.columns.size }
+  })
+    and every i, a in choices {
+      every j, b in choices {
+        i == j or a.row != b.row and (a.column is none or a.column != b.column)
+      }
+    }
+}
+
+pub spec fn completes(problem: Problem, choices: [Choice], partners: [Size?]) -> Bool {
+  problem.allows(partners)
+    and every choice in choices { partner_of(partners, choice.row) == choice.column }
+}
