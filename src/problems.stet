@@ -214,18 +214,20 @@ pub spec fn Problem.for_kinds(self, row_kind: Int, column_kind: Int) -> Int {
 }
 
 // A link saves the same from either end, never loses, and saves nothing unless both sides have it.
-pub spec fn Problem.has_sound_links(self) -> Bool {
+pub spec fn Problem.is_sound_link(self, a: Int, b: Int, x: Int, y: Int) -> Bool {
+  saved = @for_link(a, b, x, y)
+  saved == @for_link(b, a, y, x)
+    and saved >= 0
+    and (saved == 0 or @rows.kind_at(a, b) != 0 and @columns.kind_at(x, y) != 0)
+}
+
+spec fn Problem.has_sound_links(self) -> Bool {
   opaque
 
   every a in 0..@rows.size {
     every b in 0..@rows.size {
       every x in 0..@columns.size {
-        every y in 0..@columns.size {
-          saved = @for_link(a, b, x, y)
-          saved == @for_link(b, a, y, x)
-            and saved >= 0
-            and (saved == 0 or @rows.kind_at(a, b) != 0 and @columns.kind_at(x, y) != 0)
-        }
+        every y in 0..@columns.size { @is_sound_link(a, b, x, y) }
       }
     }
   }

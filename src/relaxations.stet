@@ -11,6 +11,7 @@
 import ./assignment { Assignment }
 import ./choices as choosing { Choice, are_choices, completes }
 import ./free_nodes { FreeNodes }
+import ./neighborhoods { most_saved }
 import ./problems { Problem }
 
 // One more choice, and the least that a correspondence with it can cost.
@@ -159,36 +160,6 @@ fn Relaxation.compare_shapes(edit self, problem: Problem) {
       )
     }
   }
-}
-
-// The most that two nodes' links can save, if each is paired with at most one of the other's.
-fn most_saved(
-  problem: Problem,
-  row_kinds: [Size],
-  column_kinds: [Size],
-  edit gains: List<Int>,
-  edit solver: Assignment,
-) -> Int {
-  fewer = min(row_kinds.size, column_kinds.size)
-  if fewer == 0 { return 0 }
-
-  // The kinds are sorted, so this tests that each node has links of just one kind.
-  if row_kinds.first() == row_kinds.last() and column_kinds.first() == column_kinds.last() {
-    return fewer * problem.link_saving(row_kinds[0], column_kinds[0])
-  }
-
-  gains.clear()
-  if row_kinds.size == fewer {
-    for a in row_kinds {
-      for b in column_kinds { gains.push(problem.link_saving(a, b)) }
-    }
-  } else {
-    for b in column_kinds {
-      for a in row_kinds { gains.push(problem.link_saving(a, b)) }
-    }
-  }
-
-  solver.solve(fewer, max(row_kinds.size, column_kinds.size), gains)
 }
 
 fn Relaxation.fill_gains(edit self, problem: Problem) {

@@ -23,30 +23,42 @@ pub fn Table.new(
 
   (height, width) = if is_flipped { (second_size, first_size) } else { (first_size, second_size) }
   var cells = List<Int>()
+  fill(edit cells, height, width, (row, column) => if is_flipped {
+    value_of(column, row)
+  } else {
+    value_of(row, column)
+  })
+
+  Table { height, width, cells }
+}
+
+// Replaces a list's items with a table's cells.
+pub fn fill(edit cells: List<Int>, height: Size, width: Size, value_of: fn(Size, Size) -> Int) {
+  claim cells.size == height * width
+  claim every a in 0..height {
+    every b in 0..width { cell(cells, width, a, b) == value_of(a, b) }
+  }
+
+  cells.clear()
   for row in 0..height {
     invariant cells.size == row * width
     invariant every a in 0..row {
-      every b in 0..width {
-        cell(cells, width, a, b) == if is_flipped { value_of(b, a) } else { value_of(a, b) }
-      }
+      every b in 0..width { cell(cells, width, a, b) == value_of(a, b) }
     }
 
     for column in 0..width {
       invariant cells.size == row * width + column
       invariant every a in 0..=row {
         every b in 0..width {
-          a == row and b >= column
-            or cell(cells, width, a, b) == if is_flipped { value_of(b, a) } else { value_of(a, b) }
+          a == row and b >= column or cell(cells, width, a, b) == value_of(a, b)
         }
       }
 
-      value = if is_flipped { value_of(column, row) } else { value_of(row, column) }
+      value = value_of(row, column)
       proof pushing_fills_one_cell(cells, width, row, column, value)
       cells.push(value)
     }
   }
-
-  Table { height, width, cells }
 }
 
 pub fn Table.at(self, row: Size, column: Size) -> Int {

@@ -13,6 +13,14 @@ spec fn Problem.saved_with_earlier(self, partners: [Size?], row: Int, other: Int
   if other < row { @saved(partners, row, other) } else { 0 }
 }
 
+pub proof fn link_is_sound(problem: Problem, a: Int, b: Int, x: Int, y: Int) {
+  require 0 <= a < problem.rows.size, 0 <= b < problem.rows.size
+  require 0 <= x < problem.columns.size, 0 <= y < problem.columns.size
+  claim problem.is_sound_link(a, b, x, y)
+
+  unfold problem.has_sound_links()
+}
+
 pub proof fn saved_is_symmetric(problem: Problem, partners: [Size?], a: Int, b: Int) {
   require problem.allows(partners)
   claim problem.saved(partners, a, b) == problem.saved(partners, b, a)
