@@ -8,11 +8,15 @@
 // The best assignment of those gains gives both a lower bound and a way to match the free rows.
 // The gains are doubled, to keep the halves whole.
 
+part proofs/relaxations
+
 import ./assignment { Assignment }
 import ./choices as choosing { Choice, are_choices, completes }
 import ./free_nodes { FreeNodes }
-import ./neighborhoods { most_saved }
+import ./neighborhoods { is_enough, most_saved }
 import ./problems { Problem }
+import ./sides { Neighbor }
+import ./tables { cell }
 
 // One more choice, and the least that a correspondence with it can cost.
 pub data Branch { choice: Choice, bound: Int }
@@ -38,15 +42,14 @@ pub fn Relaxation.new() -> Relaxation { Relaxation {} }
 // No two choices may name the same row or the same column.
 pub fn Relaxation.solve(edit self, problem: Problem, choices: [Choice]) {
   claim if are_choices(problem, choices) { completes(problem, choices, @partners) }
+  claim if are_choices(problem, choices) { @is_solved(problem, choices) }
 
   @follow(problem, choices)
   @rows.reset(problem.rows, choices, choice => choice.row)
   @columns.reset(problem.columns, choices, choice => choice.column)
   @compare_shapes(problem)
   @fill_gains(problem)
-  for choice in choices {
-    if choice.column is some(column) { @add_matched_links(problem, choice.row, column) }
-  }
+  @add_chosen_links(problem, choices)
 
   @total_gain = @assignment.solve(@rows.nodes.size, @columns.nodes.size, @gains)
   @match_free_rows()
@@ -150,52 +153,125 @@ fn Relaxation.bound_after_loss(self, problem: Problem, loss: Int) -> Int {
 }
 
 fn Relaxation.compare_shapes(edit self, problem: Problem) {
+  proved require @rows.is_of(problem.rows), @columns.is_of(problem.columns)
+  claim are_shape_gains(@shape_gains, problem, @rows, @columns, @rows.kinds_by_shape.size, 0)
+
+  width = @columns.shape_count()
   @shape_gains.clear()
   for a in 0..@rows.shape_count() {
-    for b in 0..@columns.shape_count() {
-      row_kinds = @rows.shape(a)
-      column_kinds = @columns.shape(b)
-      @shape_gains.push(
-        most_saved(problem, row_kinds, column_kinds, edit @link_gains, edit @link_assignment)
+    invariant @shape_gains.size == a * width,
+      are_shape_gains(@shape_gains, problem, @rows, @columns, a, 0)
+
+    for b in 0..width {
+      invariant @shape_gains.size == a * width + b,
+        are_shape_gains(@shape_gains, problem, @rows, @columns, a, b)
+
+      gain = most_saved(
+        problem,
+        @rows.shape(a),
+        @columns.shape(b),
+        edit @link_gains,
+        edit @link_assignment,
       )
+      proof tables.pushing_fills_one_cell(@shape_gains, width, a, b, gain)
+      @shape_gains.push(gain)
     }
   }
 }
 
 fn Relaxation.fill_gains(edit self, problem: Problem) {
-  @gains.clear()
-  for at, row in @rows.nodes {
-    by_shape = @shape_gains[@rows.shapes[at] * @columns.shape_count()..]
-    for position, column in @columns.nodes {
-      @gains.push(2 * problem.node_saving(row, column) + by_shape[@columns.shapes[position]])
+  proved require @columns.is_of(problem.columns)
+  claim every at, row in @rows.nodes {
+    every position, column in @columns.nodes {
+      @gain(at, position) == 2 * problem.for_node(row, column) + @shape_gain(at, position)
     }
+  }
+
+  width = @columns.shape_count()
+  tables.fill(edit @gains, @rows.nodes.size, @columns.nodes.size, (at, position) => {
+    2 * problem.node_saving(@rows.nodes[at], @columns.nodes[position])
+      + @shape_gains[@rows.shapes[at] * width + @columns.shapes[position]]
+  })
+}
+
+fn Relaxation.add_chosen_links(edit self, problem: Problem, choices: [Choice]) {
+  proved require @rows.is_of(problem.rows), @columns.is_of(problem.columns)
+  claim every at, row in @rows.nodes {
+    every position, column in @columns.nodes {
+      @gain(at, position)
+        == (old self).gain(at, position) + 2 * with_choices(problem, choices, row, column)
+    }
+  }
+
+  for done, choice in choices {
+    invariant every at, row in @rows.nodes {
+      every position, column in @columns.nodes {
+        @gain(at, position)
+          == (old self).gain(at, position) + 2 * with_choices(problem, choices[..done], row, column)
+      }
+    }
+
+    if choice.column is some(column) { @add_matched_links(problem, choice.row, column) }
   }
 }
 
 // Adds what each free neighbor of a matched row would save with each free neighbor of its column.
 fn Relaxation.add_matched_links(edit self, problem: Problem, row: Size, column: Size) {
-  for near_row in problem.rows.neighbors[row] {
+  proved require @rows.is_of(problem.rows), @columns.is_of(problem.columns)
+  require row < problem.rows.size, column < problem.columns.size
+  claim every a, free_row in @rows.nodes {
+    every b, free_column in @columns.nodes {
+      @gain(a, b)
+        == (old self).gain(a, b) + 2 * problem.for_link(row, free_row, column, free_column)
+    }
+  } by {
+    problems.link_is_sound(problem, row, free_row, column, free_column)
+  }
+
+  width = @columns.nodes.size
+  near_rows = problem.rows.neighbors[row]
+  near_columns = problem.columns.neighbors[column]
+  for i, near_row in near_rows {
+    invariant every a, free_row in @rows.nodes {
+      every b, free_column in @columns.nodes {
+        is_done = is_among(near_rows, i, free_row)
+          and is_among(near_columns, near_columns.size, free_column)
+        @gain(a, b)
+          == (old self).gain(a, b)
+            + if is_done { 2 * problem.for_link(row, free_row, column, free_column) } else { 0 }
+      }
+    }
+
     at = @rows.positions[near_row.node] else continue
-    for near_column in problem.columns.neighbors[column] {
+    spec start = @gains
+    for j, near_column in near_columns {
+      invariant every a, free_row in @rows.nodes {
+        every b, free_column in @columns.nodes {
+          is_done = a == at and is_among(near_columns, j, free_column)
+          @gain(a, b)
+            == cell(start, width, a, b)
+              + if is_done { 2 * problem.for_link(row, free_row, column, free_column) } else { 0 }
+        }
+      }
+
       position = @columns.positions[near_column.node] else continue
-      @gains[at * @columns.nodes.size + position] += 2
-        * problem.link_saving(near_row.kind, near_column.kind)
+      spec before = @gains
+      @gains[at * width + position] += 2 * problem.link_saving(near_row.kind, near_column.kind)
+      proof tables.writing_changes_one_cell(
+        before,
+        width,
+        at,
+        position,
+        @gains[at * width + position],
+      )
+      proof unfold cell(before, width, at, position)
     }
   }
 }
 
-// These partners follow the choices, and leave every other row without a column.
-spec fn is_just(problem: Problem, choices: [Choice], partners: [Size?]) -> Bool {
-  completes(problem, choices, partners) and every row, partner in partners {
-    partner is none or any choice in choices { choice.row == row }
-  }
-}
+// All that `solve` has worked out is for this problem and these choices.
+pub spec fn Relaxation.is_solved(self, problem: Problem, choices: [Choice]) -> Bool {
+  opaque
 
-spec fn Relaxation.is_assigned(self, row: Int, partner: Size?) -> Bool {
-  any at, node in @rows.nodes {
-    node == row
-      and @assignment.column_of.get(at) is some(position)
-      and @columns.nodes.get(position) is some(column)
-      and partner == column
-  }
+  @has_free_nodes(problem, choices) and @has_gains(problem, choices) and @has_answer()
 }
