@@ -23,3 +23,12 @@ pub spec fn completes(problem: Problem, choices: [Choice], partners: [Size?]) ->
   problem.allows(partners)
     and every choice in choices { partner_of(partners, choice.row) == choice.column }
 }
+
+// No completion of the choices costs less than this.
+pub spec fn is_floor(problem: Problem, choices: [Choice], least: Int) -> Bool {
+  opaque
+
+  every partners: List<Size?> {
+    if completes(problem, choices, partners) { problem.price(partners) >= least }
+  }
+}

@@ -8,14 +8,17 @@
 // The best assignment of those gains gives both a lower bound and a way to match the free rows.
 // The gains are doubled, to keep the halves whole.
 
-part proofs/relaxations
+part proofs/relaxations, proofs/gains
 
 import ./assignment { Assignment }
-import ./choices as choosing { Choice, are_choices, completes }
+import ./choices as choosing { Choice, are_choices, completes, is_floor }
+import ./correspondences { partner_of }
 import ./free_nodes { FreeNodes }
-import ./neighborhoods { is_enough, most_saved }
+import ./neighborhoods { is_enough, keeps_free, most_saved, with_free_row, with_free_rows }
 import ./problems { Problem }
+import ./shares { Shares }
 import ./sides { Neighbor }
+import ./sums
 import ./tables { cell }
 
 // One more choice, and the least that a correspondence with it can cost.
@@ -97,7 +100,15 @@ fn Relaxation.match_free_rows(edit self) {
 }
 
 // No correspondence that keeps the choices costs less than this.
-pub fn Relaxation.bound(self, problem: Problem) -> Int { @bound_after_loss(problem, 0) }
+pub fn Relaxation.bound(self, problem: Problem) -> Int {
+  claim every choices: List<Choice> {
+    if @is_solved(problem, choices) { is_floor(problem, choices, result) }
+  } by {
+    bound_is_floor(self, problem, choices)
+  }
+
+  @bound_after_loss(problem, 0)
+}
 
 // Splits the completions by what they do with one free row, of which there has to be one. Some
 // cheapest completion is in one of the branches.
@@ -148,6 +159,8 @@ fn Relaxation.loss(self, at: Size, position: Size) -> Int {
 }
 
 fn Relaxation.bound_after_loss(self, problem: Problem, loss: Int) -> Int {
+  claim result == @least_price(problem, loss)
+
   saving = @chosen_saving + (@total_gain - loss).floor_div(2)
   problem.rebuild_cost - saving.floor_div(problem.unit) * problem.unit
 }
