@@ -1,5 +1,7 @@
 // Partial correspondences, which settle some rows and leave the others free.
 
+part proofs/choices
+
 import ./correspondences { partner_of }
 import ./problems { Problem }
 

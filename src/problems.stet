@@ -13,7 +13,7 @@ import ./costs { Costs }
 import ./distances { Pair }
 import ./graphs { Graph }
 import ./savings
-import ./sides { Side, link_of, side_of }
+import ./sides { Side, link_of, side_of, swapped }
 import ./sums
 import ./tables { Table, divides }
 

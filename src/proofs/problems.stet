@@ -69,6 +69,51 @@ proof fn square_is_two_triangles(problem: Problem, partners: [Size?], size: Int)
   }
 }
 
+pub proof fn saves_no_less(problem: Problem, before: [Size?], after: [Size?]) {
+  require problem.allows(before), problem.allows(after)
+  require every a in 0..before.size {
+    every b in 0..before.size { problem.saved(after, a, b) >= problem.saved(before, a, b) }
+  }
+
+  claim problem.price(after) <= problem.price(before)
+
+  rows = range_list(0, problem.rows.size)
+  price_by_pairs(problem, before)
+  price_by_pairs(problem, after)
+  prove every a in rows {
+    problem.saved_with_all(before, a) <= problem.saved_with_all(after, a)
+  } by {
+    sum_le(rows, b => problem.saved(before, a, b), b => problem.saved(after, a, b))
+  }
+
+  sum_le(rows, a => problem.saved_with_all(before, a), a => problem.saved_with_all(after, a))
+}
+
+pub proof fn twins_save_the_same(
+  problem: Problem,
+  a: Int,
+  b: Int,
+  x: Int,
+  y: Int,
+  column: Int,
+  twin: Int,
+) {
+  require 0 <= a < problem.rows.size, 0 <= b < problem.rows.size
+  require 0 <= x < problem.columns.size, 0 <= y < problem.columns.size
+  require 0 <= twin < column < problem.columns.size, problem.are_twins(column, twin)
+
+  spec new_x = swapped(x, column, twin)
+  spec new_y = swapped(y, column, twin)
+  claim problem.for_node(a, new_x) == problem.for_node(a, x)
+  claim problem.for_link(a, b, new_x, new_y) == problem.for_link(a, b, x, y)
+
+  unfold are_alike(problem.columns, problem.node_savings, column, twin)
+  prove problem.columns.kind_at(twin, x) == problem.columns.kind_at(column, new_x)
+  prove problem.columns.kind_at(twin, y) == problem.columns.kind_at(column, new_y)
+  link_is_sound(problem, a, b, x, y)
+  link_is_sound(problem, a, b, new_x, new_y)
+}
+
 // So a bound on the saving can be rounded down to a multiple of the unit.
 pub proof fn saving_is_in_units(problem: Problem, partners: [Size?]) {
   claim divides(problem.unit, problem.rebuild_cost - problem.price(partners))
