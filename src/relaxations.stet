@@ -8,7 +8,7 @@
 // The best assignment of those gains gives both a lower bound and a way to match the free rows.
 // The gains are doubled, to keep the halves whole.
 
-part proofs/relaxations, proofs/gains
+part proofs/relaxations, proofs/gains, proofs/branches
 
 import ./assignment { Assignment }
 import ./choices as choosing { Choice, are_choices, completes, is_floor }
@@ -113,10 +113,19 @@ pub fn Relaxation.bound(self, problem: Problem) -> Int {
 // Splits the completions by what they do with one free row, of which there has to be one. Some
 // cheapest completion is in one of the branches.
 pub fn Relaxation.branches(self, problem: Problem, upper: Int) -> List<Branch> {
+  claim every choices: List<Choice> {
+    if @is_solved(problem, choices) { splits(problem, choices, result) }
+  }
+
   at = @most_constrained_row(problem, upper)
   row = @rows.nodes[at]
   var found = List<Branch>(), harmless_columns = 0
   for position, column in @columns.nodes {
+    invariant every branch in found { @is_branch(problem, at, branch) }
+    invariant every done in 0..position { @is_tried(problem, row, @columns.nodes[done], found) }
+    invariant harmless_columns
+      == @columns.nodes[..position].count(done => problem.for_node(row, done) >= 0)
+
     harmless_columns += Int(problem.node_saving(row, column) >= 0)
 
     // A twin's branch would only mirror the earlier one's.
@@ -133,6 +142,13 @@ pub fn Relaxation.branches(self, problem: Problem, upper: Int) -> List<Branch> {
   if harmless_columns < @rows.nodes.size {
     bound = @bound_after_loss(problem, @assignment.loss_without(at))
     found.push(Branch { choice: Choice { row, column: none }, bound })
+  }
+
+  prove @are_all_branches(problem, at, found)
+  prove every choices: List<Choice> {
+    if @is_solved(problem, choices) { splits(problem, choices, found) }
+  } by {
+    branches_split(self, problem, choices, at, found)
   }
 
   found
@@ -155,6 +171,9 @@ fn Relaxation.most_constrained_row(self, problem: Problem, upper: Int) -> Size {
 }
 
 fn Relaxation.loss(self, at: Size, position: Size) -> Int {
+  claim result
+    == @assignment.row_shares[at] + @assignment.column_shares[position] - @gain(at, position)
+
   @assignment.loss_with(at, position, @gains[at * @columns.nodes.size + position])
 }
 
@@ -287,4 +306,20 @@ pub spec fn Relaxation.is_solved(self, problem: Problem, choices: [Choice]) -> B
   opaque
 
   @has_free_nodes(problem, choices) and @has_gains(problem, choices) and @has_answer()
+}
+
+// Each branch has a true bound, and what's a floor for all of them is one for the choices.
+pub spec fn splits(problem: Problem, choices: [Choice], branches: [Branch]) -> Bool {
+  opaque
+
+  (every branch in branches { branch.is_sound(problem, choices) }) and every least: Int {
+    is_floor(problem, choices, least)
+      or any branch in branches { not is_floor(problem, choices + [branch.choice], least) }
+  }
+}
+
+pub spec fn Branch.is_sound(self, problem: Problem, before: [Choice]) -> Bool {
+  opaque
+
+  are_choices(problem, before + [@choice]) and is_floor(problem, before + [@choice], @bound)
 }
