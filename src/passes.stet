@@ -4,7 +4,7 @@
 // counts the others. When it ends, nothing that it hasn't seen can cost less than the least of
 // those. A best-first search would repeat less, but would fill memory as the budget grew.
 
-import ./choices { Choice }
+import ./choices { Choice, are_choices, is_floor }
 import ./problems { Problem }
 import ./relaxations { Branch, Relaxation }
 
@@ -25,6 +25,8 @@ pub type Pass {
 type Pending { depth: Size, branch: Branch }
 
 pub fn Pass.new(threshold: Int, upper: Int) -> Pass {
+  claim result.is_at_start()
+
   Pass {
     threshold,
     bucket_width: max(upper - threshold, 1).ceil_div(bucket_count),
@@ -34,9 +36,19 @@ pub fn Pass.new(threshold: Int, upper: Int) -> Pass {
 
 // Solves the relaxation for the pass's next branch. A call of `expand` has to follow.
 pub fn Pass.visit(edit self, problem: Problem, edit relaxation: Relaxation) {
+  claim every upper: Int {
+    if (old self).is_ready(problem, upper) {
+      @is_visiting(problem, relaxation, upper) and problem.allows(relaxation.partners)
+    }
+  }
+
   if @pending.pop() is some(next) {
+    proof unfold next.branch.is_sound(problem, @before(next))
     @path.truncate(next.depth)
     @path.push(next.branch.choice)
+    prove if (old self).is_sound(problem) {
+      every each in @pending { @before(each) == (old self).before(each) }
+    }
   }
 
   relaxation.solve(problem, @path)
@@ -48,21 +60,67 @@ pub fn Pass.visit(edit self, problem: Problem, edit relaxation: Relaxation) {
 //
 // If that ends the pass, it begins the next, and returns a bound that no correspondence is under.
 pub fn Pass.expand(edit self, problem: Problem, relaxation: Relaxation, upper: Int) -> Int? {
-  if @admit(relaxation.bound(problem), upper) {
-    start = @pending.size
-    for branch in relaxation.branches(problem, min(upper, @threshold + problem.unit)) {
-      if @admit(branch.bound, upper) { @pending.push(Pending { depth: @path.size, branch }) }
+  spec was_visiting = (old self).is_visiting(problem, relaxation, upper)
+  claim if was_visiting { @is_ready(problem, upper) }
+  claim if was_visiting and result is some(lower) { is_floor(problem, [], lower) }
+
+  @split(problem, relaxation, upper)
+  while @pending.last() is some(next) and next.branch.bound >= upper {
+    invariant if was_visiting { @is_sound(problem) and @misses_nothing(problem, upper) }
+
+    proof if was_visiting {
+      relaxations.below_branch(problem, @before(next), next.branch)
     }
 
-    @pending[start..].sort_by(each => -each.branch.bound)
+    _ = @pending.pop()
   }
 
-  while @pending.last() is some(next) and next.branch.bound >= upper { _ = @pending.pop() }
   if not @pending.is_empty() { return none }
 
   lower = min(@least_deferred, upper)
+  prove if was_visiting { is_floor(problem, [], lower) }
   self = Pass(max(@next_threshold(), lower), upper)
   lower
+}
+
+fn Pass.split(edit self, problem: Problem, relaxation: Relaxation, upper: Int) {
+  claim if (old self).is_visiting(problem, relaxation, upper) {
+    @is_sound(problem) and @misses_nothing(problem, upper)
+  }
+
+  bound = relaxation.bound(problem)
+  proof if relaxation.is_solved(problem, @path) { choices.lower_floor(problem, @path, bound) }
+  if @admit(bound, upper) {
+    branches = relaxation.branches(problem, min(upper, @threshold + problem.unit))
+    proof unfold relaxations.splits(problem, @path, branches)
+    prove every branch in branches {
+      if branch.is_sound(problem, @path) {
+        every least: Int {
+          least > branch.bound or is_floor(problem, @path + [branch.choice], least)
+        }
+      }
+    } by {
+      relaxations.below_branch(problem, @path, branch)
+    }
+
+    @push(branches, upper)
+  }
+}
+
+// Adds the branches that are admitted, so that the most promising is searched first.
+fn Pass.push(edit self, branches: [Branch], upper: Int) {
+  claim @least_deferred <= old @least_deferred, (old @pending).is_prefix_of(@pending)
+  claim @are_admitted(@pending[old @pending.size..], branches, upper)
+
+  start = @pending.size
+  for at, branch in branches {
+    invariant @least_deferred <= old @least_deferred, (old @pending).is_prefix_of(@pending)
+    invariant @are_admitted(@pending[start..], branches[..at], upper)
+
+    if @admit(branch.bound, upper) { @pending.push(Pending { depth: @path.size, branch }) }
+  }
+
+  @pending[start..].sort_by(each => -each.branch.bound)
 }
 
 // Says whether a branch is searched in this pass, and counts it if it's left for a later one.
@@ -84,4 +142,51 @@ fn Pass.next_threshold(self) -> Int {
   }
 
   threshold
+}
+
+pub spec fn Pass.is_at_start(self) -> Bool { @pending.is_empty() and @path.is_empty() }
+
+// What's true between steps.
+pub spec fn Pass.is_ready(self, problem: Problem, upper: Int) -> Bool {
+  @is_at_start()
+    or not @pending.is_empty() and @is_sound(problem) and @misses_nothing(problem, upper)
+}
+
+// What's true between `visit` and `expand`, when the path counts as one more pending branch.
+pub spec fn Pass.is_visiting(self, problem: Problem, relaxation: Relaxation, upper: Int) -> Bool {
+  relaxation.is_solved(problem, @path) and @is_sound(problem) and every least: Int {
+    @accounts_for(problem, upper, least) or not is_floor(problem, @path, least)
+  }
+}
+
+spec fn Pass.misses_nothing(self, problem: Problem, upper: Int) -> Bool {
+  every least: Int { @accounts_for(problem, upper, least) }
+}
+
+// If some correspondence costs less than this, and it's too cheap to be among the branches that
+// were beaten or deferred, then a pending branch has one that does.
+spec fn Pass.accounts_for(self, problem: Problem, upper: Int, least: Int) -> Bool {
+  is_floor(problem, [], least) or least > min(@least_deferred, upper) or any each in @pending {
+    not is_floor(problem, @before(each) + [each.branch.choice], least)
+  }
+}
+
+// Each pending branch has a true bound, and the path to it is kept until it's visited.
+spec fn Pass.is_sound(self, problem: Problem) -> Bool {
+  (every each in @pending {
+    each.depth <= @path.size and each.branch.is_sound(problem, @before(each))
+  })
+    and every later in 0..@pending.size {
+      every earlier in 0..later { @pending[earlier].depth <= @pending[later].depth }
+    }
+}
+
+spec fn Pass.before(self, each: Pending) -> [Choice] { @path[..min(each.depth, @path.size)] }
+
+// What's added is all of the branches, but for those that are beaten or deferred.
+spec fn Pass.are_admitted(self, added: [Pending], branches: [Branch], upper: Int) -> Bool {
+  (every each in added { each.depth == @path.size and branches.has(each.branch) })
+    and every branch in branches {
+      branch.bound >= min(@least_deferred, upper) or any each in added { each.branch == branch }
+    }
 }

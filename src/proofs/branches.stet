@@ -206,3 +206,13 @@ proof fn takes_a_spare_column(
     pigeonhole(harmless, column => partners.find(column) else row, relaxation.rows.nodes)
   }
 }
+
+pub proof fn below_branch(problem: Problem, before: [Choice], branch: Branch) {
+  require branch.is_sound(problem, before)
+  claim every least: Int {
+    least > branch.bound or is_floor(problem, before + [branch.choice], least)
+  }
+
+  unfold branch.is_sound(problem, before)
+  choosing.lower_floor(problem, before + [branch.choice], branch.bound)
+}

@@ -96,3 +96,8 @@ pub proof fn is_above_floor(problem: Problem, choices: [Choice], least: Int, par
   require is_floor(problem, choices, least), completes(problem, choices, partners)
   claim problem.price(partners) >= least
 }
+
+pub proof fn lower_floor(problem: Problem, choices: [Choice], least: Int) {
+  require is_floor(problem, choices, least)
+  claim every lower: Int { lower > least or is_floor(problem, choices, lower) }
+}
