@@ -3,6 +3,7 @@
 // the smallest graphs it spends its budget near the top of its tree.
 
 import random { Rng }
+import ./correspondences { are_inverse, inverse }
 import ./problems { Problem }
 
 // These were tuned on random molecules and dense graphs. Temperatures are in units of `Walk.scale`.
@@ -26,11 +27,20 @@ pub fn Walk.new() -> Walk { Walk {} }
 
 // Tries about one move for each pair of a row and a column.
 pub fn Walk.step(edit self, problem: Problem, best: [Size?]) {
+  spec is_sound = (old self).suits(problem) and problem.allows(best)
+  claim if is_sound { @suits(problem) and problem.allows(@partners) }
+
   if @steps_left == 0 { @start_round(problem, best) }
   @steps_left -= 1
   temperature = @scale * (cold + (hot - cold) * F64(@steps_left) / F64(@round_steps))
   for _ in 0..problem.columns.size {
-    for row in 0..problem.rows.size { @try_move(problem, row, @propose(problem, row), temperature) }
+    invariant if is_sound { @is_under_way(problem) }
+
+    for row in 0..problem.rows.size {
+      invariant if is_sound { @is_under_way(problem) }
+
+      @try_move(problem, row, @propose(problem, row), temperature)
+    }
   }
 }
 
@@ -39,7 +49,7 @@ fn Walk.start_round(edit self, problem: Problem, best: [Size?]) {
   @steps_left = @round_steps
   @scale = typical_swing(problem)
   @partners = best
-  @owners = List.filled_by(problem.columns.size, column => best.find(column))
+  @owners = inverse(best, problem.columns.size)
 }
 
 // Roughly how much a move changes the cost: a link's saving, times the root of a node's links.
@@ -72,6 +82,8 @@ fn Walk.propose(edit self, problem: Problem, row: Size) -> Size? {
 
 // Gives a row the target, and gives the target's row the column that this frees.
 fn Walk.try_move(edit self, problem: Problem, row: Size, target: Size?, temperature: F64) {
+  claim if (old self).is_under_way(problem) { @is_under_way(problem) }
+
   source = @partners[row]
   if source == target { return }
   displaced = if target is some(column) { @owners[column] } else { none }
@@ -105,4 +117,14 @@ fn Walk.saving(self, problem: Problem, row: Size, partner: Size?) -> Int {
   }
 
   total
+}
+
+pub spec fn Walk.suits(self, problem: Problem) -> Bool {
+  @steps_left == 0 or @is_under_way(problem)
+}
+
+spec fn Walk.is_under_way(self, problem: Problem) -> Bool {
+  @partners.size == problem.rows.size
+    and @owners.size == problem.columns.size
+    and are_inverse(@partners, @owners)
 }
