@@ -35,6 +35,14 @@ pub spec fn are_inverse(there: [Size?], back: [Size?]) -> Bool {
     }
 }
 
+// `inverse` for lemmas, which can't suppose that code returns.
+pub spec fn inverse_of(partners: [Size?], other_size: Size) -> List<Size?> {
+  require is_correspondence(partners, partners.size, other_size), partners.size <= 1 << 48
+  claim result.size == other_size and are_inverse(partners, result)
+
+  range_list(0, other_size).map(other => partners.find(other))
+}
+
 // A sum over the matched nodes is the same from either side.
 pub proof fn sum_by_partners(
   partners: [Size?],

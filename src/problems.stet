@@ -8,7 +8,7 @@
 
 part proofs/problems
 
-import ./correspondences { are_inverse, inverse, is_correspondence, partner_of }
+import ./correspondences { are_inverse, inverse, inverse_of, is_correspondence, partner_of }
 import ./costs { Costs }
 import ./distances { Pair }
 import ./graphs { Graph }

@@ -2,6 +2,8 @@
 // collection can afford a search for each of its graphs.
 
 import ./bounds { Bounds }
+import ./choices { is_floor }
+import ./distances { Pair }
 import ./passes { Pass }
 import ./problems { Problem }
 import ./relaxations { Relaxation }
@@ -24,6 +26,8 @@ pub type Search {
 
 // Starts from the assignment of all the nodes' neighborhoods.
 pub fn Search.new(problem: Problem, edit relaxation: Relaxation) -> Search {
+  claim result.is_right_for(problem) and result.steps == 0
+
   relaxation.solve(problem, [])
   best = relaxation.partners
   first = Bounds { lower: relaxation.bound(problem), upper: problem.cost(best) }
@@ -33,6 +37,7 @@ pub fn Search.new(problem: Problem, edit relaxation: Relaxation) -> Search {
 // Spends one unit of budget.
 pub fn Search.step(edit self, problem: Problem, edit relaxation: Relaxation) {
   claim @bounds.is_within(old @bounds) and @steps == old @steps + 1
+  claim if (old self).is_right_for(problem) { @is_right_for(problem) }
 
   is_idle = @steps > least_patience + 8 * @improved_at
   period = if is_idle { idle_walk_period } else { eager_walk_period }
@@ -60,4 +65,30 @@ fn Search.offer(edit self, problem: Problem, partners: [Size?]) {
   @bounds = Bounds { ..@bounds, upper: cost }
   @best = partners
   @improved_at = @steps
+}
+
+// The bounds are true of this problem, and the search can carry on with it.
+pub spec fn Search.is_right_for(self, problem: Problem) -> Bool {
+  opaque
+
+  is_floor(problem, [], @bounds.lower)
+    and problem.allows(@best)
+    and problem.price(@best) == @bounds.upper
+    and @pass.is_ready(problem, @bounds.upper)
+    and @walk.suits(problem)
+}
+
+// Bounds that are true of the tables are true of the graphs.
+pub proof fn bounds_are_true(search: Search, problem: Problem, pair: Pair) {
+  require problem.is_for(pair.first, pair.second, pair.costs), search.is_right_for(problem)
+  claim pair.has_bounds(search.bounds)
+
+  unfold search.is_right_for(problem)
+  problems.each_price_is_a_cost(problem, pair, search.best)
+  prove every restated: List<Size?> {
+    if pair.allows(restated) { pair.cost(restated) >= search.bounds.lower }
+  } by {
+    problems.each_cost_is_a_price(problem, pair, restated)
+    unfold is_floor(problem, [], search.bounds.lower)
+  }
 }

@@ -282,3 +282,31 @@ proof fn flipped_row_agrees(
     )
   }
 }
+
+pub proof fn each_price_is_a_cost(problem: Problem, pair: Pair, partners: [Size?]) {
+  require problem.is_for(pair.first, pair.second, pair.costs), problem.allows(partners)
+  claim pair.can_cost(problem.price(partners))
+
+  sizes_agree(problem, pair)
+  price_is_cost(
+    problem,
+    pair,
+    partners,
+    if problem.is_flipped { inverse_of(partners, problem.columns.size) } else { partners },
+  )
+}
+
+pub proof fn each_cost_is_a_price(problem: Problem, pair: Pair, restated: [Size?]) {
+  require problem.is_for(pair.first, pair.second, pair.costs), pair.allows(restated)
+  claim any partners: List<Size?> {
+    problem.allows(partners) and problem.price(partners) == pair.cost(restated)
+  }
+
+  sizes_agree(problem, pair)
+  price_is_cost(
+    problem,
+    pair,
+    if problem.is_flipped { inverse_of(restated, problem.rows.size) } else { restated },
+    restated,
+  )
+}
