@@ -10,6 +10,9 @@ import ./src/costs as pricing
 import ./src/edits
 import ./src/graphs
 import ./src/rankings
+import ./src/distances
+
+pub type Pair = distances.Pair
 
 pub type Direction = graphs.Direction
 pub type Graph = graphs.Graph

@@ -3,6 +3,7 @@
 import ./alignments { Alignment }
 import ./bounds { Bounds }
 import ./costs { Costs }
+import ./distances { Pair }
 import ./graphs { Graph }
 import ./problems { Problem }
 import ./relaxations { Relaxation }
@@ -23,9 +24,15 @@ pub type Comparison {
   search: Search,
   relaxation: Relaxation,
 }
+  claim @problem.is_for(@first, @second, @costs) and @search.is_right_for(@problem)
 
 pub fn start(take first: Graph, take second: Graph, take costs: Costs) -> Comparison
     fails MixedDirections {
+  claim fails == (first.direction != second.direction)
+  claim if succeeds {
+    identical(result.pair(), Pair { first, second, costs }) and result.steps() == 0
+  }
+
   if first.direction != second.direction { fail MixedDirections {} }
   problem = Problem(first, second, costs)
   var relaxation = Relaxation()
@@ -40,17 +47,26 @@ pub fn resume(
   take costs: Costs,
   take search: Search,
 ) -> Comparison {
+  proved require first.direction == second.direction,
+    search.is_right_for(Problem(first, second, costs))
+
   problem = Problem(first, second, costs)
   Comparison { first, second, costs, problem, search, relaxation: Relaxation() }
 }
 
-pub fn Comparison.bounds(self) -> Bounds { @search.bounds }
+pub fn Comparison.bounds(self) -> Bounds {
+  // No correspondence costs less than the lower bound, and one costs exactly the upper bound.
+  claim @pair().has_bounds(result) by { searches.bounds_are_true(@search, @problem, @pair()) }
+
+  @search.bounds
+}
 
 // Searches for up to `budget` more steps, and returns how many it took, which is fewer only if the
 // distance is now exact.
 pub fn Comparison.refine(edit self, budget: Size) -> Size {
+  claim identical(@pair(), (old self).pair())
   claim @bounds().is_within((old self).bounds())
-  claim result == @search.steps - old @search.steps and result <= budget
+  claim result == @steps() - (old self).steps() and result <= budget
   claim result == budget or @bounds().is_exact()
   claim if (old self).bounds().is_exact() { result == 0 }
 
@@ -74,3 +90,8 @@ pub fn Comparison.alignment(self) -> Alignment {
   if found.cost(@costs) != @bounds().upper { panic("the edits don't cost the upper bound") }
   found
 }
+
+pub spec fn Comparison.pair(self) -> Pair { Pair { first: @first, second: @second, costs: @costs } }
+
+// How much budget has been spent in all.
+pub spec fn Comparison.steps(self) -> Int { @search.steps }

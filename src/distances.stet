@@ -13,6 +13,8 @@ pub spec data Pair { first: Graph, second: Graph, costs: Costs }
 
 // No correspondence costs less than the lower bound, and one costs exactly the upper bound.
 pub spec fn Pair.has_bounds(self, known: Bounds) -> Bool {
+  opaque
+
   @costs_at_least(known.lower) and @can_cost(known.upper)
 }
 

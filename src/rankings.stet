@@ -3,6 +3,7 @@
 import ./bounds { Bounds }
 import ./comparisons { Comparison, MixedDirections }
 import ./costs { Costs }
+import ./distances { Pair }
 import ./graphs { Graph }
 import ./problems { Problem }
 import ./relaxations { Relaxation }
@@ -29,6 +30,14 @@ pub type Ranking {
   claim @searches.size == @collection.size and @standings.bounds.size == @collection.size
   claim every index, search in @searches { search.bounds == @standings.bounds[index] }
   claim if @turn is some(turn) { not @standings.is_ruled_out(turn.index) }
+  claim every graph in @collection { graph.direction == @query.direction }
+  claim every index, search in @searches {
+    search.is_right_for(Problem(@query, @collection[index], @costs))
+  }
+  claim if @turn is some(turn) { @has_problem(turn.index, turn.problem) }
+  claim every index, search in @searches {
+    Pair { first: @query, second: @collection[index], costs: @costs }.has_bounds(search.bounds)
+  }
 
 // Only the graph that's being refined has its tables in memory.
 type Turn { index: Size, problem: Problem, steps_left: Size } where steps_left > 0
@@ -44,8 +53,20 @@ pub fn start(
   if collection.any(graph => graph.direction != query.direction) { fail MixedDirections {} }
 
   var relaxation = Relaxation(), all = List<Search>()
-  for graph in collection {
-    all.push(Search(Problem(query, graph, costs), edit relaxation))
+  for done, graph in collection {
+    invariant all.size == done
+    invariant every index, search in all {
+      search.steps == 0 and search.is_right_for(Problem(query, collection[index], costs))
+    }
+
+    invariant every index, search in all {
+      Pair { first: query, second: collection[index], costs }.has_bounds(search.bounds)
+    }
+
+    problem = Problem(query, graph, costs)
+    search = Search(problem, edit relaxation)
+    proof searches.bounds_are_true(search, problem, Pair { first: query, second: graph, costs })
+    all.push(search)
   }
 
   // The likeliest graphs go first, since their upper bounds rule others out.
@@ -69,6 +90,7 @@ pub fn Ranking.is_exact(self) -> Bool { @standings.is_exact() }
 
 pub fn Ranking.bounds(self, index: Size) -> Bounds {
   require index < @collection.size
+  claim @pair(index).has_bounds(result)
 
   @standings.bounds[index]
 }
@@ -101,6 +123,7 @@ pub fn Ranking.refine(edit self, budget: Size) -> Size {
 
 fn Ranking.next_turn(edit self) -> Turn? {
   claim if result is some(turn) { not @standings.is_ruled_out(turn.index) }
+  claim if result is some(turn) { @has_problem(turn.index, turn.problem) }
 
   while @waiting.pop_front() is some(index) {
     if @standings.is_in_doubt(index) {
@@ -118,6 +141,7 @@ fn Ranking.next_turn(edit self) -> Turn? {
 // Refines one graph until it's no longer in doubt, or its turn or the budget runs out.
 fn Ranking.take_turn(edit self, take turn: Turn, budget: Size) -> Size {
   proved require budget > 0, @turn is none, not @standings.is_ruled_out(turn.index)
+  proved require @has_problem(turn.index, turn.problem)
   claim @is_tighter_than(old self)
   claim result == @steps() - (old self).steps() and 0 < result <= budget
 
@@ -144,9 +168,11 @@ fn Ranking.take_turn(edit self, take turn: Turn, budget: Size) -> Size {
 // This is the only place where a ranking spends its budget.
 fn Ranking.step(edit self, index: Size, problem: Problem) {
   proved require @turn is none, not @standings.is_ruled_out(index)
+  proved require @has_problem(index, problem)
   claim @is_tighter_than(old self) and @steps() == (old self).steps() + 1
 
   @searches[index].step(problem, edit @relaxation)
+  proof searches.bounds_are_true(@searches[index], problem, (old self).pair(index))
   if @searches[index].bounds != @standings.bounds[index] {
     @standings.tighten(index, @searches[index].bounds)
   }
@@ -160,4 +186,18 @@ pub spec fn Ranking.is_tighter_than(self, before: Ranking) -> Bool {
   @collection.size == before.collection.size
     and @standings.leaders.size == before.standings.leaders.size
     and every index in 0..@collection.size { @bounds(index).is_within(before.bounds(index)) }
+}
+
+pub spec fn Ranking.pair(self, index: Int) -> Pair {
+  require 0 <= index < @collection.size
+
+  Pair { first: @query, second: @collection[index], costs: @costs }
+}
+
+// These are the tables for the graph at this index.
+spec fn Ranking.has_problem(self, index: Int, problem: Problem) -> Bool {
+  @collection.get(index) is some(graph)
+    and graph.direction == @query.direction
+    and problem.is_for(@query, graph, @costs)
+    and identical(problem, Problem(@query, graph, @costs))
 }
