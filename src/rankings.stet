@@ -23,13 +23,16 @@ pub type Ranking {
   pub readonly costs: Costs,
   searches: List<Search>,
   standings: Standings,
-  waiting: Deque<Size>,  // Every graph that's in doubt is here or has the turn.
+  waiting: Deque<Size>,  // The graph whose turn it is stays at the front.
   turn: Turn? = none,
   relaxation: Relaxation,
 }
   claim @searches.size == @collection.size and @standings.bounds.size == @collection.size
   claim every index, search in @searches { search.bounds == @standings.bounds[index] }
-  claim if @turn is some(turn) { not @standings.is_ruled_out(turn.index) }
+  claim every index in 0..@collection.size {
+    not @standings.doubts(index) or @waiting.items().has(index)
+  }
+  claim if @turn is some(turn) { has_turn(@standings, @waiting, turn.index) }
   claim every graph in @collection { graph.direction == @query.direction }
   claim every index, search in @searches {
     search.is_right_for(Problem(@query, @collection[index], @costs))
@@ -69,13 +72,25 @@ pub fn start(
     all.push(search)
   }
 
-  // The likeliest graphs go first, since their upper bounds rule others out.
-  var order = List.filled_by(all.size, index => Size(index)), waiting = Deque<Size>()
-  order.sort_by_int(index => all[index].bounds.lower)
-  for index in order { waiting.push_back(index) }
-
   table = Standings(all.map(search => search.bounds), count)
+  waiting = first_queue(table.bounds)
   Ranking { query, collection, costs, searches: all, standings: table, waiting, relaxation }
+}
+
+// The likeliest graphs go first, since their upper bounds rule others out.
+fn first_queue(all: [Bounds]) -> Deque<Size> {
+  claim every index in 0..all.size { result.items().has(index) }
+
+  var order = List.filled_by(all.size, index => Size(index)), waiting = Deque<Size>()
+  prove every index in 0..all.size { order.has(index) } by { prove order[index] == index }
+  order.sort_by_int(index => all[index].lower)
+  for at, index in order {
+    invariant waiting.items() == order[..at]
+
+    waiting.push_back(index)
+  }
+
+  waiting
 }
 
 // The graphs with the least upper bounds, nearest first. They're only a best guess unless
@@ -108,11 +123,19 @@ pub fn Ranking.comparison(self, index: Size) -> Comparison {
 pub fn Ranking.refine(edit self, budget: Size) -> Size {
   claim @is_tighter_than(old self)
   claim result == @steps() - (old self).steps() and result <= budget
+  claim result == budget or @is_exact()
+  claim if (old self).is_exact() { result == 0 }
   claim terminates
 
+  proof standings.exact_unless_in_doubt(@standings)
   var spent: Size = 0
   while spent < budget {
     decreases budget - spent
+    invariant if spent == 0 {
+      identical(@standings, old @standings)
+    } else {
+      not (old self).is_exact()
+    }
 
     turn = @turn.take() else { @next_turn() else break }
     spent += @take_turn(turn, budget - spent)
@@ -122,10 +145,12 @@ pub fn Ranking.refine(edit self, budget: Size) -> Size {
 }
 
 fn Ranking.next_turn(edit self) -> Turn? {
-  claim if result is some(turn) { not @standings.is_ruled_out(turn.index) }
+  claim if result is some(turn) { has_turn(@standings, @waiting, turn.index) } else { @is_exact() }
   claim if result is some(turn) { @has_problem(turn.index, turn.problem) }
 
-  while @waiting.pop_front() is some(index) {
+  while @waiting.first() is some(index) {
+    decreases @waiting.size
+
     if @standings.is_in_doubt(index) {
       return Turn {
         index,
@@ -133,14 +158,17 @@ fn Ranking.next_turn(edit self) -> Turn? {
         steps_left: turn_steps,
       }
     }
+
+    _ = @waiting.pop_front()
   }
 
+  proof standings.exact_unless_in_doubt(@standings)
   none
 }
 
 // Refines one graph until it's no longer in doubt, or its turn or the budget runs out.
 fn Ranking.take_turn(edit self, take turn: Turn, budget: Size) -> Size {
-  proved require budget > 0, @turn is none, not @standings.is_ruled_out(turn.index)
+  proved require budget > 0, @turn is none, has_turn(@standings, @waiting, turn.index)
   proved require @has_problem(turn.index, turn.problem)
   claim @is_tighter_than(old self)
   claim result == @steps() - (old self).steps() and 0 < result <= budget
@@ -148,14 +176,18 @@ fn Ranking.take_turn(edit self, take turn: Turn, budget: Size) -> Size {
   index = turn.index
   steps = min(budget, turn.steps_left)
   for step in 0..steps {
-    invariant not @standings.is_ruled_out(index)
+    invariant has_turn(@standings, @waiting, index)
 
     before = @standings.bounds[index]
     @step(index, turn.problem)
-    if @standings.bounds[index] != before and not @standings.is_in_doubt(index) { return step + 1 }
+    if @standings.bounds[index] != before and not @standings.is_in_doubt(index) {
+      _ = @waiting.pop_front()
+      return step + 1
+    }
   }
 
   if steps == turn.steps_left {
+    _ = @waiting.pop_front()
     @waiting.push_back(index)
   } else {
     turn.steps_left -= steps
@@ -167,7 +199,7 @@ fn Ranking.take_turn(edit self, take turn: Turn, budget: Size) -> Size {
 
 // This is the only place where a ranking spends its budget.
 fn Ranking.step(edit self, index: Size, problem: Problem) {
-  proved require @turn is none, not @standings.is_ruled_out(index)
+  proved require @turn is none, has_turn(@standings, @waiting, index)
   proved require @has_problem(index, problem)
   claim @is_tighter_than(old self) and @steps() == (old self).steps() + 1
 
@@ -200,4 +232,8 @@ spec fn Ranking.has_problem(self, index: Int, problem: Problem) -> Bool {
     and graph.direction == @query.direction
     and problem.is_for(@query, graph, @costs)
     and identical(problem, Problem(@query, graph, @costs))
+}
+
+spec fn has_turn(table: Standings, waiting: Deque<Size>, index: Size) -> Bool {
+  waiting.items().first() == index and table.doubts(index) and not table.is_ruled_out(index)
 }

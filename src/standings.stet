@@ -30,6 +30,15 @@ pub fn Standings.new(take all: List<Bounds>, count: Size) -> Standings {
 pub fn Standings.tighten(edit self, index: Size, tighter: Bounds) {
   require index < @bounds.size, tighter.is_within(@bounds[index])
   claim @bounds == (old @bounds).with_item_at(index, tighter) and @leaders.size == old @leaders.size
+  claim if @leaders.last() is some(last) and (old @leaders).last() is some(was) {
+    (@bounds[last].upper, last) <= ((old @bounds)[was].upper, was)
+  }
+
+  claim every other in 0..@bounds.size {
+    if @doubts(other) { (old self).doubts(other) }
+  } by {
+    doubt_never_returns(old self, self, other)
+  }
 
   @bounds[index] = tighter
   position = @leaders.find_where(leader => not leads(@bounds, leader, index)) else return
@@ -64,6 +73,7 @@ pub fn Standings.is_exact(self) -> Bool {
 pub fn Standings.is_in_doubt(self, index: Size) -> Bool {
   require index < @bounds.size
   claim if result { not @is_ruled_out(index) }
+  claim result == @doubts(index)
 
   last = @leaders.last() else return false
   if @bounds[index].is_exact() or is_surely_nearer(@bounds, last, index) { return false }
@@ -91,6 +101,50 @@ fn is_surely_nearer(all: [Bounds], a: Size, b: Size) -> Bool {
 // Whether the bounds prove that as many graphs as were asked for are nearer than this one.
 pub spec fn Standings.is_ruled_out(self, index: Int) -> Bool {
   0 <= index < @bounds.size and count_nearer(@bounds, index, @bounds.size) >= @leaders.size
+}
+
+// The graph isn't surely behind the last leader, and its bounds are open and overlap another's.
+pub spec fn Standings.doubts(self, index: Int) -> Bool {
+  opaque
+
+  last = @leaders.last() else return false
+  0 <= index < @bounds.size
+    and not @bounds[index].is_exact()
+    and not is_surely_nearer(@bounds, last, index)
+    and any other in 0..@bounds.size {
+      other != index
+        and not is_surely_nearer(@bounds, index, other)
+        and not is_surely_nearer(@bounds, other, index)
+    }
+}
+
+proof fn doubt_never_returns(before: Standings, after: Standings, index: Int) {
+  require after.bounds.size == before.bounds.size, after.leaders.size == before.leaders.size
+  require every at, known in after.bounds { known.is_within(before.bounds[at]) }
+  require if after.leaders.last() is some(last) and before.leaders.last() is some(was) {
+    (after.bounds[last].upper, last) <= (before.bounds[was].upper, was)
+  }
+
+  claim if after.doubts(index) { before.doubts(index) }
+}
+
+pub proof fn exact_unless_in_doubt(table: Standings) {
+  claim table.is_exact() == every index in 0..table.bounds.size { not table.doubts(index) }
+
+  prove every at, leader in table.leaders {
+    every other in 0..table.bounds.size {
+      table.leaders[..=at].has(other)
+        or is_surely_nearer(table.bounds, leader, other)
+        or table.doubts(other)
+    }
+  } by {
+    prove table.leaders[..=at].has(other) or leads(table.bounds, leader, other)
+    unfold table.doubts(other)
+  }
+
+  prove every index in 0..table.bounds.size { not (table.is_exact() and table.doubts(index)) } by {
+    unfold table.doubts(index)
+  }
 }
 
 // How many of the graphs before `end` are surely nearer than this one.
