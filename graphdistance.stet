@@ -7,12 +7,10 @@ import ./src/alignments
 import ./src/bounds
 import ./src/comparisons
 import ./src/costs as pricing
+import ./src/distances
 import ./src/edits
 import ./src/graphs
 import ./src/rankings
-import ./src/distances
-
-pub type Pair = distances.Pair
 
 pub type Direction = graphs.Direction
 pub type Graph = graphs.Graph
@@ -33,10 +31,24 @@ pub type MixedDirections = comparisons.MixedDirections
 pub type Match = rankings.Match
 pub type Ranking = rankings.Ranking
 
+// Two graphs and their costs, for claims about their distance.
+pub type Pair = distances.Pair
+
 // Bounds the cost of turning `first` into `second`, with up to `budget` steps of search after the
 // first assignment. `refine` carries on from there.
 pub fn compare(take first: Graph, take second: Graph, take costs: Costs, budget: Size) -> Comparison
     fails MixedDirections {
+  claim fails == (first.direction != second.direction)
+
+  // It's about the caller's graphs and costs, and its bounds are true of them.
+  claim if succeeds { identical(result.pair(), Pair { first, second, costs }) }
+  claim if succeeds { Pair { first, second, costs }.has_bounds(result.bounds()) }
+
+  // It spends all of the budget unless the distance is exact, and never more.
+  claim if succeeds {
+    result.steps() == budget or result.steps() < budget and result.bounds().is_exact()
+  }
+
   var comparison = comparisons.start(first, second, costs)
   _ = comparison.refine(budget)
   comparison
@@ -52,6 +64,23 @@ pub fn rank(
   count: Size,
   budget: Size,
 ) -> Ranking fails MixedDirections {
+  claim fails == any graph in collection { graph.direction != query.direction }
+
+  // It's about the caller's graphs and costs, and each graph's bounds are true of it.
+  claim if succeeds { result.is_about(query, collection, costs) }
+  claim if succeeds {
+    every index, graph in collection {
+      Pair { first: query, second: graph, costs }.has_bounds(result.bounds(index))
+    }
+  }
+
+  claim if succeeds { result.nearest().size == min(count, collection.size) }
+
+  // It spends all of the budget unless the ranking is exact, and never more.
+  claim if succeeds {
+    result.steps() == budget or result.steps() < budget and result.is_exact()
+  }
+
   var ranking = rankings.start(query, collection, costs, count)
   _ = ranking.refine(budget)
   ranking

@@ -1,6 +1,33 @@
 // Laws that are stated through the package's public calls. Users can't import this file.
 
-import ./graphdistance { Ranking }
+import ./graphdistance { Comparison, Ranking }
+
+// A distance that's called exact is the least that any correspondence costs.
+pub proof fn an_exact_distance_is_right(comparison: Comparison) {
+  require comparison.bounds().is_exact()
+  claim comparison.pair().has_distance(comparison.bounds().upper)
+}
+
+// In an exact ranking, each graph that's listed is truly nearer than every graph that isn't listed
+// before it, or ties and has a lower index.
+pub proof fn an_exact_ranking_goes_by_true_distances(
+  ranking: Ranking,
+  place: Size,
+  other: Size,
+  near: Int,
+  far: Int,
+) {
+  require ranking.is_exact(), place < ranking.nearest().size, other < ranking.collection.size
+  require every found in ranking.nearest()[..=place] { found.index != other }
+
+  spec listed = ranking.nearest()[place].index
+
+  require ranking.pair(listed).has_distance(near), ranking.pair(other).has_distance(far)
+
+  claim near < far or near == far and listed < other
+
+  prove near <= ranking.bounds(listed).upper and ranking.bounds(other).lower <= far
+}
 
 // An exact ranking can't mislead. Whatever the distances really are within their bounds, each graph
 // that's listed is nearer than every graph that isn't listed before it, or ties and has a lower

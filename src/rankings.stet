@@ -51,6 +51,11 @@ pub fn start(
   take costs: Costs,
   count: Size,
 ) -> Ranking fails MixedDirections {
+  claim fails == any graph in collection { graph.direction != query.direction }
+  claim if succeeds {
+    result.is_about(query, collection, costs) and result.steps() == 0
+  }
+
   claim if succeeds { result.nearest().size == min(count, old collection.size) }
 
   if collection.any(graph => graph.direction != query.direction) { fail MixedDirections {} }
@@ -96,6 +101,21 @@ fn first_queue(all: [Bounds]) -> Deque<Size> {
 // The graphs with the least upper bounds, nearest first. They're only a best guess unless
 // `is_exact`.
 pub fn Ranking.nearest(self) -> List<Match> {
+  claim every found in result {
+    found.index < @collection.size
+      and found.bounds == @bounds(found.index)
+      and @pair(found.index).has_bounds(found.bounds)
+  }
+
+  // Each one has the least upper bound of the graphs that aren't listed before it.
+  claim result.all_distinct(found => found.index)
+  claim every place, found in result {
+    every other in 0..@collection.size {
+      (found.bounds.upper, found.index) <= (@bounds(other).upper, other)
+        or any earlier in 0..place { result[earlier].index == other }
+    }
+  }
+
   @standings.leaders.map(index => Match { index, bounds: @bounds(index) })
 }
 
@@ -114,6 +134,7 @@ pub fn Ranking.bounds(self, index: Size) -> Bounds {
 // further.
 pub fn Ranking.comparison(self, index: Size) -> Comparison {
   require index < @collection.size
+  claim identical(result.pair(), @pair(index)) and result.bounds() == @bounds(index)
 
   comparisons.resume(@query, @collection[index], @costs, @searches[index])
 }
@@ -213,11 +234,15 @@ fn Ranking.step(edit self, index: Size, problem: Problem) {
 // How much budget has been spent in all.
 pub spec fn Ranking.steps(self) -> Int { @searches.sum(search => search.steps) }
 
-// No graph's bounds are looser, and as many graphs are listed.
+// It's about the same graphs, no graph's bounds are looser, and as many are listed.
 pub spec fn Ranking.is_tighter_than(self, before: Ranking) -> Bool {
-  @collection.size == before.collection.size
+  @is_about(before.query, before.collection, before.costs)
     and @standings.leaders.size == before.standings.leaders.size
     and every index in 0..@collection.size { @bounds(index).is_within(before.bounds(index)) }
+}
+
+pub spec fn Ranking.is_about(self, query: Graph, collection: [Graph], costs: Costs) -> Bool {
+  identical(@query, query) and identical(@collection, collection) and identical(@costs, costs)
 }
 
 pub spec fn Ranking.pair(self, index: Int) -> Pair {
