@@ -11,6 +11,7 @@ import ./src/distances
 import ./src/edits
 import ./src/graphs
 import ./src/rankings
+import ./src/replays
 
 pub type Direction = graphs.Direction
 pub type Graph = graphs.Graph
@@ -89,5 +90,8 @@ pub fn rank(
 // Returns the edited graph. Its nodes keep their order, and are renumbered to close the gaps that
 // removed nodes leave.
 pub fn apply(graph: Graph, changes: [Edit]) -> Graph fails InvalidEdit {
+  claim succeeds == replays.replay(graph, changes).did_all_fit
+  claim if succeeds { replays.replay(graph, changes).closes_up_to(result) }
+
   edits.apply(graph, changes)
 }

@@ -2,6 +2,7 @@
 
 import ./costs { Cost, Costs }
 import ./graphs { Ends, Graph }
+import ./replays { Replay, replay, without_gaps }
 
 // All through a list of edits, nodes keep the numbers that they had at its start, and each node
 // that's added takes the next number. A node can only be removed once its edges have been.
@@ -48,6 +49,9 @@ pub InvalidEdit is Shown {
 // Returns the edited graph. Its nodes keep their order, and are renumbered to close the gaps that
 // removed nodes leave.
 pub fn apply(graph: Graph, edits: [Edit]) -> Graph fails InvalidEdit {
+  claim succeeds == replay(graph, edits).did_all_fit
+  claim if succeeds { replay(graph, edits).closes_up_to(result) }
+
   var draft = Draft {
     direction: graph.direction,
     nodes: graph.nodes.map(label => some(label)),
@@ -55,6 +59,10 @@ pub fn apply(graph: Graph, edits: [Edit]) -> Graph fails InvalidEdit {
   }
 
   for position, change in edits {
+    invariant identical(draft.as_replay(), replay(graph, edits[..position]))
+
+    prove identical(replay(graph, edits[..=position]), draft.as_replay().after(change))
+    proof one_misfit_is_enough(graph, edits, position + 1)
     if not draft.fits(change) { fail InvalidEdit { position } }
     draft.make(change)
   }
@@ -66,6 +74,8 @@ pub fn apply(graph: Graph, edits: [Edit]) -> Graph fails InvalidEdit {
 type Draft { direction: graphs.Direction, nodes: List<Text?>, edges: Map<Ends, Text> }
 
 fn Draft.fits(self, change: Edit) -> Bool {
+  claim result == @as_replay().fits(change)
+
   match change {
     :add_node(node, _) => node == @nodes.size
     :remove_node(node, label) => @label(node) == label and not @has_edges_at(node)
@@ -77,6 +87,9 @@ fn Draft.fits(self, change: Edit) -> Bool {
 }
 
 fn Draft.make(edit self, change: Edit) {
+  proved require @as_replay().fits(change)
+  claim identical(@as_replay(), (old self).as_replay().after(change))
+
   match change {
     :add_node(_, label) => @nodes.push(label)
     :remove_node(node, _) => @nodes[node] = none
@@ -99,8 +112,13 @@ fn Draft.has_edges_at(self, node: Size) -> Bool {
 }
 
 fn Draft.renumbered(self) -> Graph {
+  claim @as_replay().closes_up_to(result)
+
   var labels = List<Str>(), numbers = List<Size>()
-  for slot in @nodes {
+  for node, slot in @nodes {
+    invariant labels == without_gaps(@nodes, node), numbers.size == node
+    invariant every done, number in numbers { number == without_gaps(@nodes, done).size }
+
     numbers.push(labels.size)
     if slot is some(label) { labels.push(label) }
   }
@@ -108,4 +126,15 @@ fn Draft.renumbered(self) -> Graph {
   var edges = List<(Int, Int, Str)>()
   for (from, to), label in @edges { edges.push((numbers[from], numbers[to], label)) }
   Graph(@direction, labels, edges) catch e { panic("edits that fit leave a sound graph, but {e}") }
+}
+
+spec fn Draft.as_replay(self) -> Replay {
+  Replay { direction: @direction, nodes: @nodes, edges: SpecMap.of(@edges) }
+}
+
+proof fn one_misfit_is_enough(graph: Graph, edits: [Edit], count: Int) {
+  require 0 <= count <= edits.size
+  claim if replay(graph, edits).did_all_fit { replay(graph, edits[..count]).did_all_fit }
+
+  if count < edits.size { one_misfit_is_enough(graph, edits[..edits.size - 1], count) }
 }

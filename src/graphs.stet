@@ -31,9 +31,23 @@ pub GraphError is Shown {
 // Builds a graph from its nodes' labels and its edges, each as `(from, to, label)`.
 pub fn Graph.new(direction: Direction, nodes: [Str] = [], edges: [(Int, Int, Str)] = []) -> Graph
     fails GraphError {
+  claim if succeeds {
+    result.direction == direction and result.nodes == nodes and result.has_just(edges)
+  }
+
   var graph = Graph { direction, nodes: [], edges: Map() }
-  for label in nodes { _ = graph.add_node(label) }
-  for (from, to, label) in edges { graph.add_edge(from, to, label) }
+  for at, label in nodes {
+    invariant graph.nodes == nodes[..at]
+
+    _ = graph.add_node(label)
+  }
+
+  for at, (from, to, label) in edges {
+    invariant graph.has_just(edges[..at])
+
+    graph.add_edge(from, to, label)
+  }
+
   graph
 }
 
@@ -64,4 +78,14 @@ fn Graph.known_node(self, node: Int) -> Size {
 // Returns the key that an edge is stored under.
 internal fn Direction.ends(self, from: Size, to: Size) -> Ends {
   if self == :undirected and to < from { (to, from) } else { (from, to) }
+}
+
+// The graph has these edges, in this order, and no others.
+pub spec fn Graph.has_just(self, edges: [(Int, Int, Str)]) -> Bool {
+  stored = @edges.entry_list()
+  stored.size == edges.size and every at, (from, to, label) in edges {
+    stored[at].value == label
+      and (stored[at].key == (from, to)
+        or @direction == :undirected and stored[at].key == (to, from))
+  }
 }
