@@ -1,12 +1,13 @@
 // Turns a correspondence between two graphs' nodes into the edits that it calls for.
 
-part proofs/alignments
+part proofs/alignments, proofs/stages
 
-import ./correspondences { partner_of }
+import ./correspondences { is_correspondence, partner_of }
 import ./costs { Costs, Prices }
 import ./distances { Pair }
 import ./edits { Edit }
 import ./graphs { Ends, Graph }
+import ./replays { Replay, replay }
 import ./sums
 
 // One way to turn a first graph into a second.
@@ -25,6 +26,7 @@ pub fn align(first: Graph, second: Graph, costs: Costs, correspondence: [Size?])
   spec is_possible = first.direction == second.direction and pair.allows(correspondence)
   claim result.correspondence == correspondence
   claim if is_possible { total(result.edits, costs) == pair.cost(correspondence) }
+  claim if is_possible { result.gives(first, second) }
 
   added = unmatched(correspondence, second.nodes.size)
   numbers = numbers_of(correspondence, added, second.nodes.size)
@@ -32,8 +34,17 @@ pub fn align(first: Graph, second: Graph, costs: Costs, correspondence: [Size?])
   change_edges(first, second, costs, correspondence, edit changes)
   change_nodes(first, second, correspondence, edit changes)
   add_nodes(first, second, added, edit changes)
+  spec with_nodes = replay(first, changes)
+  proof if is_possible {
+    edges_can_be_added(pair, correspondence, added, numbers, with_nodes)
+  }
+
   add_edges(first, second, costs, numbers, edit changes)
-  proof if is_possible { stages_add_up(pair, correspondence, added, numbers) }
+  proof if is_possible {
+    stages_add_up(pair, correspondence, added, numbers)
+    stages_give_second(pair, correspondence, added, numbers, with_nodes, replay(first, changes))
+  }
+
   Alignment { correspondence, added, edits: changes }
 }
 
@@ -79,7 +90,28 @@ fn change_edges(
     == total(old changes, costs) + first.edges.entry_list()
       .sum(edge => to_keep_or_remove(pair, correspondence, edge.key, edge.value))
 
+  spec is_first = (old changes).is_empty()
+  claim if is_first {
+    has_changed_nodes(replay(first, changes), first, second, correspondence, 0)
+      and has_kept_edges(replay(first, changes).edges, pair, correspondence)
+  }
+
   for (from, to), label in first.edges {
+    invariant if is_first {
+      has_changed_nodes(replay(first, changes), first, second, correspondence, 0)
+    }
+
+    invariant if is_first {
+      every ends: Ends {
+        replay(first, changes).edges.get(ends)
+          == if _rest.has(ends) {
+            first.edges.get(ends)
+          } else {
+            kept_edge(pair, correspondence, ends)
+          }
+      }
+    }
+
     if correspondence[from] is some(start)
         and correspondence[to] is some(end)
         and second.edge(start, end) is some(new_label)
@@ -98,7 +130,21 @@ fn change_nodes(first: Graph, second: Graph, correspondence: [Size?], edit chang
         .sum(node => Pair { first, second, costs }.to_change_node(correspondence, node))
   }
 
+  spec before = replay(first, old changes)
+  spec is_ready = has_changed_nodes(before, first, second, correspondence, 0)
+    and joins_only_kept_nodes(before.edges, correspondence)
+  claim if is_ready {
+    has_changed_nodes(replay(first, changes), first, second, correspondence, first.nodes.size)
+  }
+
+  claim identical(replay(first, changes).edges, before.edges)
+
   for node, label in first.nodes {
+    invariant if is_ready {
+      has_changed_nodes(replay(first, changes), first, second, correspondence, node)
+    }
+
+    invariant identical(replay(first, changes).edges, before.edges)
     invariant every costs: Costs {
       total(changes, costs)
         == total(old changes, costs) + range_list(0, node)
@@ -121,7 +167,16 @@ fn add_nodes(first: Graph, second: Graph, added: [Size], edit changes: List<Edit
         + added.sum(node => Pair { first, second, costs }.to_add_node([], node))
   }
 
+  spec before = replay(first, old changes)
+  claim if before.nodes.size == first.nodes.size {
+    has_added_nodes(replay(first, changes), before, second, added)
+  }
+
   for at, node in added {
+    invariant if before.nodes.size == first.nodes.size {
+      has_added_nodes(replay(first, changes), before, second, added[..at])
+    }
+
     invariant every costs: Costs {
       total(changes, costs)
         == total(old changes, costs)
@@ -138,7 +193,17 @@ fn add_edges(first: Graph, second: Graph, costs: Costs, numbers: [Size], edit ch
     == total(old changes, costs) + second.edges.entry_list()
       .sum(edge => to_add_unless_kept(pair, numbers, edge.key, edge.value))
 
+  spec before = replay(first, old changes)
+  spec is_ready = is_ready_for_edges(before, pair, numbers)
+  claim if is_ready {
+    has_added_edges(replay(first, changes), before, second, numbers, SpecMap())
+  }
+
   for (from, to), label in second.edges {
+    invariant if is_ready {
+      has_added_edges(replay(first, changes), before, second, numbers, _rest)
+    }
+
     is_kept = first.edge(numbers[from], numbers[to]) is some(old_label)
       and keeps_edge(costs.edges, old_label, label)
     if not is_kept { changes.push(:add_edge(numbers[from], numbers[to], label)) }
@@ -170,6 +235,39 @@ pub fn Alignment.turns(self, first: Graph, second: Graph) -> Bool {
     and edited.nodes == partners.map(node => second.nodes[node])
     and edited.edges.size == second.edges.size
     and edited.edges.all((ends, label) => second.edge(partners[ends.0], partners[ends.1]) == label)
+}
+
+// Every edit fits, and they end with the second graph's nodes and edges, under other numbers.
+pub spec fn Alignment.gives(self, first: Graph, second: Graph) -> Bool {
+  is_renumbered(replay(first, @edits), second, @correspondence + @added.map(node => some(node)))
+}
+
+// `partners` has the second graph's node for each number that the edits use.
+spec fn is_renumbered(edited: Replay, second: Graph, partners: [Size?]) -> Bool {
+  opaque
+
+  edited.did_all_fit
+    and edited.direction == second.direction
+    and is_correspondence(partners, edited.nodes.size, second.nodes.size)
+    and (every node in 0..second.nodes.size {
+      any partner in partners { partner == node }
+    })
+    and (every number, partner in partners {
+      if partner is some(node) {
+        edited.nodes[number] == second.nodes[node]
+      } else {
+        edited.nodes[number] is none
+      }
+    })
+    and every ends: Ends {
+      if ends == edited.direction.ends(ends.0, ends.1)
+          and partner_of(partners, ends.0) is some(from)
+          and partner_of(partners, ends.1) is some(to) {
+        edited.edges.get(ends) == second.edge(from, to)
+      } else {
+        not edited.edges.has(ends)
+      }
+    }
 }
 
 pub spec fn total(changes: [Edit], costs: Costs) -> Int {

@@ -55,9 +55,7 @@ spec fn to_add_again(prices: Prices, label: Str?, new_label: Str?) -> Int {
 }
 
 proof fn stages_add_up(pair: Pair, partners: [Size?], added: [Size], numbers: [Size]) {
-  require pair.allows(partners), pair.first.direction == pair.second.direction
-  require are_unmatched(added, partners, pair.second.nodes.size),
-    are_numbers(numbers, partners, added, pair.second.nodes.size)
+  require is_plan(pair, partners, added, numbers)
 
   spec edges = pair.first.edges.entry_list()
   spec others = pair.second.edges.entry_list()
