@@ -1,13 +1,13 @@
 // Turns a correspondence between two graphs' nodes into the edits that it calls for.
 
-part proofs/alignments, proofs/stages
+part proofs/alignments, proofs/stages, proofs/turns
 
 import ./correspondences { is_correspondence, partner_of }
 import ./costs { Costs, Prices }
 import ./distances { Pair }
 import ./edits { Edit }
 import ./graphs { Ends, Graph }
-import ./replays { Replay, replay }
+import ./replays { Replay, replay, without_gaps }
 import ./sums
 
 // One way to turn a first graph into a second.
@@ -225,13 +225,23 @@ pub fn Alignment.cost(self, costs: Costs) -> Int {
 // Makes the edits, and says whether that gives the second graph, node for node and edge for edge,
 // when its nodes are matched up as `correspondence` and `added` say.
 pub fn Alignment.turns(self, first: Graph, second: Graph) -> Bool {
+  claim if @gives(first, second) { result }
+
   edited = edits.apply(first, @edits) catch _ { return false }
   partners = @correspondence.filter_map(partner => partner) + @added
+  all = List.filled_by(second.nodes.size, node => Size(node))
+  proof if @gives(first, second) {
+    joined_without_gaps(@correspondence, @added)
+    closed_nodes_match(replay(first, @edits), second, @partners(), edited, partners)
+    closed_edges_match(replay(first, @edits), second, @partners(), edited, partners)
+    edges_are_as_many(replay(first, @edits), second, @partners())
+    sorts_to_all(partners.sorted(), partners, all)
+  }
 
   @correspondence.size == first.nodes.size
     and edited.direction == second.direction
     and edited.nodes.size == second.nodes.size
-    and partners.sorted() == List.filled_by(second.nodes.size, node => Size(node))
+    and partners.sorted() == all
     and edited.nodes == partners.map(node => second.nodes[node])
     and edited.edges.size == second.edges.size
     and edited.edges.all((ends, label) => second.edge(partners[ends.0], partners[ends.1]) == label)
@@ -239,10 +249,13 @@ pub fn Alignment.turns(self, first: Graph, second: Graph) -> Bool {
 
 // Every edit fits, and they end with the second graph's nodes and edges, under other numbers.
 pub spec fn Alignment.gives(self, first: Graph, second: Graph) -> Bool {
-  is_renumbered(replay(first, @edits), second, @correspondence + @added.map(node => some(node)))
+  @correspondence.size == first.nodes.size
+    and is_renumbered(replay(first, @edits), second, @partners())
 }
 
-// `partners` has the second graph's node for each number that the edits use.
+// The second graph's node for each number that the edits use.
+spec fn Alignment.partners(self) -> List<Size?> { @correspondence + @added.map(node => some(node)) }
+
 spec fn is_renumbered(edited: Replay, second: Graph, partners: [Size?]) -> Bool {
   opaque
 

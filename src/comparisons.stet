@@ -81,14 +81,16 @@ pub fn Comparison.refine(edit self, budget: Size) -> Size {
 
 // Returns the best correspondence so far, and its edits, which cost `bounds().upper`.
 pub fn Comparison.alignment(self) -> Alignment {
-  claim result.turns(@first, @second) and result.cost(@costs) == @bounds().upper
+  // The edits turn the first graph into the second, and cost exactly the upper bound.
+  claim result.gives(@first, @second) and alignments.total(result.edits, @costs) == @bounds().upper
 
-  found = alignments.align(@first, @second, @costs, @problem.correspondence(@search.best))
+  // So a caller who checks them finds the same.
+  claim if result.turns(@first, @second) returns does_turn { does_turn }
+  claim if result.cost(@costs) returns total { total == @bounds().upper }
 
-  // The search never sees an edit or a label, so its answer is checked against the real ones.
-  if not found.turns(@first, @second) { panic("the edits don't give the second graph") }
-  if found.cost(@costs) != @bounds().upper { panic("the edits don't cost the upper bound") }
-  found
+  correspondence = @problem.correspondence(@search.best)
+  proof problems.price_is_cost(@problem, @pair(), @search.best, correspondence)
+  alignments.align(@first, @second, @costs, correspondence)
 }
 
 pub spec fn Comparison.pair(self) -> Pair { Pair { first: @first, second: @second, costs: @costs } }

@@ -9,6 +9,7 @@ fn expect_sound_edits(comparison: Comparison) {
   partners = found.correspondence + found.added.map(node => some(node))
   cost = model.replay(comparison.first, comparison.second, comparison.costs, found.edits, partners)
   expect cost == comparison.bounds().upper
+  expect found.turns(comparison.first, comparison.second)
 }
 
 test "ethanol is one edit from ethylamine" {

@@ -8,8 +8,9 @@ import ./samples
 
 // What the model says that the best correspondence so far costs.
 fn model_cost(comparison: Comparison) -> Int {
-  partners = comparison.alignment().correspondence
-  model.cost_of(comparison.first, comparison.second, comparison.costs, partners)
+  found = comparison.alignment()
+  expect found.turns(comparison.first, comparison.second)
+  model.cost_of(comparison.first, comparison.second, comparison.costs, found.correspondence)
 }
 
 test "a molecule is exactly 0 from a renumbered copy of itself" {
