@@ -59,6 +59,13 @@ pub fn Graph.add_node(edit self, label: Str) -> Size {
 
 pub fn Graph.add_edge(edit self, from: Int, to: Int, label: Str) fails GraphError {
   claim if fails { identical(self, old self) }
+  claim succeeds
+    == (0 <= from < @nodes.size and 0 <= to < @nodes.size and (old self).edge(from, to) is none)
+  claim if succeeds {
+    @edge(from, to) == label and @edges.size == old @edges.size + 1
+  }
+
+  claim every ends, kept in old @edges { @edges.get(ends) == kept }
 
   ends = @direction.ends(@known_node(from), @known_node(to))
 
@@ -68,7 +75,13 @@ pub fn Graph.add_edge(edit self, from: Int, to: Int, label: Str) fails GraphErro
 }
 
 // Returns the label of the edge from one node to another, if there is one.
-pub fn Graph.edge(self, from: Size, to: Size) -> Str? { try @edges.get(@direction.ends(from, to)) }
+pub fn Graph.edge(self, from: Size, to: Size) -> Str? {
+  claim result == @edges.get(
+    if @direction == :undirected and @edges.has((to, from)) { (to, from) } else { (from, to) }
+  )
+
+  try @edges.get(@direction.ends(from, to))
+}
 
 fn Graph.known_node(self, node: Int) -> Size {
   if not (0 <= node < @nodes.size) { fail GraphError.no_such_node(node) }
