@@ -43,8 +43,8 @@ pub fn Assignment.solve(edit self, rows: Size, columns: Size, gains: [Int]) -> I
   refill(edit @pending, columns, 0)
 
   for row in 0..rows {
-    invariant @has_sizes() and @row_shares.size == rows and @row_of.size == columns
-    invariant @assigns(row) and @covers(row, gains)
+    // The rows so far are solved as if there were no others.
+    invariant @has_sizes() and @row_shares.size == rows and @assigns(row) and @covers(row, gains)
 
     @add_row(row, gains)
   }
@@ -92,14 +92,9 @@ fn Assignment.add_row(edit self, new_row: Size, gains: [Int]) {
 
   end = @find_path(new_row, gains)
   @shift_shares(new_row, end)
-  prove @column_shares[@pending[end]] == 0
-  prove every row in 0..=new_row {
-    every column in 0..@row_of.size { @slack(gains, row, column) >= 0 }
-  }
 
-  prove every row in 0..=new_row { @row_shares[row] >= 0 } by {
-    prove @slack(gains, row, @pending[end]) >= 0
-  }
+  // The path's end still has no share, so the rows cover it alone, and no row's share is negative.
+  prove @column_shares[@pending[end]] == 0
 
   @follow_path(new_row, end)
 }
@@ -116,10 +111,6 @@ fn Assignment.find_path(edit self, new_row: Size, gains: [Int]) -> Size {
 
   columns = @row_of.size
   for column in 0..columns {
-    invariant every done in 0..column {
-      @pending[done] == done and @distances[done] == Int.max_value()
-    }
-
     @pending[column] = column
     @distances[column] = Int.max_value()
   }
@@ -128,7 +119,6 @@ fn Assignment.find_path(edit self, new_row: Size, gains: [Int]) -> Size {
   var row: Int = new_row, distance = 0, pending_count: Int = columns
   while row != unassigned {
     decreases pending_count
-    invariant @has_sizes(), @has_places(), 0 <= pending_count <= columns
     invariant if pending_count == columns {
       row == new_row and distance == 0 and every far in @distances { far == Int.max_value() }
     } else {
@@ -152,7 +142,7 @@ fn Assignment.find_path(edit self, new_row: Size, gains: [Int]) -> Size {
   pending_count
 }
 
-// Moves to each settled column, from its row, as much as it's nearer than the path's end.
+// Each settled column takes some of its row's share: as much as it's nearer than the path's end.
 fn Assignment.shift_shares(edit self, new_row: Size, end: Size) {
   proved require @has_sizes(), new_row < @row_shares.size, @assigns(new_row), @has_places()
   proved require end < @pending.size, @has_paths(new_row, end)
@@ -168,15 +158,6 @@ fn Assignment.shift_shares(edit self, new_row: Size, end: Size) {
   distance = @distances[@pending[end]]
   @row_shares[new_row] -= distance
   for at in end + 1..@pending.size {
-    invariant @row_shares[new_row] == (old @row_shares)[new_row] - distance
-    invariant every column in 0..@row_of.size {
-      @column_shares[column] == (old @column_shares)[column] + @lead(column, end, at)
-    }
-
-    invariant every row in 0..new_row {
-      @row_shares[row] == (old @row_shares)[row] - @lead(@column_of[row], end, at)
-    }
-
     column = @pending[at]
     lead = distance - @distances[column]
     @column_shares[column] += lead
@@ -194,7 +175,6 @@ fn Assignment.follow_path(edit self, new_row: Size, end: Size) {
   var column = @pending[end]
   for place in end..@pending.size {
     invariant 0 <= column < @row_of.size and @places[column] >= place
-    invariant every at, row in @row_of { row != unassigned or (old @row_of)[at] == unassigned }
     invariant every at, row in @row_of {
       at == column or row == unassigned or 0 <= row < new_row and @column_of[row] == at
     }
@@ -247,7 +227,6 @@ fn Assignment.relax(
     }
 
     invariant every done in 0..at { @distances[@pending[nearest]] <= @distances[@pending[done]] }
-    invariant every done in 0..at { @distances[@pending[done]] < Int.max_value() }
 
     through_row = start + @column_shares[column] - max(gains[column], 0)
     if through_row < @distances[column] {

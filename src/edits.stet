@@ -61,7 +61,6 @@ pub fn apply(graph: Graph, edits: [Edit]) -> Graph fails InvalidEdit {
   for position, change in edits {
     invariant identical(draft.as_replay(), replay(graph, edits[..position]))
 
-    prove identical(replay(graph, edits[..=position]), draft.as_replay().after(change))
     proof one_misfit_is_enough(graph, edits, position + 1)
     if not draft.fits(change) { fail InvalidEdit { position } }
     draft.make(change)

@@ -46,11 +46,6 @@ fn FreeNodes.number(edit self) {
 
   @nodes.clear()
   for node in 0..@positions.size {
-    invariant @is_numbered(node)
-    invariant every other, position in @positions {
-      (position is none) == ((old @positions)[other] is none)
-    }
-
     if @positions[node] is none { continue }
     @positions[node] = @nodes.size
     @nodes.push(node)
@@ -66,11 +61,7 @@ fn FreeNodes.find_shapes(edit self, side: Side) {
   @shape_starts.clear()
   @shape_starts.push(0)
   @kinds_by_shape = proof_only([])
-  for at in 0..@nodes.size {
-    invariant @stores_shapes(), @shape_starts.last() == @shape_kinds.size, @has_shapes(side, at)
-
-    @push_shape(side.neighbors[@nodes[at]])
-  }
+  for at in 0..@nodes.size { @push_shape(side.neighbors[@nodes[at]]) }
 }
 
 // Records the next node's shape, which is added unless an earlier node has it.
@@ -84,9 +75,7 @@ fn FreeNodes.push_shape(edit self, neighbors: [Neighbor]) {
     and @kinds_by_shape[added] == free_kinds(@positions, neighbors)
 
   start = @shape_kinds.size
-  for at, neighbor in neighbors {
-    invariant @shape_kinds == old @shape_kinds + free_kinds(@positions, neighbors[..at])
-
+  for neighbor in neighbors {
     if @positions[neighbor.node] is not none { @shape_kinds.push(neighbor.kind) }
   }
 

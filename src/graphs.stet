@@ -36,11 +36,7 @@ pub fn Graph.new(direction: Direction, nodes: [Str] = [], edges: [(Int, Int, Str
   }
 
   var graph = Graph { direction, nodes: [], edges: Map() }
-  for at, label in nodes {
-    invariant graph.nodes == nodes[..at]
-
-    _ = graph.add_node(label)
-  }
+  for label in nodes { _ = graph.add_node(label) }
 
   for at, (from, to, label) in edges {
     invariant graph.has_just(edges[..at])

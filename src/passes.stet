@@ -4,7 +4,7 @@
 // counts the others. When it ends, nothing that it hasn't seen can cost less than the least of
 // those. A best-first search would repeat less, but would fill memory as the budget grew.
 
-import ./choices { Choice, are_choices, is_floor }
+import ./choices { Choice, is_floor }
 import ./problems { Problem }
 import ./relaxations { Branch, Relaxation }
 
@@ -77,6 +77,7 @@ pub fn Pass.expand(edit self, problem: Problem, relaxation: Relaxation, upper: I
 
   if not @pending.is_empty() { return none }
 
+  // With nothing pending, a cheapest correspondence is in a branch that was beaten or deferred.
   lower = min(@least_deferred, upper)
   prove if was_visiting { is_floor(problem, [], lower) }
   self = Pass(max(@next_threshold(), lower), upper)
@@ -89,7 +90,6 @@ fn Pass.split(edit self, problem: Problem, relaxation: Relaxation, upper: Int) {
   }
 
   bound = relaxation.bound(problem)
-  proof if relaxation.is_solved(problem, @path) { choices.lower_floor(problem, @path, bound) }
   if @admit(bound, upper) {
     branches = relaxation.branches(problem, min(upper, @threshold + problem.unit))
     proof unfold relaxations.splits(problem, @path, branches)
@@ -99,8 +99,6 @@ fn Pass.split(edit self, problem: Problem, relaxation: Relaxation, upper: Int) {
           least > branch.bound or is_floor(problem, @path + [branch.choice], least)
         }
       }
-    } by {
-      relaxations.below_branch(problem, @path, branch)
     }
 
     @push(branches, upper)

@@ -147,9 +147,6 @@ fn unit_of(node_savings: Table, link_savings: Table) -> Int {
 
   of_nodes = node_savings.common_divisor(0)
   of_both = link_savings.common_divisor(of_nodes)
-  prove every value in node_savings.cells { divides(of_both, value) } by {
-    tables.divides_in_turn(of_both, of_nodes, value)
-  }
 
   max(of_both, 1)
 }

@@ -29,10 +29,12 @@ pub type Ranking {
 }
   claim @searches.size == @collection.size and @standings.bounds.size == @collection.size
   claim every index, search in @searches { search.bounds == @standings.bounds[index] }
+  // No graph that's in doubt leaves the queue, and no other has the turn.
   claim every index in 0..@collection.size {
     not @standings.doubts(index) or @waiting.items().has(index)
   }
   claim if @turn is some(turn) { has_turn(@standings, @waiting, turn.index) }
+  // Each graph's search suits the tables that are built anew for its turn, and has true bounds.
   claim every graph in @collection { graph.direction == @query.direction }
   claim every index, search in @searches {
     search.is_right_for(Problem(@query, @collection[index], @costs))
@@ -63,13 +65,6 @@ pub fn start(
   var relaxation = Relaxation(), all = List<Search>()
   for done, graph in collection {
     invariant all.size == done
-    invariant every index, search in all {
-      search.steps == 0 and search.is_right_for(Problem(query, collection[index], costs))
-    }
-
-    invariant every index, search in all {
-      Pair { first: query, second: collection[index], costs }.has_bounds(search.bounds)
-    }
 
     problem = Problem(query, graph, costs)
     search = Search(problem, edit relaxation)
@@ -87,7 +82,6 @@ fn first_queue(all: [Bounds]) -> Deque<Size> {
   claim every index in 0..all.size { result.items().has(index) }
 
   var order = List.filled_by(all.size, index => Size(index)), waiting = Deque<Size>()
-  prove every index in 0..all.size { order.has(index) } by { prove order[index] == index }
   order.sort_by_int(index => all[index].lower)
   for at, index in order {
     invariant waiting.items() == order[..at]
@@ -183,7 +177,6 @@ fn Ranking.next_turn(edit self) -> Turn? {
     _ = @waiting.pop_front()
   }
 
-  proof standings.exact_unless_in_doubt(@standings)
   none
 }
 

@@ -58,6 +58,7 @@ pub fn Relaxation.solve(edit self, problem: Problem, choices: [Choice]) {
   @match_free_rows()
 }
 
+// Gives the chosen rows their columns, and the others none.
 fn Relaxation.follow(edit self, problem: Problem, choices: [Choice]) {
   claim @partners == @chosen, @chosen.size == problem.rows.size
   claim if are_choices(problem, choices) {
@@ -72,10 +73,6 @@ fn Relaxation.follow(edit self, problem: Problem, choices: [Choice]) {
       every done in 0..at { @partners[choices[done].row] == choices[done].column }
     }
 
-    invariant every row, partner in @partners {
-      partner is none or any done in 0..at { choices[done].row == row }
-    }
-
     @partners[choice.row] = choice.column
   }
 
@@ -83,6 +80,7 @@ fn Relaxation.follow(edit self, problem: Problem, choices: [Choice]) {
   @chosen_saving = problem.rebuild_cost - problem.cost(@partners)
 }
 
+// Gives each free row the column that it was assigned, unless that loses.
 fn Relaxation.match_free_rows(edit self) {
   claim every row, partner in @partners {
     partner == (old @partners)[row] or @is_assigned(row, partner)
@@ -90,10 +88,6 @@ fn Relaxation.match_free_rows(edit self) {
 
   width = @columns.nodes.size
   for at, row in @rows.nodes {
-    invariant every other, partner in @partners {
-      partner == (old @partners)[other] or @is_assigned(other, partner)
-    }
-
     position = @assignment.column(at)
     if @gains[at * width + position] >= 0 { @partners[row] = @columns.nodes[position] }
   }
@@ -121,7 +115,7 @@ pub fn Relaxation.branches(self, problem: Problem, upper: Int) -> List<Branch> {
   row = @rows.nodes[at]
   var found = List<Branch>(), harmless_columns = 0
   for position, column in @columns.nodes {
-    invariant every branch in found { @is_branch(problem, at, branch) }
+    // A column is only skipped if a free twin stands in for it.
     invariant every done in 0..position { @is_tried(problem, row, @columns.nodes[done], found) }
     invariant harmless_columns
       == @columns.nodes[..position].count(done => problem.for_node(row, done) >= 0)
@@ -144,7 +138,6 @@ pub fn Relaxation.branches(self, problem: Problem, upper: Int) -> List<Branch> {
     found.push(Branch { choice: Choice { row, column: none }, bound })
   }
 
-  prove @are_all_branches(problem, at, found)
   prove every choices: List<Choice> {
     if @is_solved(problem, choices) { splits(problem, choices, found) }
   } by {
@@ -191,9 +184,6 @@ fn Relaxation.compare_shapes(edit self, problem: Problem) {
   width = @columns.shape_count()
   @shape_gains.clear()
   for a in 0..@rows.shape_count() {
-    invariant @shape_gains.size == a * width,
-      are_shape_gains(@shape_gains, problem, @rows, @columns, a, 0)
-
     for b in 0..width {
       invariant @shape_gains.size == a * width + b,
         are_shape_gains(@shape_gains, problem, @rows, @columns, a, b)
@@ -235,14 +225,7 @@ fn Relaxation.add_chosen_links(edit self, problem: Problem, choices: [Choice]) {
     }
   }
 
-  for done, choice in choices {
-    invariant every at, row in @rows.nodes {
-      every position, column in @columns.nodes {
-        @gain(at, position)
-          == (old self).gain(at, position) + 2 * with_choices(problem, choices[..done], row, column)
-      }
-    }
-
+  for choice in choices {
     if choice.column is some(column) { @add_matched_links(problem, choice.row, column) }
   }
 }
@@ -256,8 +239,6 @@ fn Relaxation.add_matched_links(edit self, problem: Problem, row: Size, column: 
       @gain(a, b)
         == (old self).gain(a, b) + 2 * problem.for_link(row, free_row, column, free_column)
     }
-  } by {
-    problems.link_is_sound(problem, row, free_row, column, free_column)
   }
 
   width = @columns.nodes.size

@@ -83,12 +83,10 @@ pub proof fn bounds_are_true(search: Search, problem: Problem, pair: Pair) {
   require problem.is_for(pair.first, pair.second, pair.costs), search.is_right_for(problem)
   claim pair.has_bounds(search.bounds)
 
-  unfold search.is_right_for(problem)
   problems.each_price_is_a_cost(problem, pair, search.best)
   prove every restated: List<Size?> {
     if pair.allows(restated) { pair.cost(restated) >= search.bounds.lower }
   } by {
     problems.each_cost_is_a_price(problem, pair, restated)
-    unfold is_floor(problem, [], search.bounds.lower)
   }
 }

@@ -40,14 +40,6 @@ pub proof fn bound_the_sum(
 
   claim range_list(0, partners.size).sum(gain) <= rows.amounts.sum() + columns.amounts.sum()
 
-  all = range_list(0, partners.size)
-  sum_le(all, gain, row => rows.for_node(row) + columns.for_partner(partners, row))
-  sums.splits(
-    all,
-    row => rows.for_node(row) + columns.for_partner(partners, row),
-    row => rows.for_node(row),
-    row => columns.for_partner(partners, row),
-  )
   add_up(rows, partners.size)
   partners_add_up(columns, partners, width)
 }
@@ -58,7 +50,6 @@ proof fn add_up(shares: Shares, size: Int) {
 
   all = range_list(0, size)
   places = range_list(0, shares.amounts.size)
-  sums.by_position(shares.amounts, amount => amount, at => shares.amounts.get(at) else 0)
   prove every at, node in shares.nodes { all[node] == node and places[at] == at }
   sums.equal_by_pairs(
     all,
@@ -79,11 +70,6 @@ proof fn partners_add_up(shares: Shares, partners: [Size?], width: Int) {
     width,
     row => shares.for_partner(partners, row),
     column => shares.if_matched(partners, column),
-  )
-  sum_le(
-    range_list(0, width),
-    column => shares.if_matched(partners, column),
-    column => shares.for_node(column),
   )
   add_up(shares, width)
 }

@@ -92,7 +92,6 @@ fn Side.sort(edit self) {
   for node in 0..@size {
     invariant @neighbors.size == @size
     invariant every at, list in @neighbors { lists_links(list, @kinds, @size, at) }
-    invariant every done in 0..node { is_by_kind(@neighbors[done]) }
 
     @neighbors[node].sort_by(neighbor => neighbor.kind)
   }

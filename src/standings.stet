@@ -130,21 +130,6 @@ proof fn doubt_never_returns(before: Standings, after: Standings, index: Int) {
 
 pub proof fn exact_unless_in_doubt(table: Standings) {
   claim table.is_exact() == every index in 0..table.bounds.size { not table.doubts(index) }
-
-  prove every at, leader in table.leaders {
-    every other in 0..table.bounds.size {
-      table.leaders[..=at].has(other)
-        or is_surely_nearer(table.bounds, leader, other)
-        or table.doubts(other)
-    }
-  } by {
-    prove table.leaders[..=at].has(other) or leads(table.bounds, leader, other)
-    unfold table.doubts(other)
-  }
-
-  prove every index in 0..table.bounds.size { not (table.is_exact() and table.doubts(index)) } by {
-    unfold table.doubts(index)
-  }
 }
 
 // How many of the graphs before `end` are surely nearer than this one.

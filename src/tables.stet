@@ -83,19 +83,7 @@ pub fn Table.common_divisor(self, number: Int) -> Int {
   claim result >= 0, divides(result, number), every value in @cells { divides(result, value) }
 
   var divisor = number
-  for at, value in @cells {
-    invariant divisor >= 0,
-      divides(divisor, number),
-      every done in 0..at { divides(divisor, @cells[done]) }
-
-    next = divisor.gcd(value)
-    proof divides_in_turn(next, divisor, number)
-    prove every done in 0..at { divides(next, @cells[done]) } by {
-      divides_in_turn(next, divisor, @cells[done])
-    }
-
-    divisor = next
-  }
+  for value in @cells { divisor = divisor.gcd(value) }
 
   divisor
 }
@@ -119,9 +107,6 @@ pub proof fn writing_changes_one_cell(cells: [Int], width: Int, row: Int, column
       cell(written, width, a, b)
         == if a == row and b == column { value } else { cell(cells, width, a, b) }
     }
-  } by {
-    index_splits(a, b, width)
-    index_splits(row, column, width)
   }
 }
 
@@ -132,9 +117,6 @@ pub proof fn pushing_fills_one_cell(cells: [Int], width: Int, row: Int, column: 
       cell(cells + [value], width, a, b)
         == if a == row and b == column { value } else { cell(cells, width, a, b) }
     }
-  } by {
-    index_splits(a, b, width)
-    index_splits(row, column, width)
   }
 }
 
@@ -142,9 +124,4 @@ pub spec fn divides(divisor: Int, number: Int) -> Bool {
   opaque
 
   number == 0 or divisor > 0 and number % divisor == 0
-}
-
-pub proof fn divides_in_turn(a: Int, b: Int, c: Int) {
-  require divides(a, b), divides(b, c)
-  claim divides(a, c)
 }

@@ -36,11 +36,7 @@ pub fn Walk.step(edit self, problem: Problem, best: [Size?]) {
   for _ in 0..problem.columns.size {
     invariant if is_sound { @is_under_way(problem) }
 
-    for row in 0..problem.rows.size {
-      invariant if is_sound { @is_under_way(problem) }
-
-      @try_move(problem, row, @propose(problem, row), temperature)
-    }
+    for row in 0..problem.rows.size { @try_move(problem, row, @propose(problem, row), temperature) }
   }
 }
 

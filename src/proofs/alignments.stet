@@ -90,7 +90,6 @@ proof fn stages_add_up(pair: Pair, partners: [Size?], added: [Size], numbers: [S
     edge => pair.to_add_edge(partners, edge.key, edge.value),
     edge => to_add_again(prices, pair.origin(partners, edge.key), edge.value),
   )
-  unfold pair.cost(partners)
 }
 
 proof fn added_nodes_cost(pair: Pair, partners: [Size?], added: [Size]) {

@@ -52,10 +52,6 @@ proof fn branches_split(
     branch_is_sound(relaxation, problem, choices, at, branch)
   }
 
-  prove relaxation.has_free_nodes(problem, choices) by {
-    unfold relaxation.is_solved(problem, choices)
-  }
-
   prove every least: Int {
     if every branch in found { is_floor(problem, choices + [branch.choice], least) } {
       is_floor(problem, choices, least)
@@ -75,20 +71,13 @@ proof fn branch_is_sound(
   require relaxation.is_solved(problem, choices), relaxation.is_branch(problem, at, branch)
   claim branch.is_sound(problem, choices)
 
-  prove relaxation.has_free_nodes(problem, choices) and relaxation.has_answer() by {
-    unfold relaxation.is_solved(problem, choices)
-  }
-
   prove are_choices(problem, choices + [branch.choice])
   prove every partners: List<Size?> {
     if completes(problem, choices + [branch.choice], partners) {
       problem.price(partners) >= branch.bound
     }
   } by {
-    choosing.completes_one_more(problem, choices, branch.choice, partners)
     price_after_loss(relaxation, problem, choices, partners, branch.choice.row)
-    prove branch.bound
-      == relaxation.least_price(problem, relaxation.loss_for(partners, branch.choice.row))
   }
 }
 
@@ -123,8 +112,6 @@ proof fn floor_of_all(
   } by {
     made = Choice { row, column: partners[row] }
     prove if made.column is some(column) { relaxation.columns.has(column) }
-    choosing.completes_one_more(problem, choices, made, partners)
-    choosing.is_above_floor(problem, choices + [made], least, partners)
   }
 }
 
@@ -172,7 +159,6 @@ proof fn floor_without_column(
   prove every partners: List<Size?> {
     if completes(problem, choices + [without], partners) { problem.price(partners) >= least }
   } by {
-    choosing.completes_one_more(problem, choices, without, partners)
     takes_a_spare_column(relaxation, problem, choices, row, least, partners)
   }
 }
@@ -199,7 +185,6 @@ proof fn takes_a_spare_column(
   if harmless.first_where(column => not partners.has(column)) is some(column) {
     fuller = partners.with_item_at(row, column)
     choosing.spare_column_is_harmless(problem, partners, row, column)
-    choosing.completes_one_more(problem, choices, Choice { row, column }, fuller)
     choosing.is_above_floor(problem, choices + [Choice { row, column }], least, fuller)
   } else {
     // Each free row would have one of them, but this row has none.
@@ -212,7 +197,4 @@ pub proof fn below_branch(problem: Problem, before: [Choice], branch: Branch) {
   claim every least: Int {
     least > branch.bound or is_floor(problem, before + [branch.choice], least)
   }
-
-  unfold branch.is_sound(problem, before)
-  choosing.lower_floor(problem, before + [branch.choice], branch.bound)
 }

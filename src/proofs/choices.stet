@@ -21,11 +21,7 @@ pub proof fn twin_has_same_floor(
       problem.price(partners) >= least
     }
   } by {
-    traded = trade(partners, column, twin)
-    completes_one_more(problem, choices, Choice { row, column }, partners)
     trade_keeps_price(problem, partners, column, twin)
-    completes_one_more(problem, choices, Choice { row, column: twin }, traded)
-    is_above_floor(problem, choices + [Choice { row, column: twin }], least, traded)
   }
 }
 
@@ -73,31 +69,10 @@ pub proof fn spare_column_is_harmless(
   spec fuller = partners.with_item_at(row, column)
   claim problem.allows(fuller) and problem.price(fuller) <= problem.price(partners)
 
-  prove every a, x in fuller {
-    every b, y in fuller { problem.saved(fuller, a, b) >= problem.saved(partners, a, b) }
-  } by {
-    if x is some(from) and y is some(to) { problems.link_is_sound(problem, a, b, from, to) }
-  }
-
   problems.saves_no_less(problem, partners, fuller)
-}
-
-pub proof fn completes_one_more(
-  problem: Problem,
-  choices: [Choice],
-  last: Choice,
-  partners: [Size?],
-) {
-  claim completes(problem, choices + [last], partners)
-    == (completes(problem, choices, partners) and partner_of(partners, last.row) == last.column)
 }
 
 pub proof fn is_above_floor(problem: Problem, choices: [Choice], least: Int, partners: [Size?]) {
   require is_floor(problem, choices, least), completes(problem, choices, partners)
   claim problem.price(partners) >= least
-}
-
-pub proof fn lower_floor(problem: Problem, choices: [Choice], least: Int) {
-  require is_floor(problem, choices, least)
-  claim every lower: Int { lower > least or is_floor(problem, choices, lower) }
 }

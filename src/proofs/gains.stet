@@ -59,18 +59,6 @@ proof fn price_after_loss(
   saving_within_gains(relaxation, problem, choices, partners)
   gains_within_total(relaxation, problem, choices, partners, row)
   problems.saving_is_in_units(problem, partners)
-  loss = relaxation.loss_for(partners, row)
-  rounds_down(
-    problem.rebuild_cost - problem.price(partners),
-    relaxation.chosen_saving + (relaxation.total_gain - loss).floor_div(2),
-    problem.unit,
-  )
-  unfold relaxation.least_price(problem, loss)
-}
-
-proof fn rounds_down(multiple: Int, most: Int, unit: Int) {
-  require unit > 0, tables.divides(unit, multiple), multiple <= most
-  claim multiple <= most.floor_div(unit) * unit
 }
 
 proof fn gains_within_total(
@@ -87,9 +75,6 @@ proof fn gains_within_total(
   claim all.sum(other => relaxation.gain_for(partners, other)) + loss <= relaxation.total_gain
 
   shares_fit(relaxation, problem, choices)
-  prove every other in 0..problem.rows.size { relaxation.loss_for(partners, other) >= 0 } by {
-    no_loss_is_negative(relaxation, problem, choices, partners, other)
-  }
 
   shares.bound_the_sum(
     relaxation.row_shares(),
@@ -105,12 +90,6 @@ proof fn gains_within_total(
       other => relaxation.gain_for(partners, other),
       other => relaxation.gain_for(partners, other) + if other == row { loss } else { 0 },
     )
-  } else {
-    sum_same(
-      all,
-      other => relaxation.gain_for(partners, other),
-      other => relaxation.gain_for(partners, other) + if other == row { loss } else { 0 },
-    )
   }
 }
 
@@ -122,21 +101,6 @@ proof fn shares_fit(relaxation: Relaxation, problem: Problem, choices: [Choice])
   claim rows.fit(problem.rows.size),
     columns.fit(problem.columns.size),
     relaxation.total_gain == rows.amounts.sum() + columns.amounts.sum()
-
-  unfold relaxation.is_solved(problem, choices)
-}
-
-proof fn no_loss_is_negative(
-  relaxation: Relaxation,
-  problem: Problem,
-  choices: [Choice],
-  partners: [Size?],
-  row: Int,
-) {
-  require relaxation.is_solved(problem, choices)
-  claim relaxation.loss_for(partners, row) >= 0
-
-  unfold relaxation.is_solved(problem, choices)
 }
 
 // What's saved by the link from a chosen row to a free one.
@@ -198,18 +162,6 @@ proof fn saving_within_gains(
     row => more_saved(problem, free, chosen, partners, row),
     row => problem.saved_with_all(chosen, row) + across_from(problem, free, partners, row),
   )
-  sums.splits(
-    all,
-    row => problem.saved_with_all(partners, row) + across_to(problem, free, partners, row),
-    row => problem.saved_with_all(partners, row),
-    row => across_to(problem, free, partners, row),
-  )
-  sums.splits(
-    all,
-    row => problem.saved_with_all(chosen, row) + across_from(problem, free, partners, row),
-    row => problem.saved_with_all(chosen, row),
-    row => across_from(problem, free, partners, row),
-  )
 }
 
 // A row's part in what a completion saves beyond the choices, doubled.
@@ -242,8 +194,6 @@ proof fn extends_chosen(
   claim extends(problem, relaxation.rows, relaxation.chosen, partners),
     keeps_free(relaxation.rows, relaxation.columns, partners)
   claim relaxation.chosen_saving == problem.rebuild_cost - problem.price(relaxation.chosen)
-
-  unfold relaxation.is_solved(problem, choices)
 }
 
 proof fn chosen_row_saves(
@@ -282,16 +232,11 @@ proof fn free_row_saves(
   all = range_list(0, problem.rows.size)
   free = relaxation.rows
   chosen = relaxation.chosen
-  extends_chosen(relaxation, problem, choices, partners)
   sum_bounds(all, other => problem.saved(chosen, row, other), 0, 0)
-  sum_bounds(all, to => across(problem, free, partners, row, to), 0, 0)
   if partner_of(partners, row) is some(column) {
     parts_of_row(problem, free, partners, row, column)
     links_to_choices(relaxation, problem, choices, partners, row, column)
     parts_of_gain(relaxation, problem, choices, partners, row, column)
-  } else {
-    sum_bounds(all, other => problem.saved(partners, row, other), 0, 0)
-    sum_bounds(all, from => across(problem, free, partners, from, row), 0, 0)
   }
 }
 
@@ -316,13 +261,6 @@ proof fn parts_of_row(problem: Problem, rows: FreeNodes, partners: [Size?], row:
     other => with_free_row(problem, rows, partners, row, other)
       + across(problem, rows, partners, other, row),
   )
-  sums.splits(
-    all,
-    other => with_free_row(problem, rows, partners, row, other)
-      + across(problem, rows, partners, other, row),
-    other => with_free_row(problem, rows, partners, row, other),
-    other => across(problem, rows, partners, other, row),
-  )
 }
 
 proof fn links_to_choices(
@@ -340,9 +278,6 @@ proof fn links_to_choices(
 
   all = range_list(0, problem.rows.size)
   free = relaxation.rows
-  prove relaxation.has_free_nodes(problem, choices) by {
-    unfold relaxation.is_solved(problem, choices)
-  }
 
   prove every choice in choices { all[choice.row] == choice.row }
   sums.equal_by_pairs(

@@ -95,7 +95,6 @@ pub proof fn bounds_a_row(
   near_row = free_links(rows.positions, problem.rows.neighbors[row])
   near_column = free_links(columns.positions, problem.columns.neighbors[column])
   finds_free_links(problem.rows, rows, row)
-  finds_free_links(problem.columns, columns, column)
   prove every a in near_row {
     every b in near_column { problem.for_kinds(a.kind, b.kind) >= 0 }
   } by {
@@ -110,8 +109,6 @@ pub proof fn bounds_a_row(
   } by {
     cover_bounds_a_row(problem, rows, columns, partners, row, column, near_row, near_column, cover)
   }
-
-  unfold is_enough(problem, row_kinds, column_kinds, total)
 }
 
 proof fn cover_bounds_a_row(
@@ -134,21 +131,9 @@ proof fn cover_bounds_a_row(
 
   row_shares = Shares { nodes: near_row.map(near => near.node), amounts: cover.rows }
   column_shares = Shares { nodes: near_column.map(near => near.node), amounts: cover.columns }
-  prove every at, near in near_row {
-    row_shares.nodes[at] == near.node and row_shares.for_node(near.node) == cover.rows[at]
-  }
 
   prove every at, near in near_column {
     column_shares.nodes[at] == near.node and column_shares.for_node(near.node) == cover.columns[at]
-  }
-
-  prove every other in 0..partners.size {
-    with_free_row(problem, rows, partners, row, other)
-      <= row_shares.for_node(other) + column_shares.for_partner(partners, other)
-  } by {
-    if partners[other] is some(partner) {
-      problems.link_is_sound(problem, row, other, column, partner)
-    }
   }
 
   shares.bound_the_sum(

@@ -17,15 +17,11 @@ pub proof fn link_is_sound(problem: Problem, a: Int, b: Int, x: Int, y: Int) {
   require 0 <= a < problem.rows.size, 0 <= b < problem.rows.size
   require 0 <= x < problem.columns.size, 0 <= y < problem.columns.size
   claim problem.is_sound_link(a, b, x, y)
-
-  unfold problem.has_sound_links()
 }
 
 pub proof fn saved_is_symmetric(problem: Problem, partners: [Size?], a: Int, b: Int) {
   require problem.allows(partners)
   claim problem.saved(partners, a, b) == problem.saved(partners, b, a)
-
-  unfold problem.has_sound_links()
 }
 
 // Adding up every two rows, in both orders, counts all that's saved twice.
@@ -82,11 +78,7 @@ pub proof fn saves_no_less(problem: Problem, before: [Size?], after: [Size?]) {
   price_by_pairs(problem, after)
   prove every a in rows {
     problem.saved_with_all(before, a) <= problem.saved_with_all(after, a)
-  } by {
-    sum_le(rows, b => problem.saved(before, a, b), b => problem.saved(after, a, b))
   }
-
-  sum_le(rows, a => problem.saved_with_all(before, a), a => problem.saved_with_all(after, a))
 }
 
 pub proof fn twins_save_the_same(
@@ -107,9 +99,6 @@ pub proof fn twins_save_the_same(
   claim problem.for_node(a, new_x) == problem.for_node(a, x)
   claim problem.for_link(a, b, new_x, new_y) == problem.for_link(a, b, x, y)
 
-  unfold are_alike(problem.columns, problem.node_savings, column, twin)
-  prove problem.columns.kind_at(twin, x) == problem.columns.kind_at(column, new_x)
-  prove problem.columns.kind_at(twin, y) == problem.columns.kind_at(column, new_y)
   link_is_sound(problem, a, b, x, y)
   link_is_sound(problem, a, b, new_x, new_y)
 }
@@ -144,10 +133,7 @@ proof fn sum_is_in_units(xs: [Int], f: fn(Int) -> Int, unit: Int) {
   require every x in xs { divides(unit, f(x)) }
   claim divides(unit, xs.sum(f))
 
-  if xs.last() is some(x) {
-    sum_is_in_units(xs[..xs.size - 1], f, unit)
-    divides_both(unit, xs[..xs.size - 1].sum(f), f(x))
-  }
+  if xs.last() is some(x) { sum_is_in_units(xs[..xs.size - 1], f, unit) }
 }
 
 proof fn divides_both(unit: Int, a: Int, b: Int) {
@@ -162,7 +148,6 @@ pub proof fn price_is_cost(problem: Problem, pair: Pair, partners: [Size?], rest
   claim pair.allows(restated) and pair.cost(restated) == problem.price(partners)
 
   sizes_agree(problem, pair)
-  prove pair.allows(restated)
   price_by_pairs(problem, partners)
   savings.cost_by_pairs(pair, restated)
   if problem.is_flipped {
@@ -198,12 +183,6 @@ pub proof fn price_is_cost(problem: Problem, pair: Pair, partners: [Size?], rest
     } by {
       row_agrees(problem, pair, partners, row)
     }
-
-    sum_same(
-      range_list(0, problem.rows.size),
-      node => savings.with_all(pair, restated, node),
-      row => problem.saved_with_all(partners, row),
-    )
   }
 }
 
@@ -226,19 +205,9 @@ proof fn row_agrees(problem: Problem, pair: Pair, partners: [Size?], row: Int) {
     pair.allows(partners)
   claim savings.with_all(pair, partners, row) == problem.saved_with_all(partners, row)
 
-  sizes_agree(problem, pair)
   prove every other in 0..partners.size {
     savings.together(pair, partners, row, other) == problem.saved(partners, row, other)
-  } by {
-    unfold savings.together(pair, partners, row, other)
-    unfold problem.is_for(pair.first, pair.second, pair.costs)
   }
-
-  sum_same(
-    range_list(0, problem.rows.size),
-    other => savings.together(pair, partners, row, other),
-    other => problem.saved(partners, row, other),
-  )
 }
 
 proof fn flipped_row_agrees(
@@ -257,28 +226,12 @@ proof fn flipped_row_agrees(
       0
     }
 
-  sizes_agree(problem, pair)
   if partner_of(restated, node) is some(row) {
-    prove every other, partner in restated {
-      savings.together(pair, restated, node, other)
-        == if partner is some(other_row) { problem.saved(partners, row, other_row) } else { 0 }
-    } by {
-      unfold savings.together(pair, restated, node, other)
-      unfold problem.is_for(pair.first, pair.second, pair.costs)
-    }
-
     correspondences.sum_by_partners(
       restated,
       problem.rows.size,
       other => savings.together(pair, restated, node, other),
       other => problem.saved(partners, row, other),
-    )
-  } else {
-    sum_bounds(
-      range_list(0, pair.first.nodes.size),
-      other => savings.together(pair, restated, node, other),
-      0,
-      0,
     )
   }
 }
@@ -287,7 +240,6 @@ pub proof fn each_price_is_a_cost(problem: Problem, pair: Pair, partners: [Size?
   require problem.is_for(pair.first, pair.second, pair.costs), problem.allows(partners)
   claim pair.can_cost(problem.price(partners))
 
-  sizes_agree(problem, pair)
   price_is_cost(
     problem,
     pair,
@@ -302,7 +254,6 @@ pub proof fn each_cost_is_a_price(problem: Problem, pair: Pair, restated: [Size?
     problem.allows(partners) and problem.price(partners) == pair.cost(restated)
   }
 
-  sizes_agree(problem, pair)
   price_is_cost(
     problem,
     pair,

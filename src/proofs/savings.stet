@@ -45,7 +45,6 @@ pub proof fn cost_by_pairs(pair: Pair, partners: [Size?]) {
     a => by_node(pair, partners, a),
     a => by_edges_to(pair, partners, a),
   )
-  unfold pair.cost(partners)
 }
 
 spec fn by_node(pair: Pair, partners: [Size?], node: Int) -> Int {
@@ -74,19 +73,6 @@ spec fn by_edges_to(pair: Pair, partners: [Size?], to: Int) -> Int {
   range_list(0, pair.first.nodes.size).sum(from => by_edge(pair, partners, from, to))
 }
 
-proof fn parts_of_two(pair: Pair, partners: [Size?], a: Int, b: Int) {
-  require pair.allows(partners), pair.first.direction == pair.second.direction
-  require 0 <= a < partners.size, 0 <= b < partners.size
-  claim together(pair, partners, a, b)
-    == (if a == b { 2 * by_node(pair, partners, a) } else { 0 })
-      + by_edge(pair, partners, a, b)
-      + by_edge(pair, partners, b, a)
-
-  unfold by_edge(pair, partners, a, b)
-  unfold by_edge(pair, partners, b, a)
-  unfold together(pair, partners, a, b)
-}
-
 proof fn parts_of_all(pair: Pair, partners: [Size?], a: Int) {
   require pair.allows(partners),
     pair.first.direction == pair.second.direction,
@@ -97,15 +83,6 @@ proof fn parts_of_all(pair: Pair, partners: [Size?], a: Int) {
       + by_edges_to(pair, partners, a)
 
   nodes = range_list(0, pair.first.nodes.size)
-  own = 2 * by_node(pair, partners, a)
-  prove every b in nodes {
-    together(pair, partners, a, b)
-      == (if a == b { own } else { 0 })
-        + by_edge(pair, partners, a, b)
-        + by_edge(pair, partners, b, a)
-  } by {
-    parts_of_two(pair, partners, a, b)
-  }
 
   sum_differs_at(
     nodes,
@@ -184,19 +161,12 @@ proof fn edges_cost(pair: Pair, partners: [Size?]) {
     pair.to_change_edge(partners, edge.key, edge.value)
         + by_edge(pair, partners, edge.key.0, edge.key.1)
       == pair.costs.edges.to_remove(edge.value) + to_add_image(pair, partners, edge.key)
-  } by {
-    unfold by_edge(pair, partners, edge.key.0, edge.key.1)
   }
 
   prove edges.sum(edge => pair.to_change_edge(partners, edge.key, edge.value))
       + edges.sum(edge => by_edge(pair, partners, edge.key.0, edge.key.1))
     == edges.sum(edge => Int(pair.costs.edges.to_remove(edge.value)))
       + edges.sum(edge => to_add_image(pair, partners, edge.key))
-  prove others.sum(
-    edge => pair.costs.edges.to_add(edge.value) - pair.to_add_edge(partners, edge.key, edge.value)
-  )
-    == others.sum(edge => Int(pair.costs.edges.to_add(edge.value)))
-      - others.sum(edge => pair.to_add_edge(partners, edge.key, edge.value))
 }
 
 spec fn by_edge_if_from(pair: Pair, partners: [Size?], from: Int, ends: Ends) -> Int {
@@ -239,12 +209,6 @@ proof fn edges_from(pair: Pair, partners: [Size?], from: Int) {
 
   nodes = range_list(0, pair.first.nodes.size)
   prove every edge in edges { nodes[edge.key.1] == edge.key.1 }
-  prove every to in nodes {
-    by_edge(pair, partners, from, to) == 0
-      or any edge in edges { edge.key.0 == from and edge.key.1 == to }
-  } by {
-    unfold by_edge(pair, partners, from, to)
-  }
 
   sums.equal_by_pairs(
     nodes,

@@ -147,17 +147,6 @@ proof fn edges_can_be_added(
   require has_final_nodes(edited, pair, partners, added),
     has_kept_edges(edited.edges, pair, partners)
   claim is_ready_for_edges(edited, pair, numbers)
-
-  prove every a, from in numbers {
-    every b, to in numbers {
-      edited.edge(from, to)
-        == if_kept(pair.costs.edges, pair.first.edge(from, to), pair.second.edge(a, b))
-    }
-  } by {
-    prove edited.edge(from, to) == kept_edge(pair, partners, edited.direction.ends(from, to))
-    prove pair.first.edge(from, to) is none
-      or partner_of(partners, from) == a and partner_of(partners, to) == b
-  }
 }
 
 proof fn stages_give_second(
@@ -178,21 +167,4 @@ proof fn stages_give_second(
 
   numbers_go_both_ways(pair, partners, added, numbers)
   prove every number, node in all { node == node_for(partners, added, number) }
-  prove every node, number in numbers { partner_of(all, number) == node }
-  prove is_correspondence(all, edited.nodes.size, pair.second.nodes.size)
-  prove every ends: Ends {
-    if edited.edges.has(ends) {
-      ends == edited.direction.ends(ends.0, ends.1)
-        and partner_of(all, ends.0) is not none
-        and partner_of(all, ends.1) is not none
-    }
-  }
-
-  prove every ends: Ends {
-    if partner_of(all, ends.0) is some(from) and partner_of(all, ends.1) is some(to) {
-      edited.edge(ends.0, ends.1) == pair.second.edge(from, to)
-    }
-  }
-
-  unfold is_renumbered(edited, pair.second, all)
 }

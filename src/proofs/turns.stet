@@ -5,14 +5,6 @@ part of alignments
 proof fn joined_without_gaps(slots: [Size?], added: [Size]) {
   spec all = slots + added.map(node => some(node))
   claim without_gaps(all, all.size) == slots.filter_map(slot => slot) + added
-
-  prove every end in 0..=slots.size {
-    without_gaps(all, end) == slots[..end].filter_map(slot => slot)
-  }
-
-  prove every count in 0..=added.size {
-    without_gaps(all, slots.size + count) == without_gaps(all, slots.size) + added[..count]
-  }
 }
 
 // Closing the gaps keeps each partner, at the position that the earlier ones leave it.
@@ -42,7 +34,6 @@ proof fn closing_keeps_labels(edited: Replay, second: Graph, slots: [Size?], end
     node < second.nodes.size and labels[at] == second.nodes[node]
   }
 
-  unfold is_renumbered(edited, second, slots)
   if end > 0 { closing_keeps_labels(edited, second, slots, end - 1) }
 }
 
@@ -63,7 +54,6 @@ proof fn closed_nodes_match(
 
   claim are_unmatched(partners, [], second.nodes.size)
 
-  unfold is_renumbered(edited, second, slots)
   closing_keeps_partners(slots, second.nodes.size, slots.size)
   closing_keeps_labels(edited, second, slots, slots.size)
 }
@@ -85,10 +75,8 @@ proof fn closed_edges_match(
   } by {
     open = edited.edges.entry_list()[at]
     unfold is_renumbered(edited, second, slots)
-    prove edited.edges.get(open.key) == open.value
     closing_keeps_partners(slots, second.nodes.size, slots.size)
     closing_keeps_labels(edited, second, slots, open.key.0)
-    closing_keeps_labels(edited, second, slots, open.key.1)
   }
 }
 
