@@ -56,14 +56,21 @@ Steps take longer on larger and denser graphs. These figures are from bench/main
 | The nearest 10 of 100,000 molecules, ten of which are close | 715,000 | 10 s | exact ranking |
 
 ## How sure it is
-**Proved,** for calls that return:
-- `refine` never loosens a bound and never takes more steps than its budget, for a pair or for a collection. A pair's stops early only when its distance is exact.
-- A distance is called exact just when its bounds allow one value.
-- When a ranking is called exact, it's right for any distances within the bounds (proved.stet).
+**Proved,** for graphs of any size and any costs:
+- No correspondence costs less than a lower bound, and one costs exactly the upper bound. That holds wherever you read the bounds, including `nearest()`, and whether or not you ask for the edits.
+- The edits from `alignment()` all fit, turn the first graph into the second, and cost exactly the upper bound. `apply` makes just the edits that it's given, and fails just when one doesn't fit.
+- A distance is called exact just when its bounds allow one value, which is then the least that any correspondence costs.
+- An exact ranking has the graphs that are truly nearest, in order (proved.stet). Any other has those with the least upper bounds.
+- `compare`, `rank` and `ranking.comparison` answer for the graphs and costs that you passed. The first two fail just when the directions are mixed, and `rank` lists `count` graphs, or all of them if there are fewer.
+- No call takes more steps than its budget, and one takes fewer only if its distance or ranking is exact. `refine` never loosens a bound, and takes no step if the answer was exact already.
 - A ranking never spends a step on a graph once the bounds show that `count` others are nearer.
 
-**Checked on every call** of `alignment()`, which would panic otherwise: the edits turn the first graph into the second, and cost exactly the upper bound.
+**Where the proofs stop:**
+- They cover the calls that return. They don't rule out a panic: indexes, overflow and that the bounds don't cross are checked at run time.
+- They go by two definitions: what a correspondence costs (src/distances.stet), and what a list of edits does (src/replays.stet). The claims share the code that looks up a label's price and an edit's, which is only tested.
+- They count steps, and not time or memory.
 
 **Only tested:**
-- That no correspondence costs less than the lower bound. Every "exact" rests on this. It's compared at each step with a model that tries every correspondence, on random graphs of up to five nodes and random costs. The model also replays and prices the edits.
-- That enough budget makes a distance or a ranking exact, that a ranking stops early only then, and that splitting a budget changes nothing.
+- That no list of edits is cheaper than the cheapest correspondence. The lower bound is compared with made-up lists, on graphs of up to 40 nodes, with one price for each kind of edit. With prices by label, a list that edits one part twice can be cheaper.
+- That those definitions agree with a separate model, which tries every correspondence of graphs of five or six nodes, and replays and prices the edits. On molecules of 20 to 40 atoms, it prices correspondences that are known beforehand.
+- That the calls don't panic, that enough budget makes a distance or a ranking exact, that the graphs in doubt take turns, and that splitting a budget changes nothing.
