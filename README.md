@@ -65,6 +65,8 @@ Steps take longer on larger and denser graphs. These figures are from bench/main
 - No call takes more steps than its budget, and one takes fewer only if its distance or ranking is exact. `refine` never loosens a bound, and takes no step if the answer was exact already.
 - A ranking never spends a step on a graph once the bounds show that `count` others are nearer.
 
+To rely on the bounds in a claim of your own, write `Pair { first, second, costs }.has_bounds(bounds)`.
+
 **Where the proofs stop:**
 - They cover the calls that return. They don't rule out a panic: indexes, overflow and that the bounds don't cross are checked at run time.
 - They go by two definitions: what a correspondence costs (src/distances.stet), and what a list of edits does (src/replays.stet). The claims share the code that looks up a label's price and an edit's, which is only tested.

@@ -40,8 +40,9 @@ pub fn start(take first: Graph, take second: Graph, take costs: Costs) -> Compar
   Comparison { first, second, costs, problem, search, relaxation }
 }
 
-// Carries on a search that was begun for these graphs and costs.
-pub fn resume(
+// Carries on a search that was begun for these graphs and costs. If this were `pub`, every program
+// that imports the package would have to prove its condition again, and so the whole search.
+internal fn resume(
   take first: Graph,
   take second: Graph,
   take costs: Costs,

@@ -84,5 +84,7 @@ pub spec fn Pair.image(self, partners: [Size?], ends: Ends) -> Str? {
 
 // The label of the first graph's edge between the nodes that have these partners.
 pub spec fn Pair.origin(self, partners: [Size?], ends: Ends) -> Str? {
-  @first.edge(try partners.find(ends.0), try partners.find(ends.1))
+  from = try partners.find(ends.0)
+  to = try partners.find(ends.1)
+  if max(from, to) < @first.nodes.size { @first.edge(from, to) } else { none }
 }

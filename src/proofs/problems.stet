@@ -203,6 +203,7 @@ proof fn row_agrees(problem: Problem, pair: Pair, partners: [Size?], row: Int) {
   require problem.is_for(pair.first, pair.second, pair.costs),
     not problem.is_flipped,
     pair.allows(partners)
+  require 0 <= row < partners.size
   claim savings.with_all(pair, partners, row) == problem.saved_with_all(partners, row)
 
   prove every other in 0..partners.size {
@@ -219,6 +220,7 @@ proof fn flipped_row_agrees(
 ) {
   require problem.is_for(pair.first, pair.second, pair.costs), problem.is_flipped
   require problem.allows(partners), pair.allows(restated), are_inverse(partners, restated)
+  require 0 <= node < restated.size
   claim savings.with_all(pair, restated, node)
     == if partner_of(restated, node) is some(row) {
       problem.saved_with_all(partners, row)
