@@ -42,3 +42,18 @@ test "the check rejects a missing edit, an extra one and a wrong correspondence"
   expect not Alignment { ..right, correspondence: [0, 1, 2, 3], added: [] }.turns(first, second)
   expect not Alignment { ..right, added: [7] }.turns(first, second)
 }
+
+test "the check rejects edits that give the second graph by another correspondence" {
+  both = Graph(:undirected, ["C", "O"])
+  oxygen = Graph(:undirected, ["O"])
+
+  // This says that the carbon becomes the oxygen, but its edit removes the carbon.
+  crossed = Alignment { correspondence: [0, none], added: [], edits: [:remove_node(0, "C")] }
+  expect not crossed.turns(both, oxygen)
+  expect Alignment { ..crossed, correspondence: [none, 0] }.turns(both, oxygen)
+
+  // One says that the node is replaced, and keeps it. The other does the opposite.
+  expect not Alignment { correspondence: [none], added: [0], edits: [] }.turns(oxygen, oxygen)
+  replacing: List<Edit> = [:remove_node(0, "O"), :add_node(1, "O")]
+  expect not Alignment { correspondence: [0], added: [], edits: replacing }.turns(oxygen, oxygen)
+}
