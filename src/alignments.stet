@@ -225,7 +225,7 @@ pub fn Alignment.cost(self, costs: Costs) -> Int {
 // Makes the edits, and says whether that gives the second graph, node for node and edge for edge,
 // when its nodes are matched up as `correspondence` and `added` say.
 pub fn Alignment.turns(self, first: Graph, second: Graph) -> Bool {
-  claim if @gives(first, second) { result }
+  claim result == @gives(first, second)
 
   edited = edits.apply(first, @edits) catch _ { return false }
   partners = @correspondence.filter_map(partner => partner) + @added
