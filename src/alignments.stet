@@ -1,13 +1,13 @@
 // Turns a correspondence between two graphs' nodes into the edits that it calls for.
 
-part proofs/alignments, proofs/stages, proofs/turns
+part proofs/alignments, proofs/stages
 
 import ./correspondences { is_correspondence, partner_of }
 import ./costs { Costs, Prices }
 import ./distances { Pair }
-import ./edits { Edit }
+import ./edits { Draft, Edit }
 import ./graphs { Ends, Graph }
-import ./replays { Replay, replay, without_gaps }
+import ./replays { Replay, replay }
 import ./sums
 
 // One way to turn a first graph into a second.
@@ -227,24 +227,51 @@ pub fn Alignment.cost(self, costs: Costs) -> Int {
 pub fn Alignment.turns(self, first: Graph, second: Graph) -> Bool {
   claim result == @gives(first, second)
 
-  edited = edits.apply(first, @edits) catch _ { return false }
-  partners = @correspondence.filter_map(partner => partner) + @added
-  all = List.filled_by(second.nodes.size, node => Size(node))
-  proof if @gives(first, second) {
-    joined_without_gaps(@correspondence, @added)
-    closed_nodes_match(replay(first, @edits), second, @partners(), edited, partners)
-    closed_edges_match(replay(first, @edits), second, @partners(), edited, partners)
-    edges_are_as_many(replay(first, @edits), second, @partners())
-    sorts_to_all(partners.sorted(), partners, all)
-  }
-
+  edited = edits.draft_after(first, @edits) catch _ { return false }
+  partners = @correspondence + @added.map(node => some(node))
   @correspondence.size == first.nodes.size
     and edited.direction == second.direction
-    and edited.nodes.size == second.nodes.size
-    and partners.sorted() == all
-    and edited.nodes == partners.map(node => second.nodes[node])
-    and edited.edges.size == second.edges.size
-    and edited.edges.all((ends, label) => second.edge(partners[ends.0], partners[ends.1]) == label)
+    and has_same_nodes(edited, second, partners)
+    and has_same_edges(edited, second, partners)
+}
+
+// Each of the second graph's nodes is the partner of one with its label, and the rest were removed.
+fn has_same_nodes(edited: Draft, second: Graph, partners: [Size?]) -> Bool {
+  claim result == are_same_nodes(edited.nodes, second, partners)
+
+  if partners.size != edited.nodes.size { return false }
+  for number, partner in partners {
+    if partner is some(node) {
+      if node >= second.nodes.size or partners.find(partner) != number { return false }
+      if edited.nodes[number] != second.nodes[node] { return false }
+    } else if edited.nodes[number] is not none {
+      return false
+    }
+  }
+
+  for node in 0..second.nodes.size {
+    if not partners.has(node) { return false }
+  }
+
+  true
+}
+
+// Each edge on either side has one with its label on the other.
+fn has_same_edges(edited: Draft, second: Graph, partners: [Size?]) -> Bool {
+  claim if edited.direction == second.direction and are_same_nodes(edited.nodes, second, partners) {
+    result == are_same_edges(edited.as_replay(), second, partners)
+  }
+
+  edited.edges.all((ends, label) => {
+    partners[ends.0] is some(from)
+      and partners[ends.1] is some(to)
+      and second.edge(from, to) == label
+  })
+    and second.edges.all((ends, label) => {
+      partners.find(ends.0) is some(from)
+        and partners.find(ends.1) is some(to)
+        and edited.edge(from, to) == label
+    })
 }
 
 // Every edit fits, and they end with the second graph's nodes and edges, under other numbers.
@@ -261,26 +288,34 @@ spec fn is_renumbered(edited: Replay, second: Graph, partners: [Size?]) -> Bool 
 
   edited.did_all_fit
     and edited.direction == second.direction
-    and is_correspondence(partners, edited.nodes.size, second.nodes.size)
+    and are_same_nodes(edited.nodes, second, partners)
+    and are_same_edges(edited, second, partners)
+}
+
+spec fn are_same_nodes(labels: [Text?], second: Graph, partners: [Size?]) -> Bool {
+  is_correspondence(partners, labels.size, second.nodes.size)
     and (every node in 0..second.nodes.size {
       any partner in partners { partner == node }
     })
-    and (every number, partner in partners {
+    and every number, partner in partners {
       if partner is some(node) {
-        edited.nodes[number] == second.nodes[node]
+        labels[number] == second.nodes[node]
       } else {
-        edited.nodes[number] is none
-      }
-    })
-    and every ends: Ends {
-      if ends == edited.direction.ends(ends.0, ends.1)
-          and partner_of(partners, ends.0) is some(from)
-          and partner_of(partners, ends.1) is some(to) {
-        edited.edges.get(ends) == second.edge(from, to)
-      } else {
-        not edited.edges.has(ends)
+        labels[number] is none
       }
     }
+}
+
+spec fn are_same_edges(edited: Replay, second: Graph, partners: [Size?]) -> Bool {
+  every ends: Ends {
+    if ends == edited.direction.ends(ends.0, ends.1)
+        and partner_of(partners, ends.0) is some(from)
+        and partner_of(partners, ends.1) is some(to) {
+      edited.edges.get(ends) == second.edge(from, to)
+    } else {
+      not edited.edges.has(ends)
+    }
+  }
 }
 
 pub spec fn total(changes: [Edit], costs: Costs) -> Int {

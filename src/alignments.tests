@@ -57,3 +57,19 @@ test "the check rejects edits that give the second graph by another corresponden
   replacing: List<Edit> = [:remove_node(0, "O"), :add_node(1, "O")]
   expect not Alignment { correspondence: [0], added: [], edits: replacing }.turns(oxygen, oxygen)
 }
+
+// The claim on `turns` doesn't rule out a panic, and a caller can build any Alignment.
+test "the check answers for parts that are mixed up or made up" (seed: u32, made_up: Alignment) {
+  var rng = random.new(seed)
+  samples.Pair { first, second, costs: prices } = samples.pair(edit rng, 3)
+  all = model.correspondences(first.nodes.size, second.nodes.size)
+    .map(partners => align(first, second, prices, partners))
+  right = all[rng.below(all.size)]
+  for other in all + [made_up] {
+    _ = other.turns(first, second)
+    if Alignment { ..other, edits: right.edits }.turns(first, second) {
+      expect other.correspondence.map(partner => partner is none)
+        == right.correspondence.map(partner => partner is none)
+    }
+  }
+}

@@ -52,6 +52,14 @@ pub fn apply(graph: Graph, edits: [Edit]) -> Graph fails InvalidEdit {
   claim succeeds == replay(graph, edits).did_all_fit
   claim if succeeds { replay(graph, edits).closes_up_to(result) }
 
+  draft_after(graph, edits).renumbered()
+}
+
+// Makes the edits, and leaves each node with the number that they use for it.
+internal fn draft_after(graph: Graph, edits: [Edit]) -> Draft fails InvalidEdit {
+  claim succeeds == replay(graph, edits).did_all_fit
+  claim if succeeds { identical(result.as_replay(), replay(graph, edits)) }
+
   var draft = Draft {
     direction: graph.direction,
     nodes: graph.nodes.map(label => some(label)),
@@ -66,11 +74,16 @@ pub fn apply(graph: Graph, edits: [Edit]) -> Graph fails InvalidEdit {
     draft.make(change)
   }
 
-  draft.renumbered()
+  draft
 }
 
 // A graph that's being edited, in which a removed node leaves a gap.
-type Draft { direction: graphs.Direction, nodes: List<Text?>, edges: Map<Ends, Text> }
+internal type Draft {
+  pub readonly direction: graphs.Direction,
+  pub readonly nodes: List<Text?>,
+  pub readonly edges: Map<Ends, Text>,
+}
+  claim every ends, _ in @edges { ends == @direction.ends(ends.0, ends.1) }
 
 fn Draft.fits(self, change: Edit) -> Bool {
   claim result == @as_replay().fits(change)
@@ -104,7 +117,9 @@ fn Draft.label(self, node: Size) -> Str? {
   try slot
 }
 
-fn Draft.edge(self, from: Size, to: Size) -> Str? { try @edges.get(@direction.ends(from, to)) }
+internal fn Draft.edge(self, from: Size, to: Size) -> Str? {
+  try @edges.get(@direction.ends(from, to))
+}
 
 fn Draft.has_edges_at(self, node: Size) -> Bool {
   @edges.any((ends, _) => ends.0 == node or ends.1 == node)
@@ -127,7 +142,7 @@ fn Draft.renumbered(self) -> Graph {
   Graph(@direction, labels, edges) catch e { panic("edits that fit leave a sound graph, but {e}") }
 }
 
-spec fn Draft.as_replay(self) -> Replay {
+internal spec fn Draft.as_replay(self) -> Replay {
   Replay { direction: @direction, nodes: @nodes, edges: SpecMap.of(@edges) }
 }
 
