@@ -119,3 +119,18 @@ test "the way back is as far, at the reversed prices" (seed: u32) {
   )
   expect there.bounds().is_exact() and there.bounds() == back.bounds()
 }
+
+// Each double bond is all but forbidden to change.
+test "the lower bound keeps rising when one price is far above the rest" {
+  var rng = random.new(1)
+  first = samples.molecule(edit rng, 30)
+  second = samples.molecule(edit rng, 30)
+  bonds = Prices {
+    remove_by_label: Map.of_pairs([("=", 1_000_000)]),
+    relabel_by_labels: Map.of_pairs([(("=", "-"), 1_000_000)]),
+  }
+
+  // No price is below 1, so the distance is at least what it is with every price at 1.
+  at_least = compare(first, second, Costs {}, 1000).bounds().lower
+  expect compare(first, second, Costs { edges: bonds }, 10_000).bounds().lower >= at_least
+}
