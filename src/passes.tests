@@ -1,4 +1,5 @@
 import random
+import ./searches { Search }
 import /tests/model
 import /tests/samples
 
@@ -23,4 +24,44 @@ test "the passes alone close in on the true distance" (seed: u32) {
   }
 
   expect lower == distance and upper == distance
+}
+
+// The lower bound after so many steps of passes that never look past the bound that they start at.
+fn one_bound_at_a_time(problem: Problem, steps: Size) -> Int {
+  var relaxation = Relaxation(), lower = 0, upper = problem.rebuild_cost, pass = Pass(lower, upper)
+  for _ in 0..steps {
+    pass.visit(problem, edit relaxation)
+    upper = min(upper, problem.cost(relaxation.partners))
+    lower = pass.expand(problem, relaxation, upper) else continue
+    pass = Pass(lower, upper)
+  }
+
+  lower
+}
+
+// Looking further ahead is a gamble, so this is a standard to meet and not a law for every seed.
+test "whatever the mix of prices, a search keeps up with passes that take one bound at a time" {
+  set_time_limit(120s)
+  var rng = random.new(each(0..30)), relaxation = Relaxation()
+  costs = samples.molecule_costs(edit rng, each(1, 100), 0.2)
+  first = samples.molecule(edit rng, rng.between(20, 30))
+  problem = Problem(first, samples.molecule(edit rng, rng.between(20, 30)), costs)
+  goal = one_bound_at_a_time(problem, 100)
+
+  var search = Search(problem, edit relaxation)
+  while search.bounds.lower < goal and search.steps < 5000 { search.step(problem, edit relaxation) }
+  expect search.bounds.lower >= goal
+}
+
+// With such prices nearly every branch has a bound of its own, and so would need a pass of its own.
+test "prices with many digits don't make a search crawl" {
+  var rng = random.new(each(0..10)), relaxation = Relaxation()
+  costs = samples.molecule_costs(edit rng, each(1000, 100_000_000), 0.0)
+  problem = Problem(samples.molecule(edit rng, 12), samples.molecule(edit rng, 12), costs)
+  var search = Search(problem, edit relaxation)
+  while not search.bounds.is_exact() and search.steps < 5000 {
+    search.step(problem, edit relaxation)
+  }
+
+  expect search.bounds.is_exact()
 }

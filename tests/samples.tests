@@ -123,3 +123,26 @@ fn cost(edit rng: Rng, scale: Int) -> Cost {
     else => if rng.chance(0.5) { u32.max_value() } else { u32(rng.below(3)) }
   }
 }
+
+// A molecule's costs. Each price is about `usual`, but for a share that are any power of ten.
+pub fn molecule_costs(edit rng: Rng, usual: Size, odd_share: F64) -> Costs {
+  nodes = prices_by_label(edit rng, ["C", "O"], usual, odd_share)
+  Costs { nodes, edges: prices_by_label(edit rng, ["-", "="], usual, odd_share) }
+}
+
+fn prices_by_label(edit rng: Rng, names: [Str], usual: Size, odd_share: F64) -> Prices {
+  var made = Prices {}
+  for label in names {
+    made.add_by_label[label] = usual_or_odd(edit rng, usual, odd_share)
+    made.remove_by_label[label] = usual_or_odd(edit rng, usual, odd_share)
+    for other in names {
+      made.relabel_by_labels[(label, other)] = usual_or_odd(edit rng, usual, odd_share)
+    }
+  }
+
+  made
+}
+
+fn usual_or_odd(edit rng: Rng, usual: Size, odd_share: F64) -> Cost {
+  u32(if rng.chance(odd_share) { 10.pow(rng.below(10)) } else { usual + rng.below(usual + 1) })
+}
