@@ -1,37 +1,30 @@
 // Raises the lower bound by branch and bound, in passes that each go deeper than the last.
 //
-// A pass searches depth first through the branches whose bounds are within its threshold, and only
-// counts the others. When it ends, nothing that it hasn't seen can cost less than the least of
+// A pass searches depth first through the branches whose bounds are within its threshold, and puts
+// off the others. When it ends, nothing that it hasn't seen can cost less than the least of
 // those. A best-first search would repeat less, but would fill memory as the budget grew.
 
 import ./choices { Choice, is_floor }
+import ./paces { Pace }
 import ./problems { Problem }
 import ./relaxations { Branch, Relaxation }
-
-const bucket_count = 32
 
 pub type Pass {
   threshold: Int,
   steps: Int = 0,
   path: List<Choice> = [],
   pending: List<Pending> = [],  // The next to be searched is last.
-  // The branches that were over the threshold are counted by how far over.
-  bucket_width: Int,
-  deferred: [Int; bucket_count] = [0; bucket_count],
-  least_deferred: Int,  // This is never above the upper bound that the pass began with.
+  least_deferred: Int,          // This is never above the upper bound that the pass began with.
+  pace: Pace,
 }
 
 // A branch, which follows the first `depth` choices of the path.
 type Pending { depth: Size, branch: Branch }
 
-pub fn Pass.new(threshold: Int, upper: Int) -> Pass {
+pub fn Pass.new(lower: Int, upper: Int, pace: Pace = Pace()) -> Pass {
   claim result.is_at_start()
 
-  Pass {
-    threshold,
-    bucket_width: max(upper - threshold, 1).ceil_div(bucket_count),
-    least_deferred: upper,
-  }
+  Pass { threshold: lower + pace.margin, least_deferred: upper, pace }
 }
 
 // Solves the relaxation for the pass's next branch. A call of `expand` has to follow.
@@ -80,7 +73,8 @@ pub fn Pass.expand(edit self, problem: Problem, relaxation: Relaxation, upper: I
   // With nothing pending, a cheapest correspondence is in a branch that was beaten or deferred.
   lower = min(@least_deferred, upper)
   prove if was_visiting { is_floor(problem, [], lower) }
-  self = Pass(max(@next_threshold(), lower), upper)
+  @pace.end_pass(@steps)
+  self = Pass(lower, upper, @pace)
   lower
 }
 
@@ -121,25 +115,13 @@ fn Pass.push(edit self, branches: [Branch], upper: Int) {
   @pending[start..].sort_by(each => -each.branch.bound)
 }
 
-// Says whether a branch is searched in this pass, and counts it if it's left for a later one.
+// Says whether a branch is searched in this pass, and notes its bound if it's left for a later one.
 fn Pass.admit(edit self, bound: Int, upper: Int) -> Bool {
   if bound >= upper { return false }
   if bound <= @threshold { return true }
-  @deferred[(bound - @threshold - 1) / @bucket_width] += 1
+  @pace.observe(bound, @least_deferred)
   @least_deferred = min(@least_deferred, bound)
   false
-}
-
-// Lets in enough branches to double the work, so that the repeats cost no more than the last pass.
-fn Pass.next_threshold(self) -> Int {
-  var admitted = 0, threshold = @threshold
-  for count in @deferred {
-    admitted += count
-    threshold += @bucket_width
-    if admitted >= @steps { break }
-  }
-
-  threshold
 }
 
 pub spec fn Pass.is_at_start(self) -> Bool { @pending.is_empty() and @path.is_empty() }
