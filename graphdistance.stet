@@ -92,6 +92,7 @@ pub fn rank(
 pub fn apply(graph: Graph, changes: [Edit]) -> Graph fails InvalidEdit {
   claim succeeds == replays.replay(graph, changes).did_all_fit
   claim if succeeds { replays.replay(graph, changes).closes_up_to(result) }
+  claim if fails InvalidEdit { position } { replays.is_first_misfit(graph, changes, position) }
 
   edits.apply(graph, changes)
 }

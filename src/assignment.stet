@@ -78,7 +78,7 @@ pub fn Assignment.loss_with(self, row: Size, column: Size, gain: Int) -> Int {
 }
 
 // Any assignment that leaves this row without a column is at least this far below the total.
-pub fn Assignment.loss_without(self, row: Size) -> Int { max(@row_shares[row], 0) }
+pub fn Assignment.loss_without(self, row: Size) -> Int { @row_shares[row] }
 
 // Makes room for one more row along a shortest augmenting path, as in Jonker and Volgenant's
 // method.

@@ -2,7 +2,7 @@
 
 import ./costs { Cost, Costs }
 import ./graphs { Ends, Graph }
-import ./replays { Replay, replay, without_gaps }
+import ./replays { Replay, is_first_misfit, replay, without_gaps }
 
 // All through a list of edits, nodes keep the numbers that they had at its start, and each node
 // that's added takes the next number. A node can only be removed once its edges have been.
@@ -51,6 +51,7 @@ pub InvalidEdit is Shown {
 pub fn apply(graph: Graph, edits: [Edit]) -> Graph fails InvalidEdit {
   claim succeeds == replay(graph, edits).did_all_fit
   claim if succeeds { replay(graph, edits).closes_up_to(result) }
+  claim if fails InvalidEdit { position } { is_first_misfit(graph, edits, position) }
 
   draft_after(graph, edits).renumbered()
 }
@@ -59,6 +60,7 @@ pub fn apply(graph: Graph, edits: [Edit]) -> Graph fails InvalidEdit {
 internal fn draft_after(graph: Graph, edits: [Edit]) -> Draft fails InvalidEdit {
   claim succeeds == replay(graph, edits).did_all_fit
   claim if succeeds { identical(result.as_replay(), replay(graph, edits)) }
+  claim if fails InvalidEdit { position: at } { is_first_misfit(graph, edits, at) }
 
   var draft = Draft {
     direction: graph.direction,

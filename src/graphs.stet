@@ -49,6 +49,9 @@ pub fn Graph.new(direction: Direction, nodes: [Str] = [], edges: [(Int, Int, Str
 
 // Returns the new node's number.
 pub fn Graph.add_node(edit self, label: Str) -> Size {
+  claim result == old @nodes.size and @nodes == old @nodes + [label]
+  claim @direction == old @direction and identical(@edges, old @edges)
+
   @nodes.push(label)
   @nodes.size - 1
 }

@@ -140,12 +140,21 @@ pub fn Ranking.refine(edit self, budget: Size) -> Size {
   claim result == @steps() - (old self).steps() and result <= budget
   claim result == budget or @is_exact()
   claim if (old self).is_exact() { result == 0 }
+
+  // A graph gets no budget if the bounds already show that as many as were asked for are nearer.
+  claim every index in 0..@collection.size {
+    if (old self).standings.is_ruled_out(index) { @steps_on(index) == (old self).steps_on(index) }
+  } by {
+    standings.ruled_out_is_not_in_doubt(old @standings, index)
+  }
+
   claim terminates
 
   proof standings.exact_unless_in_doubt(@standings)
   var spent: Size = 0
   while spent < budget {
     decreases budget - spent
+    invariant @has_spent_on_doubts(old self)
     invariant if spent == 0 {
       identical(@standings, old @standings)
     } else {
@@ -186,11 +195,13 @@ fn Ranking.take_turn(edit self, take turn: Turn, budget: Size) -> Size {
   proved require @has_problem(turn.index, turn.problem)
   claim @is_tighter_than(old self)
   claim result == @steps() - (old self).steps() and 0 < result <= budget
+  claim @has_spent_on_doubts(old self)
 
   index = turn.index
   steps = min(budget, turn.steps_left)
   for step in 0..steps {
     invariant has_turn(@standings, @waiting, index)
+    invariant @has_spent_on_doubts(old self)
 
     before = @standings.bounds[index]
     @step(index, turn.problem)
@@ -216,6 +227,7 @@ fn Ranking.step(edit self, index: Size, problem: Problem) {
   proved require @turn is none, has_turn(@standings, @waiting, index)
   proved require @has_problem(index, problem)
   claim @is_tighter_than(old self) and @steps() == (old self).steps() + 1
+  claim @has_spent_on_doubts(old self)
 
   @searches[index].step(problem, edit @relaxation)
   proof searches.bounds_are_true(@searches[index], problem, (old self).pair(index))
@@ -226,6 +238,16 @@ fn Ranking.step(edit self, index: Size, problem: Problem) {
 
 // How much budget has been spent in all.
 pub spec fn Ranking.steps(self) -> Int { @searches.sum(search => search.steps) }
+
+spec fn Ranking.steps_on(self, index: Int) -> Int { @searches.get(index)?.steps else 0 }
+
+// A graph that wasn't in doubt still isn't, and has had no more steps.
+spec fn Ranking.has_spent_on_doubts(self, before: Ranking) -> Bool {
+  every index in 0..@collection.size {
+    before.standings.doubts(index)
+      or not @standings.doubts(index) and @steps_on(index) == before.steps_on(index)
+  }
+}
 
 // It's about the same graphs, no graph's bounds are looser, and as many are listed.
 pub spec fn Ranking.is_tighter_than(self, before: Ranking) -> Bool {

@@ -16,6 +16,12 @@ pub spec fn replay(graph: Graph, changes: [Edit]) -> Replay {
   replay(graph, changes[..changes.size - 1]).after(last)
 }
 
+pub spec fn is_first_misfit(graph: Graph, changes: [Edit], position: Int) -> Bool {
+  0 <= position < changes.size
+    and replay(graph, changes[..position]).did_all_fit
+    and not replay(graph, changes[..=position]).did_all_fit
+}
+
 pub spec fn unedited(graph: Graph) -> Replay {
   Replay {
     direction: graph.direction,

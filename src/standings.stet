@@ -132,6 +132,16 @@ pub proof fn exact_unless_in_doubt(table: Standings) {
   claim table.is_exact() == every index in 0..table.bounds.size { not table.doubts(index) }
 }
 
+pub proof fn ruled_out_is_not_in_doubt(table: Standings, index: Size) {
+  require index < table.bounds.size
+  claim not (table.is_ruled_out(index) and table.doubts(index))
+
+  if table.doubts(index) {
+    unfold table.doubts(index)
+    nearer_fit_in(table.leaders[..table.leaders.size - 1], table.bounds, index, table.bounds.size)
+  }
+}
+
 // How many of the graphs before `end` are surely nearer than this one.
 spec fn count_nearer(all: [Bounds], index: Int, end: Int) -> Int {
   require 0 <= index < all.size, end <= all.size <= 1 << 48
