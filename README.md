@@ -32,6 +32,7 @@ demo/main.stet is a longer example.
 | `compare(first, second, costs, budget)` | Returns a `Comparison`. It fails if just one of the graphs is directed. |
 | `comparison.bounds()` | `lower`, `upper` and `is_exact()`. |
 | `comparison.alignment()` | The best `correspondence` so far, the second graph's `added` nodes, and the `edits`. |
+| `alignment.cost(costs)`, `alignment.turns(first, second)` | What the edits cost, and whether they give the second graph with its nodes matched as the alignment says. |
 | `rank(query, collection, costs, count, budget)` | Returns a `Ranking` of the `count` graphs that are cheapest to turn the query into. |
 | `ranking.nearest()` | Each one's `index` and `bounds`, nearest first. |
 | `ranking.is_exact()` | Whether those are proved to be the right graphs in the right order, with a tie going to the lower index. That can happen before their distances are exact. |
@@ -42,23 +43,25 @@ demo/main.stet is a longer example.
 Costs are whole numbers from 0 to 2^32 - 1, so scale fractions up. They needn't be the same in both directions. No node or edge is edited twice, so a chain of cheap relabelings doesn't undercut a dear one.
 
 ## The budget
-The first assignment, which matches nodes by their neighborhoods, is made even with a budget of 0. After that, each step either bounds one partial correspondence, by branch and bound, or tries a batch of swaps, by annealing. The same input and budget give the same answer, however the budget is split among calls. For a time limit, call `refine` with small budgets until your time is up. Memory doesn't build up as steps are spent.
+The first assignment, which matches nodes by their neighborhoods, is made even with a budget of 0. After that, each step either bounds one partial correspondence, by branch and bound, or tries a batch of swaps, by annealing. The same input and budget give the same answer, however the budget is split among calls. Graphs that are equal but had their edges added in another order count as other input, and may get other bounds until the distance is exact. For a time limit, call `refine` with small budgets until your time is up.
 
-Steps take longer on larger and denser graphs. These figures are from bench/main.stet, on one core, with random graphs and every change costing 1. Those for pairs are means of ten.
+Memory has a limit that depends on the graphs, and not on the budget. A comparison's tables grow with the square of the number of nodes, and of different edge labels. A ranking also keeps its place in each graph that it has refined, which adds about 7 KB for a molecule of 30 atoms.
+
+Steps take longer on larger and denser graphs, and the upper bound falls more slowly if a few prices are far above the rest. These figures are from bench/main.stet, on one core, with random graphs and every change costing 1. Those for pairs are means of ten.
 
 | Input | Steps | Time | Bounds |
 |-|-|-|-|
 | Two molecules of 15 atoms | 2,400 | 14 ms | exact |
 | Two of 20 | 41,000 | 0.3 s | exact |
 | Two of 50 | 1,000 | 60 ms | 17 to 44 |
-| Two dense graphs of 25 nodes | 1,000 | 140 ms | 70 to 204 |
+| Two dense graphs of 25 nodes | 1,000 | 0.4 s | 77 to 204 |
 | A molecule of 100 atoms, and a shuffled copy with 5 changes | 40 | 8 ms | exact |
-| The nearest 10 of 100,000 molecules, ten of which are close | 715,000 | 10 s | exact ranking |
+| The nearest 10 of 100,000 molecules, ten of which are close | 600,000 | 7 s | exact ranking |
 
 ## How sure it is
 **Proved,** for graphs of any size and any costs:
 - No correspondence costs less than a lower bound, and one costs exactly the upper bound. That holds wherever you read the bounds, including `nearest()`, and whether or not you ask for the edits.
-- The edits from `alignment()` all fit, turn the first graph into the second, and cost exactly the upper bound. `apply` makes just the edits that it's given, and fails just when one doesn't fit.
+- The edits from `alignment()` all fit, turn the first graph into the second, and cost exactly the upper bound. `apply` makes just the edits that it's given, or fails at the first that doesn't fit. `turns` accepts just the alignments that are right.
 - A distance is called exact just when its bounds allow one value, which is then the least that any correspondence costs.
 - An exact ranking has the graphs that are truly nearest, in order (proved.stet). Any other has those with the least upper bounds.
 - `compare`, `rank` and `ranking.comparison` answer for the graphs and costs that you passed. The first two fail just when the directions are mixed, and `rank` lists `count` graphs, or all of them if there are fewer.
@@ -76,3 +79,4 @@ To rely on the bounds in a claim of your own, write `Pair { first, second, costs
 - That no list of edits is cheaper than the cheapest correspondence. The lower bound is compared with made-up lists, on graphs of up to 40 nodes, with one price for each kind of edit. With prices by label, a list that edits one part twice can be cheaper.
 - That those definitions agree with a separate model, which tries every correspondence of graphs of five or six nodes, and replays and prices the edits. On molecules of 20 to 40 atoms, it prices correspondences that are known beforehand.
 - That the calls don't panic, that enough budget makes a distance or a ranking exact, that the graphs in doubt take turns, and that splitting a budget changes nothing.
+- That the lower bound keeps rising when prices differ widely. How far each round of the search looks ahead is a guess, and a rare pair still spends thousands of steps on one round.

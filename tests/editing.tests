@@ -58,3 +58,13 @@ test "no list of edits costs less than the lower bound for the graph that it giv
   second = samples.variant(edit rng, edited, 0).graph
   expect compare(first, second, costs, 200).bounds().lower <= paid
 }
+
+// NOTES.md asks the owner whether this is what's wanted.
+test "with prices by label, the distance ignores a cheaper list that edits one node twice" {
+  oxygen = Graph(:undirected, ["O"])
+  nothing = Graph(:undirected)
+  costs = Costs { nodes: Prices { remove_by_label: Map.of_pairs([("O", 100)]) } }
+  detour: List<Edit> = [:relabel_node(0, "O", "C"), :remove_node(0, "C")]
+  expect apply(oxygen, detour) == nothing and detour.sum(change => Int(change.cost(costs))) == 2
+  expect "{compare(oxygen, nothing, costs, 0).bounds()}" == "exactly 100"
+}
