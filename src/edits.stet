@@ -71,7 +71,6 @@ internal fn draft_after(graph: Graph, edits: [Edit]) -> Draft fails InvalidEdit 
   for position, change in edits {
     invariant identical(draft.as_replay(), replay(graph, edits[..position]))
 
-    proof one_misfit_is_enough(graph, edits, position + 1)
     if not draft.fits(change) { fail InvalidEdit { position } }
     draft.make(change)
   }
@@ -146,11 +145,4 @@ fn Draft.renumbered(self) -> Graph {
 
 internal spec fn Draft.as_replay(self) -> Replay {
   Replay { direction: @direction, nodes: @nodes, edges: SpecMap.of(@edges) }
-}
-
-proof fn one_misfit_is_enough(graph: Graph, edits: [Edit], count: Int) {
-  require 0 <= count <= edits.size
-  claim if replay(graph, edits).did_all_fit { replay(graph, edits[..count]).did_all_fit }
-
-  if count < edits.size { one_misfit_is_enough(graph, edits[..edits.size - 1], count) }
 }

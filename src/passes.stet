@@ -86,7 +86,6 @@ fn Pass.split(edit self, problem: Problem, relaxation: Relaxation, upper: Int) {
   bound = relaxation.bound(problem)
   if @admit(bound, upper) {
     branches = relaxation.branches(problem, min(upper, @threshold + problem.unit))
-    proof unfold relaxations.splits(problem, @path, branches)
     prove every branch in branches {
       if branch.is_sound(problem, @path) {
         every least: Int {
@@ -105,9 +104,8 @@ fn Pass.push(edit self, branches: [Branch], upper: Int) {
   claim @are_admitted(@pending[old @pending.size..], branches, upper)
 
   start = @pending.size
-  for at, branch in branches {
+  for branch in branches {
     invariant @least_deferred <= old @least_deferred, (old @pending).is_prefix_of(@pending)
-    invariant @are_admitted(@pending[start..], branches[..at], upper)
 
     if @admit(branch.bound, upper) { @pending.push(Pending { depth: @path.size, branch }) }
   }

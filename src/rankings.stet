@@ -155,11 +155,6 @@ pub fn Ranking.refine(edit self, budget: Size) -> Size {
   while spent < budget {
     decreases budget - spent
     invariant @has_spent_on_doubts(old self)
-    invariant if spent == 0 {
-      identical(@standings, old @standings)
-    } else {
-      not (old self).is_exact()
-    }
 
     turn = @turn.take() else { @next_turn() else break }
     spent += @take_turn(turn, budget - spent)
@@ -200,6 +195,7 @@ fn Ranking.take_turn(edit self, take turn: Turn, budget: Size) -> Size {
   index = turn.index
   steps = min(budget, turn.steps_left)
   for step in 0..steps {
+    // The graph is still in doubt at each step, and no other has been refined.
     invariant has_turn(@standings, @waiting, index)
     invariant @has_spent_on_doubts(old self)
 

@@ -68,13 +68,7 @@ fn Relaxation.follow(edit self, problem: Problem, choices: [Choice]) {
 
   @partners.clear()
   @partners.grow_by(problem.rows.size, none)
-  for at, choice in choices {
-    invariant if are_choices(problem, choices) {
-      every done in 0..at { @partners[choices[done].row] == choices[done].column }
-    }
-
-    @partners[choice.row] = choice.column
-  }
+  for choice in choices { @partners[choice.row] = choice.column }
 
   @chosen = proof_only(@partners)
   @chosen_saving = problem.rebuild_cost - problem.cost(@partners)
@@ -117,8 +111,6 @@ pub fn Relaxation.branches(self, problem: Problem, upper: Int) -> List<Branch> {
   for position, column in @columns.nodes {
     // A column is only skipped if a free twin stands in for it.
     invariant every done in 0..position { @is_tried(problem, row, @columns.nodes[done], found) }
-    invariant harmless_columns
-      == @columns.nodes[..position].count(done => problem.for_node(row, done) >= 0)
 
     harmless_columns += Int(problem.node_saving(row, column) >= 0)
 

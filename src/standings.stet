@@ -137,7 +137,6 @@ pub proof fn ruled_out_is_not_in_doubt(table: Standings, index: Size) {
   claim not (table.is_ruled_out(index) and table.doubts(index))
 
   if table.doubts(index) {
-    unfold table.doubts(index)
     nearer_fit_in(table.leaders[..table.leaders.size - 1], table.bounds, index, table.bounds.size)
   }
 }

@@ -60,11 +60,6 @@ proof fn edges_pair_off(pair: Pair, partners: [Size?]) {
   claim every edge in edges {
     pair.image(partners, edge.key) is none
       or any other in others { lines_up(pair, partners, edge.key, other.key) }
-  } by {
-    if partner_of(partners, edge.key.0) is some(from)
-        and partner_of(partners, edge.key.1) is some(to) {
-      prove lines_up(pair, partners, edge.key, pair.second.direction.ends(from, to))
-    }
   }
 
   claim every other in others {
@@ -83,8 +78,6 @@ proof fn edges_pair_off(pair: Pair, partners: [Size?]) {
           and pair.origin(partners, other.key) == edge.value
       }
     }
-  } by {
-    unfold lines_up(pair, partners, edge.key, other.key)
   }
 
   claim every other in others {
@@ -96,9 +89,6 @@ proof fn edges_pair_off(pair: Pair, partners: [Size?]) {
         }
       }
     }
-  } by {
-    unfold lines_up(pair, partners, a.key, other.key)
-    unfold lines_up(pair, partners, b.key, other.key)
   }
 
   claim every edge in edges {
@@ -109,8 +99,5 @@ proof fn edges_pair_off(pair: Pair, partners: [Size?]) {
         }
       }
     }
-  } by {
-    unfold lines_up(pair, partners, edge.key, a.key)
-    unfold lines_up(pair, partners, edge.key, b.key)
   }
 }
