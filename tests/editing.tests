@@ -59,7 +59,7 @@ test "no list of edits costs less than the lower bound for the graph that it giv
   expect compare(first, second, costs, 200).bounds().lower <= paid
 }
 
-// NOTES.md asks the owner whether this is what's wanted.
+// Otherwise a high price wouldn't forbid a change.
 test "with prices by label, the distance ignores a cheaper list that edits one node twice" {
   oxygen = Graph(:undirected, ["O"])
   nothing = Graph(:undirected)
@@ -67,4 +67,8 @@ test "with prices by label, the distance ignores a cheaper list that edits one n
   detour: List<Edit> = [:relabel_node(0, "O", "C"), :remove_node(0, "C")]
   expect apply(oxygen, detour) == nothing and detour.sum(change => Int(change.cost(costs))) == 2
   expect "{compare(oxygen, nothing, costs, 0).bounds()}" == "exactly 100"
+
+  comparison = compare(oxygen, nothing, costs, 10)
+  expect "{comparison.bounds()}" == "exactly 100"
+  expect comparison.alignment().edits == [:remove_node(0, "O")]
 }
