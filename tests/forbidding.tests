@@ -1,8 +1,10 @@
 // A very high price is how a caller forbids a change.
 
+import random
 import ../graphdistance { Comparison, Cost, Costs, Graph, Prices, compare, rank }
 import ./drugs
 import ./model
+import ./samples
 
 fn keeping_double_bonds(price: Cost) -> Costs {
   Costs { edges: Prices { remove_by_label: Map.of_pairs([("double", price)]) } }
@@ -55,4 +57,67 @@ test "a high price that can't be avoided is paid in full" {
   carbonyl = Graph(:undirected, ["C", "O"], [(0, 1, "double")])
   comparison = compare(carbonyl, Graph(:undirected, ["C"]), keeping_double_bonds(1_000_000), 100)
   expect comparison.bounds().is_exact() and comparison.bounds().upper == 1_000_001
+}
+
+type Change =
+  | add_oxygen
+  | remove_oxygen
+  | relabel_oxygen
+  | add_double
+  | remove_double
+  | relabel_double
+  | add_single
+  | remove_single
+
+fn with_price(take costs: Costs, change: Change, price: Int) -> Costs {
+  match change {
+    :add_oxygen => costs.nodes.add_by_label["O"] = u32(price)
+    :remove_oxygen => costs.nodes.remove_by_label["O"] = u32(price)
+    :relabel_oxygen => costs.nodes.relabel_by_labels[("O", "C")] = u32(price)
+    :add_double => costs.edges.add_by_label["="] = u32(price)
+    :remove_double => costs.edges.remove_by_label["="] = u32(price)
+    :relabel_double => costs.edges.relabel_by_labels[("=", "-")] = u32(price)
+    :add_single => costs.edges.add_by_label["-"] = u32(price)
+    :remove_single => costs.edges.remove_by_label["-"] = u32(price)
+  }
+
+  costs
+}
+
+// Draws pairs of molecules for which a modest price avoids this change, and maybe one more. Returns
+// how many get clearly worse edits from a high price.
+fn count_worse(change: Change, pairs: Size) -> Int {
+  var rng = random.new(Int(change)), judged = 0, worse = 0
+  while judged < pairs {
+    usual = 10.pow(rng.below(3))
+    var modest = samples.molecule_costs(edit rng, usual, 0.0)
+
+    // One price far below the rest mustn't pass for the usual one.
+    if rng.chance(0.3) { modest.nodes.relabel_by_labels[("C", "O")] = 1 }
+    var high = copy modest
+    for forbidden in [change, Change.all[rng.below(Change.all.size)]] {
+      modest = with_price(modest, forbidden, 10 * usual)
+      high = with_price(high, forbidden, 10.pow(rng.between(2, 7)) * usual)
+    }
+
+    first = samples.molecule(edit rng, rng.between(20, 35))
+    second = samples.molecule(edit rng, rng.between(20, 35))
+    standard = compare(first, second, modest, 500)
+    avoids_forbidden = cost_of_edits(standard, high) == standard.bounds().upper
+    if not avoids_forbidden { continue }
+
+    comparison = compare(first, second, high, 500)
+    expect cost_of_edits(comparison, high) == comparison.bounds().upper
+    expect comparison.bounds().lower <= standard.bounds().upper
+    judged += 1
+    worse += Int(comparison.bounds().upper > standard.bounds().upper + 4 * usual)
+  }
+
+  worse
+}
+
+// This is a search, so it's a standard for most pairs and not a law for each.
+test "whichever changes are forbidden, 7 pairs in 8 do about as well as with a modest price" {
+  set_time_limit(300s)
+  expect Change.all.sum(change => count_worse(change, 8)) <= Change.all.size
 }
