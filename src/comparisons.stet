@@ -8,6 +8,7 @@ import ./graphs { Graph }
 import ./problems { Problem }
 import ./relaxations { Relaxation }
 import ./searches { Search }
+import ./tiers { Tier, tiers_of }
 
 // No edit turns a directed graph into an undirected one, or the other way around.
 pub data MixedDirections {}
@@ -21,6 +22,7 @@ pub type Comparison {
   pub readonly second: Graph,
   pub readonly costs: Costs,
   problem: Problem,
+  tiers: List<Tier>,
   search: Search,
   relaxation: Relaxation,
 }
@@ -35,9 +37,10 @@ pub fn start(take first: Graph, take second: Graph, take costs: Costs) -> Compar
 
   if first.direction != second.direction { fail MixedDirections {} }
   problem = Problem(first, second, costs)
+  tiers = tiers_of(first, second, costs)
   var relaxation = Relaxation()
   search = Search(problem, edit relaxation)
-  Comparison { first, second, costs, problem, search, relaxation }
+  Comparison { first, second, costs, problem, tiers, search, relaxation }
 }
 
 // Carries on a search that was begun for these graphs and costs. If this were `pub`, every program
@@ -52,7 +55,8 @@ internal fn resume(
     search.is_right_for(Problem(first, second, costs))
 
   problem = Problem(first, second, costs)
-  Comparison { first, second, costs, problem, search, relaxation: Relaxation() }
+  tiers = tiers_of(first, second, costs)
+  Comparison { first, second, costs, problem, tiers, search, relaxation: Relaxation() }
 }
 
 pub fn Comparison.bounds(self) -> Bounds {
@@ -73,7 +77,7 @@ pub fn Comparison.refine(edit self, budget: Size) -> Size {
 
   var spent: Size = 0
   while spent < budget and not @search.bounds.is_exact() {
-    @search.step(@problem, edit @relaxation)
+    @search.step(@problem, @tiers, edit @relaxation)
     spent += 1
   }
 

@@ -1,5 +1,6 @@
 import random
 import ./searches { Search }
+import ./tiers { tiers_of }
 import /tests/model
 import /tests/samples
 
@@ -45,11 +46,16 @@ test "whatever the mix of prices, a search keeps up with passes that take one bo
   var rng = random.new(each(0..30)), relaxation = Relaxation()
   costs = samples.molecule_costs(edit rng, each(1, 100), 0.2)
   first = samples.molecule(edit rng, rng.between(20, 30))
-  problem = Problem(first, samples.molecule(edit rng, rng.between(20, 30)), costs)
+  second = samples.molecule(edit rng, rng.between(20, 30))
+  problem = Problem(first, second, costs)
+  tiers = tiers_of(first, second, costs)
   goal = one_bound_at_a_time(problem, 100)
 
   var search = Search(problem, edit relaxation)
-  while search.bounds.lower < goal and search.steps < 5000 { search.step(problem, edit relaxation) }
+  while search.bounds.lower < goal and search.steps < 5000 {
+    search.step(problem, tiers, edit relaxation)
+  }
+
   expect search.bounds.lower >= goal
 }
 
@@ -57,10 +63,13 @@ test "whatever the mix of prices, a search keeps up with passes that take one bo
 test "prices with many digits don't make a search crawl" {
   var rng = random.new(each(0..10)), relaxation = Relaxation()
   costs = samples.molecule_costs(edit rng, each(1000, 100_000_000), 0.0)
-  problem = Problem(samples.molecule(edit rng, 12), samples.molecule(edit rng, 12), costs)
+  first = samples.molecule(edit rng, 12)
+  second = samples.molecule(edit rng, 12)
+  problem = Problem(first, second, costs)
+  tiers = tiers_of(first, second, costs)
   var search = Search(problem, edit relaxation)
   while not search.bounds.is_exact() and search.steps < 5000 {
-    search.step(problem, edit relaxation)
+    search.step(problem, tiers, edit relaxation)
   }
 
   expect search.bounds.is_exact()

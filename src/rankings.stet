@@ -9,6 +9,7 @@ import ./problems { Problem }
 import ./relaxations { Relaxation }
 import ./searches { Search }
 import ./standings { Standings }
+import ./tiers { Tier, tiers_of }
 
 // The graphs that are in doubt take turns of this many steps, so that a hard one can't starve the
 // rest. It's enough to make building a graph's tables a small part of its turn.
@@ -45,7 +46,8 @@ pub type Ranking {
   }
 
 // Only the graph that's being refined has its tables in memory.
-type Turn { index: Size, problem: Problem, steps_left: Size } where steps_left > 0
+type Turn { index: Size, problem: Problem, tiers: List<Tier>, steps_left: Size }
+  where steps_left > 0
 
 pub fn start(
   take query: Graph,
@@ -174,6 +176,7 @@ fn Ranking.next_turn(edit self) -> Turn? {
       return Turn {
         index,
         problem: Problem(@query, @collection[index], @costs),
+        tiers: tiers_of(@query, @collection[index], @costs),
         steps_left: turn_steps,
       }
     }
@@ -200,7 +203,7 @@ fn Ranking.take_turn(edit self, take turn: Turn, budget: Size) -> Size {
     invariant @has_spent_on_doubts(old self)
 
     before = @standings.bounds[index]
-    @step(index, turn.problem)
+    @step(index, turn.problem, turn.tiers)
     if @standings.bounds[index] != before and not @standings.is_in_doubt(index) {
       _ = @waiting.pop_front()
       return step + 1
@@ -219,13 +222,13 @@ fn Ranking.take_turn(edit self, take turn: Turn, budget: Size) -> Size {
 }
 
 // This is the only place where a ranking spends its budget.
-fn Ranking.step(edit self, index: Size, problem: Problem) {
+fn Ranking.step(edit self, index: Size, problem: Problem, tiers: [Tier]) {
   proved require @turn is none, has_turn(@standings, @waiting, index)
   proved require @has_problem(index, problem)
   claim @is_tighter_than(old self) and @steps() == (old self).steps() + 1
   claim @has_spent_on_doubts(old self)
 
-  @searches[index].step(problem, edit @relaxation)
+  @searches[index].step(problem, tiers, edit @relaxation)
   proof searches.bounds_are_true(@searches[index], problem, (old self).pair(index))
   if @searches[index].bounds != @standings.bounds[index] {
     @standings.tighten(index, @searches[index].bounds)

@@ -7,6 +7,7 @@ import ./distances { Pair }
 import ./passes { Pass }
 import ./problems { Problem }
 import ./relaxations { Relaxation }
+import ./tiers { Tier }
 import ./walks { Walk }
 
 // One step in so many is the walk's, and the rest are branch and bound's. The walk gets fewer once
@@ -35,18 +36,18 @@ pub fn Search.new(problem: Problem, edit relaxation: Relaxation) -> Search {
 }
 
 // Spends one unit of budget.
-pub fn Search.step(edit self, problem: Problem, edit relaxation: Relaxation) {
+pub fn Search.step(edit self, problem: Problem, tiers: [Tier], edit relaxation: Relaxation) {
   claim @bounds.is_within(old @bounds) and @steps == old @steps + 1
   claim if (old self).is_right_for(problem) { @is_right_for(problem) }
 
   is_idle = @steps > least_patience + 8 * @improved_at
   period = if is_idle { idle_walk_period } else { eager_walk_period }
-  if @steps % period == 0 { @wander(problem) } else { @branch(problem, edit relaxation) }
+  if @steps % period == 0 { @wander(problem, tiers) } else { @branch(problem, edit relaxation) }
   @steps += 1
 }
 
-fn Search.wander(edit self, problem: Problem) {
-  @walk.step(problem, @best)
+fn Search.wander(edit self, problem: Problem, tiers: [Tier]) {
+  @walk.step(problem, tiers, @best, @bounds.upper - @bounds.lower)
   @offer(problem, @walk.partners)
 }
 

@@ -59,6 +59,19 @@ test "a high price that can't be avoided is paid in full" {
   expect comparison.bounds().is_exact() and comparison.bounds().upper == 1_000_001
 }
 
+test "with high prices, steps give the same answer in one call, in several or in a ranking" {
+  var costs = keeping_double_bonds(1_000_000)
+  costs.edges.add_by_label["single"] = 1000
+  at_once = compare(drugs.sildenafil(), drugs.imatinib(), costs, 300)
+
+  // The two copies stay in doubt, so the first gets two turns of 64 steps and half of a third.
+  var ranking = rank(at_once.first, [at_once.second, at_once.second], costs, 1, 0)
+  for _ in 0..32 { expect ranking.refine(9) == 9 }
+  var resumed = ranking.comparison(0)
+  for _ in 160..300 { expect resumed.refine(1) == 1 }
+  expect resumed.bounds() == at_once.bounds() and resumed.alignment() == at_once.alignment()
+}
+
 type Change =
   | add_oxygen
   | remove_oxygen
