@@ -42,12 +42,20 @@ demo/main.stet is a longer example.
 
 Costs are whole numbers from 0 to 2^32 - 1, so scale fractions up. They needn't be the same in both directions. No node or edge is edited twice, so a chain of cheap relabelings doesn't undercut a dear one.
 
+## Forbidding a change
+Give it a very high price, such as 1,000,000. You needn't guess how high is too high: if the best edits avoid that change, you'll mostly get edits about as good as a modest price would give for the same budget. The annealing steers by modest prices in place of those that are far above the rest, but the bounds and the edits' cost are always at your own. A change that can't be avoided is made, and paid in full.
+
+These limits remain:
+- It's a search, so a pair may come out a few ordinary edits worse than with a modest price, or better.
+- If the change applies to most of a graph's edges, as removing a single bond does, then just avoiding it is hard. A small budget may return edits that pay for it needlessly. If the upper bound reaches your price and the lower bound doesn't, that's still open, so `refine`.
+- Prices of many different sizes share the budget, so the cheapest edits improve more slowly. Prices that climb by steps of three times or less, such as 1, 3, 9 and 27, all count as ordinary, and get no such help.
+
 ## The budget
 The first assignment, which matches nodes by their neighborhoods, is made even with a budget of 0. After that, each step either bounds one partial correspondence, by branch and bound, or tries a batch of swaps, by annealing. The same input and budget give the same answer, however the budget is split among calls. Graphs that are equal but had their edges added in another order count as other input, and may get other bounds until the distance is exact. For a time limit, call `refine` with small budgets until your time is up.
 
-Memory has a limit that depends on the graphs, and not on the budget. A comparison's tables grow with the square of the number of nodes, and of different edge labels. A ranking also keeps its place in each graph that it has refined, which adds about 7 KB for a molecule of 30 atoms.
+Memory has a limit that depends on the graphs, and not on the budget. A comparison's tables grow with the square of the number of nodes, and of different edge labels. It may keep another set of them for each price that's over three times the next lower one. A ranking also keeps its place in each graph that it has refined, which adds about 7 KB for a molecule of 30 atoms.
 
-Steps take longer on larger and denser graphs, and the upper bound falls more slowly if a few prices are far above the rest. These figures are from bench/main.stet, on one core, with random graphs and every change costing 1. Those for pairs are means of ten.
+Steps take longer on larger and denser graphs. These figures are from bench/main.stet, on one core, with random graphs and every change costing 1. Those for pairs are means of ten.
 
 | Input | Steps | Time | Bounds |
 |-|-|-|-|
@@ -79,4 +87,5 @@ To rely on the bounds in a claim of your own, write `Pair { first, second, costs
 - That no list of edits is cheaper than the cheapest correspondence. The lower bound is compared with made-up lists, on graphs of up to 40 nodes, with one price for each kind of edit. With prices by label, a list that edits one part twice can be cheaper.
 - That those definitions agree with a separate model, which tries every correspondence of graphs of five or six nodes, and replays and prices the edits. On molecules of 20 to 40 atoms, it prices correspondences that are known beforehand.
 - That the calls don't panic, that enough budget makes a distance or a ranking exact, that the graphs in doubt take turns, and that splitting a budget changes nothing.
+- That a high price gives about as good edits as a modest one. On drawn molecules of 20 to 35 atoms, with one or two changes forbidden, at least 7 pairs in 8 have to come within four ordinary edits of it.
 - That the lower bound keeps rising when prices differ widely. How far each round of the search looks ahead is a guess, and a rare pair still spends thousands of steps on one round.
