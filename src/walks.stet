@@ -50,8 +50,6 @@ fn Walk.sweep(edit self, problem: Problem, temperature: F64) {
   claim @follows_from(old self)
 
   for _ in 0..problem.columns.size {
-    invariant @follows_from(old self)
-
     for row in 0..problem.rows.size { @try_move(problem, row, @propose(problem, row), temperature) }
   }
 }
