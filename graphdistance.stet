@@ -29,6 +29,9 @@ pub type Bounds = bounds.Bounds
 pub type Comparison = comparisons.Comparison
 pub type MixedDirections = comparisons.MixedDirections
 
+pub type Limit = bounds.Limit
+pub type Verdict = bounds.Verdict
+
 pub type Match = rankings.Match
 pub type Ranking = rankings.Ranking
 

@@ -1,11 +1,18 @@
 // Laws that are stated through the package's public calls. Users can't import this file.
 
-import ./graphdistance { Comparison, Ranking }
+import ./graphdistance { Comparison, Limit, Ranking }
 
 // A distance that's called exact is the least that any correspondence costs.
 pub proof fn an_exact_distance_is_right(comparison: Comparison) {
   require comparison.bounds().is_exact()
   claim comparison.pair().has_distance(comparison.bounds().upper)
+}
+
+// A pair is called within a limit or beyond it only when that's true of its distance.
+pub proof fn a_verdict_is_right(comparison: Comparison, limit: Limit, distance: Int) {
+  require comparison.pair().has_distance(distance)
+  claim if comparison.verdict(limit) == :within { distance <= limit }
+  claim if comparison.verdict(limit) == :beyond { distance > limit }
 }
 
 // In an exact ranking, each graph that's listed is truly nearer than every graph that isn't listed

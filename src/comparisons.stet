@@ -1,7 +1,7 @@
 // The distance between two graphs.
 
 import ./alignments { Alignment }
-import ./bounds { Bounds }
+import ./bounds { Bounds, Limit, Verdict }
 import ./costs { Costs }
 import ./distances { Pair }
 import ./graphs { Graph }
@@ -77,6 +77,31 @@ pub fn Comparison.refine(edit self, budget: Size) -> Size {
 
   var spent: Size = 0
   while spent < budget and not @search.bounds.is_exact() {
+    @search.step(@problem, @tiers, edit @relaxation)
+    spent += 1
+  }
+
+  spent
+}
+
+// Says whether the distance is known to be within the limit or beyond it, and spends no budget.
+pub fn Comparison.verdict(self, limit: Limit) -> Verdict {
+  claim result == @bounds().verdict(limit)
+
+  @search.bounds.verdict(limit)
+}
+
+// Searches for up to `budget` more steps, and returns how many it took. It stops at the first step
+// that shows the distance to be within the limit or beyond it.
+pub fn Comparison.refine_toward(edit self, limit: Limit, budget: Size) -> Size {
+  claim identical(@pair(), (old self).pair())
+  claim @bounds().is_within((old self).bounds())
+  claim result == @steps() - (old self).steps() and result <= budget
+  claim result == budget or @verdict(limit) != :open
+  claim if (old self).verdict(limit) != :open { result == 0 }
+
+  var spent: Size = 0
+  while spent < budget and @verdict(limit) == :open {
     @search.step(@problem, @tiers, edit @relaxation)
     spent += 1
   }

@@ -1,5 +1,6 @@
 import random
 import ../graphdistance { Bounds, Comparison, Costs, Graph, MixedDirections, Prices, compare }
+import ./drugs
 import ./model
 import ./samples
 
@@ -133,4 +134,54 @@ test "the lower bound keeps rising when one price is far above the rest" {
   // No price is below 1, so the distance is at least what it is with every price at 1.
   at_least = compare(first, second, Costs {}, 1000).bounds().lower
   expect compare(first, second, Costs { edges: bonds }, 10_000).bounds().lower >= at_least
+}
+
+test "one ring of six is within 4 of two rings of three, and beyond 3" {
+  var comparison = compare(rings(1, 6), rings(2, 3), Costs {}, 0)
+  expect comparison.bounds() == Bounds { lower: 0, upper: 4 }
+  expect comparison.verdict(3) == :open and comparison.verdict(4) == :within
+  expect comparison.refine_toward(4, 100) == 0
+  _ = comparison.refine_toward(3, 100)
+  expect comparison.verdict(3) == :beyond
+}
+
+test "a limit is settled long before the distance is, and then another can be" {
+  var comparison = compare(drugs.sildenafil(), drugs.gefitinib(), Costs {}, 0)
+  expect comparison.refine_toward(24, 100_000) <= 200
+  expect comparison.verdict(24) == :within and not comparison.bounds().is_exact()
+  _ = comparison.refine_toward(15, 1000)
+  expect comparison.verdict(15) == :beyond
+}
+
+test "a limit may be above the highest price" {
+  costs = Costs { nodes: Prices { remove: 4_294_967_295 } }
+  there = compare(drugs.ethanol(), Graph(:undirected), costs, 100)
+  expect there.verdict(12_884_901_887) == :within and there.verdict(12_884_901_886) == :beyond
+  expect there.verdict(Int.max_value()) == :within
+  expect compare(Graph(:undirected), drugs.ethanol(), costs, 100).verdict(5) == :within
+}
+
+test "refining toward a limit takes the usual steps, up to the first that settles it" (seed: u32) {
+  var rng = random.new(seed)
+  samples.Pair { first, second, costs } = samples.pair(edit rng, 5)
+  distance = model.distance(first, second, costs)
+  var toward = compare(first, second, costs, 0), by_hand = compare(first, second, costs, 0)
+  for _ in 0..3 {
+    limit = samples.limit_near(edit rng, [distance])
+    budget = if rng.chance(0.5) { rng.below(4) } else { 10_000 }
+    var steps = 0
+    while steps < budget and by_hand.bounds().lower <= limit < by_hand.bounds().upper {
+      steps += by_hand.refine(1)
+    }
+
+    expect toward.refine_toward(limit, budget) == steps
+    expect toward.bounds() == by_hand.bounds() and toward.alignment() == by_hand.alignment()
+    match toward.verdict(limit) {
+      :within => expect distance <= limit
+      :beyond => expect distance > limit
+      :open => expect steps == budget and budget < 10_000
+    }
+  }
+
+  expect toward.refine(10_000) == by_hand.refine(10_000) and toward.bounds().upper == distance
 }

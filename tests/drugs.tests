@@ -50,6 +50,10 @@ pub fn gefitinib() -> Graph {
   )
 }
 
+pub fn ethanol() -> Graph {
+  molecule(atoms: "C C O", single: "0-1 1-2", double: "", aromatic: "")
+}
+
 fn molecule(atoms: Str, single: Str, double: Str, aromatic: Str) -> Graph {
   var made = Graph(:undirected, atoms.words().list())
   add_bonds(edit made, single, "single")

@@ -1,7 +1,7 @@
 // Random graphs and costs for the tests.
 
 import random { Rng }
-import ../graphdistance { Cost, Costs, Direction, Graph, Prices }
+import ../graphdistance { Cost, Costs, Direction, Graph, Limit, Prices }
 
 // With so few labels, ties and symmetries are common.
 const labels: List<Text> = ["a", "b", "c"]
@@ -145,4 +145,14 @@ fn prices_by_label(edit rng: Rng, names: [Str], usual: Size, odd_share: F64) -> 
 
 fn usual_or_odd(edit rng: Rng, usual: Size, odd_share: F64) -> Cost {
   u32(if rng.chance(odd_share) { 10.pow(rng.below(10)) } else { usual + rng.below(usual + 1) })
+}
+
+// A limit that's usually one of these distances, or just to either side of it.
+pub fn limit_near(edit rng: Rng, distances: [Int]) -> Limit {
+  if rng.chance(0.1) {
+    return if rng.chance(0.5) { 0 } else { Int.max_value() }
+  }
+
+  distance = rng.choice(distances) else return 0
+  max(distance - 1 + rng.below(3), 0)
 }
