@@ -1,0 +1,159 @@
+// A search for each graph of a collection, and the turns in which they share a budget. The pool's
+// owner keeps the graphs and the costs, and says which graphs still want budget.
+
+import ./bounds { Bounds }
+import ./comparisons { Comparison, MixedDirections }
+import ./costs { Costs }
+import ./distances { Pair }
+import ./graphs { Graph }
+import ./problems { Problem }
+import ./relaxations { Relaxation }
+import ./searches { Search }
+import ./tiers { Tier, tiers_of }
+
+// The graphs take turns of this many steps, so that a hard one can't starve the rest. It's enough
+// to make building a graph's tables a small part of its turn.
+const turn_steps = 64
+
+pub type Pool {
+  pub readonly searches: List<Search>,
+  waiting: Deque<Size>,  // A graph goes to the back as its turn begins.
+  turn: Turn? = none,
+  relaxation: Relaxation,
+}
+  claim every index in @waiting.items() { index < @searches.size }
+  claim if @turn is some(turn) { turn.index < @searches.size }
+
+// Only the graph that's being refined has its tables in memory.
+type Turn { index: Size, problem: Problem, tiers: List<Tier>, steps_left: Size }
+  where steps_left > 0
+
+// Makes each graph's first assignment.
+pub fn start(query: Graph, collection: [Graph], costs: Costs) -> Pool fails MixedDirections {
+  claim fails == any graph in collection { graph.direction != query.direction }
+  claim if succeeds {
+    result.is_right_for(query, collection, costs) and result.steps() == 0
+  }
+
+  claim if succeeds {
+    every index in 0..collection.size { result.is_waiting(index) and not result.has_turn(index) }
+  }
+
+  if collection.any(graph => graph.direction != query.direction) { fail MixedDirections {} }
+
+  var relaxation = Relaxation(), all = List<Search>()
+  for done, graph in collection {
+    invariant all.size == done
+
+    problem = Problem(query, graph, costs)
+    search = Search(problem, edit relaxation)
+    proof searches.bounds_are_true(search, problem, Pair { first: query, second: graph, costs })
+    all.push(search)
+  }
+
+  waiting = first_queue(all.map(search => search.bounds))
+  Pool { searches: all, waiting, relaxation }
+}
+
+// The likeliest graphs go first, since their upper bounds rule others out.
+fn first_queue(all: [Bounds]) -> Deque<Size> {
+  claim every index in 0..all.size { result.items().has(index) }
+  claim every index in result.items() { index < all.size }
+
+  var order = List.filled_by(all.size, index => Size(index)), waiting = Deque<Size>()
+  order.sort_by_int(index => all[index].lower)
+  for at, index in order {
+    invariant waiting.items() == order[..at]
+
+    waiting.push_back(index)
+  }
+
+  waiting
+}
+
+// Returns a copy of the query's comparison with one graph.
+internal fn Pool.comparison(
+  self,
+  query: Graph,
+  collection: [Graph],
+  costs: Costs,
+  index: Size,
+) -> Comparison {
+  proved require @is_right_for(query, collection, costs), index < collection.size
+  claim identical(result.pair(), Pair { first: query, second: collection[index], costs })
+  claim result.bounds() == @searches[index].bounds
+
+  comparisons.resume(query, collection[index], costs, @searches[index])
+}
+
+// Spends one step on the graph whose turn it is, and returns its index, or none if no graph wants
+// budget. `wants_budget` is only asked between turns, so call `end_turn` if this step changes its
+// answer.
+internal fn Pool.step(
+  edit self,
+  query: Graph,
+  collection: [Graph],
+  costs: Costs,
+  wants_budget: pure fn(Size, Bounds) -> Bool,
+) -> Size? {
+  proved require @is_right_for(query, collection, costs)
+  claim @is_right_for(query, collection, costs)
+
+  turn = @turn.take() else try @next_turn(query, collection, costs, wants_budget)
+  index = turn.index
+  @searches[index].step(turn.problem, turn.tiers, edit @relaxation)
+  spec pair = Pair { first: query, second: collection[index], costs }
+  proof searches.bounds_are_true(@searches[index], turn.problem, pair)
+  if turn.steps_left > 1 { @turn = Turn { ..turn, steps_left: turn.steps_left - 1 } }
+  index
+}
+
+pub fn Pool.end_turn(edit self) { @turn = none }
+
+// The next turn goes to the graph that has waited longest, of those that want budget.
+fn Pool.next_turn(
+  edit self,
+  query: Graph,
+  collection: [Graph],
+  costs: Costs,
+  wants_budget: pure fn(Size, Bounds) -> Bool,
+) -> Turn? {
+  while @waiting.pop_front() is some(index) {
+    decreases @waiting.size
+
+    if wants_budget(index, @searches[index].bounds) {
+      @waiting.push_back(index)
+      return Turn {
+        index,
+        problem: Problem(query, collection[index], costs),
+        tiers: tiers_of(query, collection[index], costs),
+        steps_left: turn_steps,
+      }
+    }
+  }
+
+  none
+}
+
+// How much budget has been spent in all.
+pub spec fn Pool.steps(self) -> Int { @searches.sum(search => search.steps) }
+
+pub spec fn Pool.steps_on(self, index: Int) -> Int { @searches.get(index)?.steps else 0 }
+
+pub spec fn Pool.is_waiting(self, index: Int) -> Bool { @waiting.items().has(index) }
+
+pub spec fn Pool.has_turn(self, index: Int) -> Bool { @turn is some(turn) and turn.index == index }
+
+// Each graph's search suits the tables that are built anew for its turn, and has true bounds.
+pub spec fn Pool.is_right_for(self, query: Graph, collection: [Graph], costs: Costs) -> Bool {
+  @searches.size == collection.size
+    and (every index, graph in collection {
+      graph.direction == query.direction
+        and @searches[index].is_right_for(Problem(query, graph, costs))
+        and Pair { first: query, second: graph, costs }.has_bounds(@searches[index].bounds)
+    })
+    and if @turn is some(turn) {
+      turn.problem.is_for(query, collection[turn.index], costs)
+        and identical(turn.problem, Problem(query, collection[turn.index], costs))
+    }
+}
