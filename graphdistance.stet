@@ -10,8 +10,10 @@ import ./src/costs as pricing
 import ./src/distances
 import ./src/edits
 import ./src/graphs
+import ./src/pools
 import ./src/rankings
 import ./src/replays
+import ./src/selections
 
 pub type Direction = graphs.Direction
 pub type Graph = graphs.Graph
@@ -32,8 +34,9 @@ pub type MixedDirections = comparisons.MixedDirections
 pub type Limit = bounds.Limit
 pub type Verdict = bounds.Verdict
 
-pub type Match = rankings.Match
+pub type Match = pools.Match
 pub type Ranking = rankings.Ranking
+pub type Selection = selections.Selection
 
 // Two graphs and their costs, for claims about their distance.
 pub type Pair = distances.Pair
@@ -88,6 +91,39 @@ pub fn rank(
   var ranking = rankings.start(query, collection, costs, count)
   _ = ranking.refine(budget)
   ranking
+}
+
+// Looks for all the graphs that it costs at most `limit` to turn `query` into. Each gets a first
+// assignment, and then those that are still open share up to `budget` steps. `refine` carries on
+// from there.
+pub fn select(
+  take query: Graph,
+  take collection: List<Graph>,
+  take costs: Costs,
+  limit: Limit,
+  budget: Size,
+) -> Selection fails MixedDirections {
+  claim fails == any graph in collection { graph.direction != query.direction }
+
+  // It's about the caller's graphs, costs and limit, and each graph's bounds are true of it.
+  claim if succeeds {
+    result.is_about(query, collection, costs) and result.limit == limit
+  }
+
+  claim if succeeds {
+    every index, graph in collection {
+      Pair { first: query, second: graph, costs }.has_bounds(result.bounds(index))
+    }
+  }
+
+  // It spends all of the budget unless the selection is exact, and never more.
+  claim if succeeds {
+    result.steps() == budget or result.steps() < budget and result.is_exact()
+  }
+
+  var selection = selections.start(query, collection, costs, limit)
+  _ = selection.refine(budget)
+  selection
 }
 
 // Returns the edited graph. Its nodes keep their order, and are renumbered to close the gaps that

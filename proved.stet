@@ -1,6 +1,6 @@
 // Laws that are stated through the package's public calls. Users can't import this file.
 
-import ./graphdistance { Comparison, Limit, Ranking }
+import ./graphdistance { Comparison, Limit, Ranking, Selection }
 
 // A distance that's called exact is the least that any correspondence costs.
 pub proof fn an_exact_distance_is_right(comparison: Comparison) {
@@ -56,4 +56,17 @@ pub proof fn an_exact_ranking_is_right(
   spec listed = ranking.nearest()[place].index
   claim distances[listed] < distances[other]
     or distances[listed] == distances[other] and listed < other
+}
+
+// A selection calls no graph within that's too far, and a graph that's close enough is either
+// listed as within or still open. So an exact selection leaves none out.
+pub proof fn a_selection_goes_by_true_distances(selection: Selection, index: Size, distance: Int) {
+  require index < selection.collection.size, selection.pair(index).has_distance(distance)
+
+  spec is_listed = any found in selection.within() { found.index == index }
+  spec is_open = any found in selection.open() { found.index == index }
+
+  claim if is_listed { distance <= selection.limit }
+  claim if distance <= selection.limit { is_listed or is_open }
+  claim if selection.is_exact() { is_listed == (distance <= selection.limit) }
 }

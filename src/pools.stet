@@ -15,6 +15,9 @@ import ./tiers { Tier, tiers_of }
 // to make building a graph's tables a small part of its turn.
 const turn_steps = 64
 
+// A graph's index in the collection, and the bounds on its distance from the query.
+pub data Match { index: Size, bounds: Bounds }
+
 pub type Pool {
   pub readonly searches: List<Search>,
   waiting: Deque<Size>,  // A graph goes to the back as its turn begins.

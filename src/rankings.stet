@@ -5,11 +5,8 @@ import ./comparisons { Comparison, MixedDirections }
 import ./costs { Costs }
 import ./distances { Pair }
 import ./graphs { Graph }
-import ./pools { Pool }
+import ./pools { Match, Pool }
 import ./standings { Standings }
-
-// A graph's index in the collection, and the bounds on its distance from the query.
-pub data Match { index: Size, bounds: Bounds }
 
 pub type Ranking {
   pub readonly query: Graph,

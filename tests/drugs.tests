@@ -54,6 +54,18 @@ pub fn ethanol() -> Graph {
   molecule(atoms: "C C O", single: "0-1 1-2", double: "", aromatic: "")
 }
 
+// These are 3, 1, 0, 2, 1 and 5 from ethanol, with every price at 1.
+pub fn small_collection() -> List<Graph> {
+  [
+    molecule(atoms: "C N", single: "0-1", double: "", aromatic: ""),
+    molecule(atoms: "C C O", single: "0-1", double: "1-2", aromatic: ""),
+    ethanol(),
+    molecule(atoms: "C O C", single: "0-1 1-2", double: "", aromatic: ""),
+    molecule(atoms: "C C C", single: "0-1 1-2", double: "", aromatic: ""),
+    Graph(:undirected),
+  ]
+}
+
 fn molecule(atoms: Str, single: Str, double: Str, aromatic: Str) -> Graph {
   var made = Graph(:undirected, atoms.words().list())
   add_bonds(edit made, single, "single")

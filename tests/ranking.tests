@@ -3,19 +3,9 @@ import ../graphdistance { Costs, Graph, MixedDirections, Ranking, rank }
 import ./model
 import ./samples
 
-// The collection may be empty, have a graph twice, or have fewer graphs than are asked for.
+// The collection may have fewer graphs than are asked for.
 fn any_ranking(edit rng: Rng, size: Size) -> Ranking {
-  direction = samples.any_direction(edit rng)
-  query = samples.graph(edit rng, direction, size)
-  var collection = List<Graph>()
-  for _ in 0..rng.below(8) {
-    fresh = samples.graph(edit rng, direction, size - 1 + rng.below(3))
-    collection.push(
-      if rng.chance(0.2) and rng.choice(collection) is some(again) { again } else { fresh }
-    )
-  }
-
-  costs = samples.costs(edit rng)
+  samples.Library { query, collection, costs } = samples.library(edit rng, size)
   rank(query, collection, costs, rng.below(5), 0)
 }
 

@@ -15,6 +15,23 @@ pub fn pair(edit rng: Rng, most_nodes: Size) -> Pair {
   Pair { first, second, costs: costs(edit rng) }
 }
 
+pub data Library { query: Graph, collection: List<Graph>, costs: Costs }
+
+// The collection may be empty, or have a graph twice.
+pub fn library(edit rng: Rng, size: Size) -> Library {
+  direction = any_direction(edit rng)
+  query = graph(edit rng, direction, size)
+  var collection = List<Graph>()
+  for _ in 0..rng.below(8) {
+    fresh = graph(edit rng, direction, size - 1 + rng.below(3))
+    collection.push(
+      if rng.chance(0.2) and rng.choice(collection) is some(again) { again } else { fresh }
+    )
+  }
+
+  Library { query, collection, costs: costs(edit rng) }
+}
+
 pub fn any_direction(edit rng: Rng) -> Direction {
   if rng.chance(0.5) { :directed } else { :undirected }
 }

@@ -1,0 +1,171 @@
+// The graphs of a collection that are within a limit of a query.
+
+import ./bounds { Bounds, Limit, Verdict }
+import ./comparisons { Comparison, MixedDirections }
+import ./costs { Costs }
+import ./distances { Pair }
+import ./graphs { Graph }
+import ./pools { Match, Pool }
+
+pub type Selection {
+  pub readonly query: Graph,
+  pub readonly collection: List<Graph>,
+  pub readonly costs: Costs,
+  pub readonly limit: Limit,
+  pool: Pool,
+}
+  claim @pool.is_right_for(@query, @collection, @costs)
+  // No graph that's open leaves the queue, and no other has the turn.
+  claim every index, search in @pool.searches {
+    if search.bounds.verdict(@limit) == :open {
+      @pool.is_waiting(index)
+    } else {
+      not @pool.has_turn(index)
+    }
+  }
+
+pub fn start(
+  take query: Graph,
+  take collection: List<Graph>,
+  take costs: Costs,
+  limit: Limit,
+) -> Selection fails MixedDirections {
+  claim fails == any graph in collection { graph.direction != query.direction }
+  claim if succeeds {
+    result.is_about(query, collection, costs) and result.limit == limit and result.steps() == 0
+  }
+
+  pool = pools.start(query, collection, costs)
+  Selection { query, collection, costs, limit, pool }
+}
+
+// The graphs that are known to be within the limit, in order of index. Some that are still `open`
+// may be within it too.
+pub fn Selection.within(self) -> List<Match> {
+  claim @lists(result, :within)
+
+  @matches(:within)
+}
+
+// The graphs that aren't yet known to be within the limit or beyond it, in order of index.
+pub fn Selection.open(self) -> List<Match> {
+  claim @lists(result, :open)
+
+  @matches(:open)
+}
+
+fn Selection.matches(self, wanted: Verdict) -> List<Match> {
+  claim @lists(result, wanted)
+
+  var found = List<Match>()
+  for index in 0..@collection.size {
+    if @verdict(index) == wanted { found.push(Match { index, bounds: @bounds(index) }) }
+  }
+
+  found
+}
+
+// Whether no graph is open, so that `within` leaves none out. Their distances needn't be exact.
+pub fn Selection.is_exact(self) -> Bool {
+  claim result == every index in 0..@collection.size { @verdict(index) != :open }
+
+  @pool.searches.all(search => search.bounds.verdict(@limit) != :open)
+}
+
+pub fn Selection.bounds(self, index: Size) -> Bounds {
+  require index < @collection.size
+  claim @pair(index).has_bounds(result)
+
+  @pool.searches[index].bounds
+}
+
+fn Selection.verdict(self, index: Size) -> Verdict {
+  require index < @collection.size
+
+  @bounds(index).verdict(@limit)
+}
+
+// Returns a copy of the query's comparison with one graph, which has the edits and can be refined
+// further.
+pub fn Selection.comparison(self, index: Size) -> Comparison {
+  require index < @collection.size
+  claim identical(result.pair(), @pair(index)) and result.bounds() == @bounds(index)
+
+  @pool.comparison(@query, @collection, @costs, index)
+}
+
+// Searches for up to `budget` more steps in all, and returns how many it took, which is fewer only
+// if the selection is now exact.
+pub fn Selection.refine(edit self, budget: Size) -> Size {
+  claim @is_tighter_than(old self)
+  claim result == @steps() - (old self).steps() and result <= budget
+  claim result == budget or @is_exact()
+  claim if (old self).is_exact() { result == 0 }
+  claim @has_spent_on_open_graphs(old self)
+  claim terminates
+
+  var spent: Size = 0
+  while spent < budget {
+    decreases budget - spent
+
+    if not @step() { break }
+    spent += 1
+  }
+
+  spent
+}
+
+// Spends one step on a graph that's open, and returns false if there's none.
+fn Selection.step(edit self) -> Bool {
+  claim @is_tighter_than(old self) and @steps() == (old self).steps() + Int(result)
+  claim result == not (old self).is_exact()
+  claim @has_spent_on_open_graphs(old self)
+
+  index = @pool.step(@query, @collection, @costs, (_, known) => known.verdict(@limit) == :open)
+    else return false
+
+  if @pool.searches[index].bounds.verdict(@limit) != :open { @pool.end_turn() }
+  true
+}
+
+// How much budget has been spent in all.
+pub spec fn Selection.steps(self) -> Int { @pool.steps() }
+
+// A graph that was within or beyond has had no more steps, and has the same bounds.
+pub spec fn Selection.has_spent_on_open_graphs(self, before: Selection) -> Bool {
+  @collection.size == before.collection.size and every index in 0..@collection.size {
+    before.verdict(index) == :open
+      or @pool.steps_on(index) == before.pool.steps_on(index)
+        and @bounds(index) == before.bounds(index)
+  }
+}
+
+// It's about the same graphs and limit, and no graph's bounds are looser.
+pub spec fn Selection.is_tighter_than(self, before: Selection) -> Bool {
+  @is_about(before.query, before.collection, before.costs)
+    and @limit == before.limit
+    and every index in 0..@collection.size { @bounds(index).is_within(before.bounds(index)) }
+}
+
+// These are just the graphs that have this verdict, with their bounds, in order of index.
+pub spec fn Selection.lists(self, all: [Match], wanted: Verdict) -> Bool {
+  (every found in all {
+    found.index < @collection.size
+      and found.bounds == @bounds(found.index)
+      and found.bounds.verdict(@limit) == wanted
+  })
+    and (every index in 0..@collection.size {
+      @verdict(index) != wanted or any found in all { found.index == index }
+    })
+    and every at in 1..all.size { all[at - 1].index < all[at].index }
+}
+
+pub spec fn Selection.is_about(self, query: Graph, collection: [Graph], costs: Costs) -> Bool {
+  identical(@query, query) and identical(@collection, collection) and identical(@costs, costs)
+}
+
+pub spec fn Selection.pair(self, index: Int) -> Pair {
+  require 0 <= index < @collection.size
+
+  Pair { first: @query, second: @collection[index], costs: @costs }
+}
