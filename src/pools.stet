@@ -20,11 +20,14 @@ pub data Match { index: Size, bounds: Bounds }
 
 pub type Pool {
   pub readonly searches: List<Search>,
-  waiting: Deque<Size>,  // A graph goes to the back as its turn begins.
+  waiting: Deque<Size>,          // A graph goes to the back as its turn begins.
+  passed_over: List<Size> = [],  // These reached the front, in this order, and wanted no budget.
   turn: Turn? = none,
   relaxation: Relaxation,
 }
   claim every index in @waiting.items() { index < @searches.size }
+  claim every index in @passed_over { index < @searches.size }
+  claim every index in 0..@searches.size { @waiting.items().has(index) or @passed_over.has(index) }
   claim if @turn is some(turn) { turn.index < @searches.size }
 
 // Only the graph that's being refined has its tables in memory.
@@ -113,6 +116,16 @@ internal fn Pool.step(
 
 pub fn Pool.end_turn(edit self) { @turn = none }
 
+// Has every graph asked again whether it wants budget. Those that were passed over have waited
+// longest, so they go in front, and no pattern of calls can keep one from its turn.
+pub fn Pool.reconsider(edit self) {
+  claim identical(@searches, old @searches)
+  claim every index in 0..@searches.size { @is_waiting(index) and not @has_turn(index) }
+
+  @end_turn()
+  while @passed_over.pop() is some(index) { @waiting.push_front(index) }
+}
+
 // The next turn goes to the graph that has waited longest, of those that want budget.
 fn Pool.next_turn(
   edit self,
@@ -133,6 +146,8 @@ fn Pool.next_turn(
         steps_left: turn_steps,
       }
     }
+
+    @passed_over.push(index)
   }
 
   none

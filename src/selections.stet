@@ -115,6 +115,18 @@ pub fn Selection.refine(edit self, budget: Size) -> Size {
   spent
 }
 
+// Raises or lowers the limit, and spends no budget. Every graph keeps its bounds and its progress,
+// and one that was settled may be open again.
+pub fn Selection.set_limit(edit self, limit: Limit) {
+  claim @limit == limit and @is_about(old @query, old @collection, old @costs)
+  claim @steps() == (old self).steps() and identical(@pool.searches, old @pool.searches)
+  claim every index in 0..@collection.size { @bounds(index) == (old self).bounds(index) }
+
+  if limit == @limit { return }
+  @pool.reconsider()
+  @limit = limit
+}
+
 // Spends one step on a graph that's open, and returns false if there's none.
 fn Selection.step(edit self) -> Bool {
   claim @is_tighter_than(old self) and @steps() == (old self).steps() + Int(result)
