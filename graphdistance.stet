@@ -63,13 +63,14 @@ pub fn compare(take first: Graph, take second: Graph, take costs: Costs, budget:
 
 // Looks for the `count` graphs that are cheapest to turn `query` into. Each gets a first
 // assignment, and then those that might be among the nearest share up to `budget` steps. `refine`
-// carries on from there.
+// carries on from there. With a `limit`, it lists only graphs that are known to be within it.
 pub fn rank(
   take query: Graph,
   take collection: List<Graph>,
   take costs: Costs,
   count: Size,
   budget: Size,
+  limit: Limit? = none,
 ) -> Ranking fails MixedDirections {
   claim fails == any graph in collection { graph.direction != query.direction }
 
@@ -81,14 +82,18 @@ pub fn rank(
     }
   }
 
-  claim if succeeds { result.nearest().size == min(count, collection.size) }
+  claim if succeeds {
+    result.places() == min(count, collection.size) and result.limit() == limit
+  }
+
+  claim if succeeds and limit is none { result.nearest().size == min(count, collection.size) }
 
   // It spends all of the budget unless the ranking is exact, and never more.
   claim if succeeds {
     result.steps() == budget or result.steps() < budget and result.is_exact()
   }
 
-  var ranking = rankings.start(query, collection, costs, count)
+  var ranking = rankings.start(query, collection, costs, count, limit)
   _ = ranking.refine(budget)
   ranking
 }

@@ -36,6 +36,18 @@ pub proof fn an_exact_ranking_goes_by_true_distances(
   prove near <= ranking.bounds(listed).upper and ranking.bounds(other).lower <= far
 }
 
+// A ranking lists no graph that's truly beyond its limit. If it's exact and has room, it lists
+// every graph that's truly within.
+pub proof fn a_ranking_keeps_to_its_limit(ranking: Ranking, index: Size, distance: Int) {
+  require index < ranking.collection.size, ranking.pair(index).has_distance(distance)
+
+  spec is_listed = any found in ranking.nearest() { found.index == index }
+  spec has_room = ranking.nearest().size < ranking.places()
+
+  claim if is_listed { ranking.allows(distance) }
+  claim if ranking.is_exact() and has_room and ranking.allows(distance) { is_listed }
+}
+
 // An exact ranking can't mislead. Whatever the distances really are within their bounds, each graph
 // that's listed is nearer than every graph that isn't listed before it, or ties and has a lower
 // index.

@@ -1,6 +1,6 @@
 // The graphs of a collection that are nearest to a query.
 
-import ./bounds { Bounds }
+import ./bounds { Bounds, Limit }
 import ./comparisons { Comparison, MixedDirections }
 import ./costs { Costs }
 import ./distances { Pair }
@@ -28,26 +28,37 @@ pub fn start(
   take collection: List<Graph>,
   take costs: Costs,
   count: Size,
+  limit: Limit?,
 ) -> Ranking fails MixedDirections {
   claim fails == any graph in collection { graph.direction != query.direction }
   claim if succeeds {
     result.is_about(query, collection, costs) and result.steps() == 0
   }
 
-  claim if succeeds { result.nearest().size == min(count, old collection.size) }
+  claim if succeeds {
+    result.places() == min(count, old collection.size) and result.limit() == limit
+  }
 
   pool = pools.start(query, collection, costs)
-  table = Standings(pool.searches.map(search => search.bounds), count)
+  table = Standings(pool.searches.map(search => search.bounds), count, limit)
   Ranking { query, collection, costs, pool, standings: table }
 }
 
-// The graphs with the least upper bounds, nearest first. They're only a best guess unless
-// `is_exact`.
+// The graphs with the least upper bounds, nearest first, of those that are within any limit.
+// They're only a best guess unless `is_exact`.
 pub fn Ranking.nearest(self) -> List<Match> {
   claim every found in result {
     found.index < @collection.size
       and found.bounds == @bounds(found.index)
       and @pair(found.index).has_bounds(found.bounds)
+  }
+
+  // Only graphs that are within the limit are listed, and none is left out while there's room.
+  claim every found in result { @allows(found.bounds.upper) }
+  claim result.size <= @places()
+  claim if @limit() is none { result.size == @places() }
+  claim result.size == @places() or every other in 0..@collection.size {
+    not @allows(@bounds(other).upper) or any found in result { found.index == other }
   }
 
   // Each one has the least upper bound of the graphs that aren't listed before it.
@@ -59,11 +70,12 @@ pub fn Ranking.nearest(self) -> List<Match> {
     }
   }
 
-  @standings.leaders.map(index => Match { index, bounds: @bounds(index) })
+  @standings.listed().map(index => Match { index, bounds: @bounds(index) })
 }
 
 // Whether the bounds prove that `nearest` has the right graphs in the right order, with a tie going
-// to the lower index. That may be proved before their distances are.
+// to the lower index. That may be proved before their distances are. If it lists fewer than were
+// asked for, all the others have to be beyond the limit.
 pub fn Ranking.is_exact(self) -> Bool { @standings.is_exact() }
 
 pub fn Ranking.bounds(self, index: Size) -> Bounds {
@@ -90,7 +102,8 @@ pub fn Ranking.refine(edit self, budget: Size) -> Size {
   claim result == budget or @is_exact()
   claim if (old self).is_exact() { result == 0 }
 
-  // A graph gets no budget if the bounds already show that as many as were asked for are nearer.
+  // A graph gets no budget if the bounds already show that it's beyond the limit, or that as many
+  // as were asked for are nearer.
   claim every index in 0..@collection.size {
     if (old self).standings.is_ruled_out(index) { @steps_on(index) == (old self).steps_on(index) }
   } by {
@@ -133,6 +146,16 @@ fn Ranking.step(edit self) -> Bool {
 // How much budget has been spent in all.
 pub spec fn Ranking.steps(self) -> Int { @pool.steps() }
 
+// The most graphs that it may list.
+pub spec fn Ranking.places(self) -> Int { @standings.leaders.size }
+
+pub spec fn Ranking.limit(self) -> Limit? { @standings.limit }
+
+// Whether a graph at this distance is close enough to be listed.
+pub spec fn Ranking.allows(self, distance: Int) -> Bool {
+  if @limit() is some(limit) { distance <= limit } else { true }
+}
+
 spec fn Ranking.steps_on(self, index: Int) -> Int { @pool.steps_on(index) }
 
 // A graph that wasn't in doubt still isn't, and has had no more steps.
@@ -143,10 +166,11 @@ spec fn Ranking.has_spent_on_doubts(self, before: Ranking) -> Bool {
   }
 }
 
-// It's about the same graphs, no graph's bounds are looser, and as many are listed.
+// It's about the same graphs, count and limit, and no graph's bounds are looser.
 pub spec fn Ranking.is_tighter_than(self, before: Ranking) -> Bool {
   @is_about(before.query, before.collection, before.costs)
-    and @standings.leaders.size == before.standings.leaders.size
+    and @places() == before.places()
+    and @limit() == before.limit()
     and every index in 0..@collection.size { @bounds(index).is_within(before.bounds(index)) }
 }
 

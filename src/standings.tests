@@ -10,7 +10,7 @@ fn every_small_bounds() -> List<Bounds> {
 }
 
 // The ranking for each choice of distances that the bounds allow.
-fn possible_rankings(all: [Bounds], count: Size) -> List<List<Size>> {
+fn possible_rankings(all: [Bounds], count: Size, limit: Limit?) -> List<List<Size>> {
   var worlds: List<List<Int>> = [[]]
   for each_bounds in all {
     worlds = worlds.flat_map(
@@ -22,19 +22,23 @@ fn possible_rankings(all: [Bounds], count: Size) -> List<List<Size>> {
   }
 
   indexes = List.filled_by(all.size, index => Size(index))
-  worlds.map(world => copy indexes.sorted_by(index => world[index]).first_items(count))
+  worlds.map(world => {
+    close_enough = indexes.filter(index => world[index] <= (limit else Int.max_value()))
+    copy close_enough.sorted_by(index => world[index]).first_items(count)
+  })
 }
 
 test "a ranking is exact just when no other is possible, and only possible members are in doubt" {
+  limit: Limit? = each(none, 0, 1, 2)
   choices = every_small_bounds()
   for code in 0..choices.size.pow(4) {
     all = List.filled_by(4, place => choices[code / choices.size.pow(place) % choices.size])
     for count in 0..=5 {
-      standings = Standings(all, count)
-      rankings = possible_rankings(all, count)
+      standings = Standings(all, count, limit)
+      rankings = possible_rankings(all, count, limit)
       in_doubt =
         List.filled_by(4, index => Size(index)).filter(index => standings.is_in_doubt(index))
-      expect standings.is_exact() == rankings.all(ranking => ranking == standings.leaders)
+      expect standings.is_exact() == rankings.all(ranking => ranking == standings.listed())
       expect standings.is_exact() == in_doubt.is_empty()
       expect in_doubt.all(index => rankings.any(ranking => ranking.has(index)))
     }

@@ -1,13 +1,8 @@
 import random { Rng }
-import ../graphdistance { Costs, Graph, MixedDirections, Ranking, rank }
+import ../graphdistance { Bounds, Costs, Graph, Limit, MixedDirections, Ranking, rank }
+import ./drugs
 import ./model
 import ./samples
-
-// The collection may have fewer graphs than are asked for.
-fn any_ranking(edit rng: Rng, size: Size) -> Ranking {
-  samples.Library { query, collection, costs } = samples.library(edit rng, size)
-  rank(query, collection, costs, rng.below(5), 0)
-}
 
 fn indexes(ranking: Ranking) -> List<Size> { ranking.nearest().map(found => found.index) }
 
@@ -15,15 +10,21 @@ test "at every step the bounds hold, an exact ranking is right, and only a conte
   seed: u32,
 ) {
   var rng = random.new(seed)
-  var ranking = any_ranking(edit rng, 4)
-  count = ranking.nearest().size
-  distances = ranking.collection.map(graph => model.distance(ranking.query, graph, ranking.costs))
+  samples.Library { query, collection, costs } = samples.library(edit rng, 4)
+  count = rng.below(5)
+  distances = collection.map(graph => model.distance(query, graph, costs))
+  limit: Limit? = each(none, samples.limit_near(edit rng, distances))
+  farthest = limit else Int.max_value()
   all = List.filled_by(distances.size, index => Size(index))
-  expected = copy all.sorted_by(index => distances[index]).first_items(count)
+  close_enough = all.filter(index => distances[index] <= farthest)
+  expected = copy close_enough.sorted_by(index => distances[index]).first_items(count)
 
+  var ranking = rank(query, collection, costs, count, 0, limit)
   for _ in 0..10_000 {
     before = all.map(index => ranking.bounds(index))
     expect all.all(index => before[index].lower <= distances[index] <= before[index].upper)
+    within = all.filter(index => before[index].upper <= farthest)
+    expect indexes(ranking) == within.sorted_by(index => before[index].upper).first_items(count)
     if ranking.is_exact() { break }
     expect ranking.refine(1) == 1
 
@@ -31,7 +32,7 @@ test "at every step the bounds hold, an exact ranking is right, and only a conte
       now = ranking.bounds(index)
       expect now.lower >= earlier.lower and now.upper <= earlier.upper
       surely_nearer = all.count(other => (before[other].upper, other) < (earlier.lower, index))
-      expect now == earlier or surely_nearer < count
+      expect now == earlier or surely_nearer < count and earlier.lower <= farthest
     }
   }
 
@@ -47,13 +48,16 @@ test "at every step the bounds hold, an exact ranking is right, and only a conte
 
 test "a budget gives the same ranking however it's split" (seed: u32, budgets: [u8; 3]) {
   var rng = random.new(seed)
-  var in_parts = any_ranking(edit rng, 8)
+  samples.Library { query, collection, costs } = samples.library(edit rng, 8)
+  count = rng.below(5)
+  guesses = collection.map(graph => graphdistance.compare(query, graph, costs, 10).bounds().lower)
+  limit: Limit? = each(none, samples.limit_near(edit rng, guesses))
+  var in_parts = rank(query, collection, costs, count, 0, limit)
   var at_once = copy in_parts, spent = 0
   for budget in budgets { spent += in_parts.refine(budget) }
   expect at_once.refine(budgets.sum(budget => Int(budget))) == spent
   expect in_parts.nearest() == at_once.nearest()
-  from_scratch =
-    rank(at_once.query, at_once.collection, at_once.costs, at_once.nearest().size, spent)
+  from_scratch = rank(query, collection, costs, count, spent, limit)
   expect from_scratch.nearest() == at_once.nearest()
   for index in 0..at_once.collection.size { expect in_parts.bounds(index) == at_once.bounds(index) }
 }
@@ -102,4 +106,35 @@ test "one directed graph in an undirected collection is refused" {
     1,
     0,
   ) fails MixedDirections {}
+}
+
+test "a limit cuts short the ranking of the small collection" {
+  two = rank(drugs.ethanol(), drugs.small_collection(), Costs {}, count: 2, budget: 100, limit: 1)
+  expect indexes(two) == [2, 1] and two.is_exact()
+  five = rank(drugs.ethanol(), drugs.small_collection(), Costs {}, count: 5, budget: 100, limit: 2)
+  expect indexes(five) == [2, 1, 4, 3] and five.is_exact()
+}
+
+fn nearest_to_ciprofloxacin(budget: Size, limit: Limit?) -> Ranking {
+  collection: List<Graph> = [drugs.sildenafil(), drugs.imatinib(), drugs.gefitinib()]
+  rank(drugs.ciprofloxacin(), collection, Costs {}, 1, budget, limit)
+}
+
+test "a ranking is exact once every graph is beyond its limit" {
+  ranking = nearest_to_ciprofloxacin(budget: 1000, limit: 22)
+  expect ranking.nearest().is_empty() and ranking.is_exact()
+  expect ranking.bounds(1) == Bounds { lower: 34, upper: 78 }
+}
+
+test "without the limit, a hundred times the budget doesn't settle that ranking" {
+  set_time_limit(300s)
+  expect not nearest_to_ciprofloxacin(budget: 100_000, limit: none).is_exact()
+}
+
+test "with a limit, an empty collection's ranking is exact, and a directed graph is refused" {
+  empty = rank(drugs.ethanol(), [], Costs {}, count: 3, budget: 100, limit: each(0, 5))
+  expect empty.nearest().is_empty() and empty.is_exact()
+
+  mixed = drugs.small_collection() + [Graph(:directed)]
+  expect rank(drugs.ethanol(), mixed, Costs {}, 3, 100, limit: 0) fails MixedDirections {}
 }
