@@ -104,6 +104,25 @@ internal fn Pool.step(
 ) -> Size? {
   proved require @is_right_for(query, collection, costs)
   claim @is_right_for(query, collection, costs)
+  claim @steps() == (old self).steps() + Int(result is not none)
+
+  // The step goes to a graph that wants it or is in its turn, and no other graph's search changes.
+  claim if result is some(index) {
+    index < collection.size
+      and @searches[index].bounds.is_within((old @searches)[index].bounds)
+      and ((old self).has_turn(index) or wants_budget(index, (old @searches)[index].bounds))
+  }
+
+  claim every index in 0..collection.size {
+    result == index or identical(@searches[index], (old @searches)[index]) and not @has_turn(index)
+  }
+
+  // A graph that wants budget stays in the queue, and then some graph gets the step.
+  claim every index, search in old @searches {
+    if (old self).is_waiting(index) and wants_budget(index, search.bounds) {
+      @is_waiting(index) and result is not none
+    }
+  }
 
   turn = @turn.take() else try @next_turn(query, collection, costs, wants_budget)
   index = turn.index
