@@ -1,7 +1,7 @@
 // Times the package on made-up molecules and on dense graphs, with every change costing 1.
 
 import random { Rng }
-import ../graphdistance { Costs, Graph, compare, rank }
+import ../graphdistance { Costs, Graph, Limit, compare, rank, select }
 
 const atoms: List<Text> = ["C", "C", "C", "C", "C", "C", "C", "N", "O", "O"]
 const bonds: List<Text> = ["-", "-", "-", "="]
@@ -106,22 +106,41 @@ fn time_pairs(family: Family, size: Size, budget: Size) {
   )
 }
 
-// Looks for the molecules that are nearest to one of 20 atoms. Ten of them are variants of it.
-fn time_ranking(size: Size, count: Size, budget: Size) {
+// A query of 20 atoms, and a collection in which ten molecules are variants of it.
+fn library(size: Size) -> (Graph, List<Graph>) {
   var rng = random.new(size)
   query = molecule(edit rng, 20)
   var collection = List.filled_by(size - 10, _ => molecule(edit rng, rng.between(10, 30)))
   for changes in 0..10 { collection.push(variant(edit rng, query, changes)) }
   rng.shuffle(edit collection)
+  (query, collection)
+}
 
+fn time_ranking(size: Size, count: Size, budget: Size, limit: Limit? = none) {
+  (query, collection) = library(size)
   start = Clock.monotonic()
-  var ranking = rank(query, collection, Costs {}, count, 0)
+  var ranking = rank(query, collection, Costs {}, count, 0, limit)
   assigned = Clock.monotonic()
   steps = ranking.refine(budget)
   times =
     "{(assigned - start).ms()} ms to assign, {(Clock.monotonic() - assigned).ms()} ms to refine"
   verdict = if ranking.is_exact() { "exact" } else { "not exact" }
-  Console.print("nearest {count} of {size}: {verdict} after {steps} steps, {times}")
+  within = if limit is some(farthest) { " within {farthest}" } else { "" }
+  Console.print("nearest {count} of {size}{within}: {verdict} after {steps} steps, {times}")
+}
+
+// Takes one selection through each limit in turn, with this budget for each.
+fn time_selection(size: Size, limits: [Limit], budget: Size) {
+  (query, collection) = library(size)
+  var start = Clock.monotonic(), selection = select(query, collection, Costs {}, 0, 0)
+  for limit in limits {
+    selection.set_limit(limit)
+    steps = selection.refine(budget)
+    found = "{selection.within().size} within and {selection.open().size} open"
+    time = Clock.monotonic() - start
+    Console.print("all of {size} within {limit}: {found} after {steps} steps, {time.ms()} ms")
+    start = Clock.monotonic()
+  }
 }
 
 fn main() {
@@ -137,4 +156,6 @@ fn main() {
   time_ranking(1000, 20, 1_000_000)
   time_ranking(100_000, 10, 1_000_000)
   time_ranking(10_000, 10_000, 1_000_000)
+  time_ranking(100_000, 100_000, 1_000_000, limit: 6)
+  time_selection(100_000, [6, 9, 3, 15], 1_000_000)
 }
