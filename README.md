@@ -1,5 +1,5 @@
 # graphdistance
-A Stet package that measures how far apart two small labeled graphs are: the least that it costs to turn one into the other by adding, removing and relabeling nodes and edges. Finding that can take very long, so you give it a budget, and get a lower bound, an upper bound and edits that cost the upper bound. It also finds the graphs in a collection that are nearest to a query.
+A Stet package that measures how far apart two small labeled graphs are: the least that it costs to turn one into the other by adding, removing and relabeling nodes and edges. Finding that can take very long, so you give it a budget, and get a lower bound, an upper bound and edits that cost the upper bound. It also finds the graphs in a collection that are nearest to a query, or within a limit of it.
 
 Add it with `stet add DIR me/graphdistance`, where DIR is this folder.
 
@@ -24,6 +24,39 @@ fn main() {
 
 demo/main.stet is a longer example.
 
+## Searching within a limit
+To learn what's close enough, give a limit on the distance. That usually takes far fewer steps than finding the distance. A graph is **within** the limit once its upper bound is at most that, **beyond** it once its lower bound is above that, and **open** until then.
+
+```stet
+import me/graphdistance { Costs, Graph, compare, rank, select }
+
+fn main() {
+  ethanol = Graph(:undirected, ["C", "C", "O"], [(0, 1, "single"), (1, 2, "single")])
+  ether = Graph(:undirected, ["C", "O", "C"], [(0, 1, "single"), (1, 2, "single")])
+  ethanal = Graph(:undirected, ["C", "C", "O"], [(0, 1, "single"), (1, 2, "double")])
+  methylamine = Graph(:undirected, ["C", "N"], [(0, 1, "single")])
+  shelf: List<Graph> = [methylamine, ether, ethanal]
+
+  var comparison = compare(ethanol, ether, Costs {}, budget: 0)
+  _ = comparison.refine_toward(limit: 1, budget: 1000)
+  Console.print(comparison.verdict(limit: 1).name)  // beyond
+
+  var selection = select(ethanol, shelf, Costs {}, limit: 1, budget: 1000)
+  for found in selection.within() { Console.print("Within 1: {found.index}") }  // 2
+  for found in selection.open() { Console.print("Still open: {found.index}") }  // There are none.
+
+  selection.set_limit(2)
+  _ = selection.refine(1000)
+  Console.print("Within 2: {selection.within().map(found => found.index)}")  // [1, 2]
+
+  ranking = rank(ethanol, shelf, Costs {}, count: 3, budget: 1000, limit: 2)
+  Console.print(if ranking.is_exact() { "Nearest within 2:" } else { "Best guess:" })
+  Console.print("{ranking.nearest().map(found => found.index)}")  // [2, 1]
+}
+```
+
+A limit is any `Int` from 0 up, at your own prices. Until an answer is exact, a graph that it doesn't list may still be close enough. A limit that's very near a hard pair's distance can take as long to settle as the distance does.
+
 ## Calls
 | Call | What it does |
 |-|-|
@@ -31,13 +64,19 @@ demo/main.stet is a longer example.
 | `Costs { nodes, edges }` | Each is a `Prices`, with `add`, `remove` and `relabel`, which are 1 by default. `add_by_label`, `remove_by_label` and `relabel_by_labels` override them for some labels. The last is keyed by `(from, to)`, so list both orders if you mean both. |
 | `compare(first, second, costs, budget)` | Returns a `Comparison`. It fails if just one of the graphs is directed. |
 | `comparison.bounds()` | `lower`, `upper` and `is_exact()`. |
+| `comparison.verdict(limit)` | `:within`, `:beyond` or `:open`, without spending budget. `bounds.verdict(limit)` says the same of any bounds. |
+| `comparison.refine_toward(limit, budget)` | Carries on until the first step that settles the limit, and returns the steps that it spent. |
 | `comparison.alignment()` | The best `correspondence` so far, the second graph's `added` nodes, and the `edits`. |
 | `alignment.cost(costs)`, `alignment.turns(first, second)` | What the edits cost, and whether they give the second graph with its nodes matched as the alignment says. |
-| `rank(query, collection, costs, count, budget)` | Returns a `Ranking` of the `count` graphs that are cheapest to turn the query into. |
+| `rank(query, collection, costs, count, budget, limit)` | Returns a `Ranking` of the `count` graphs that are cheapest to turn the query into. `limit` is optional. With one, it lists only graphs that are within it, so there may be fewer or none. |
 | `ranking.nearest()` | Each one's `index` and `bounds`, nearest first. |
-| `ranking.is_exact()` | Whether those are proved to be the right graphs in the right order, with a tie going to the lower index. That can happen before their distances are exact. |
-| `ranking.bounds(index)`, `ranking.comparison(index)` | Any graph's bounds, or a copy of its `Comparison`, for its edits or a closer distance. |
-| `refine(budget)` | Carries on a comparison or a ranking, and returns the steps that it spent. |
+| `ranking.is_exact()` | Whether those are proved to be the right graphs in the right order, with a tie going to the lower index. That can happen before their distances are exact. If it lists fewer than `count`, every other graph has to be beyond the limit. |
+| `select(query, collection, costs, limit, budget)` | Returns a `Selection` of all the graphs that it costs at most `limit` to turn the query into. The open ones take turns with the budget. |
+| `selection.within()`, `selection.open()` | Each one's `index` and `bounds`, in order of index. |
+| `selection.is_exact()` | Whether none is open. The distances needn't be exact. |
+| `selection.set_limit(limit)` | Raises or lowers `selection.limit`, without spending budget. The lists follow at once, and every graph keeps its bounds and its progress. |
+| `bounds(index)`, `comparison(index)` | In a ranking or a selection, any graph's bounds, or a copy of its `Comparison`, for its edits or a closer distance. |
+| `refine(budget)` | Carries on a comparison, a ranking or a selection, and returns the steps that it spent. |
 | `apply(graph, edits)` | Returns the edited graph. With an alignment's edits, that's the second graph with its nodes in the first one's order, and the added ones last. |
 
 Costs are whole numbers from 0 to 2^32 - 1, so scale fractions up. They needn't be the same in both directions. No node or edge is edited twice, so a chain of cheap relabelings doesn't undercut a dear one.
@@ -51,9 +90,9 @@ These limits remain:
 - Prices of many different sizes share the budget, so the cheapest edits improve more slowly. Prices that climb by steps of three times or less, such as 1, 3, 9 and 27, all count as ordinary, and get no such help.
 
 ## The budget
-The first assignment, which matches nodes by their neighborhoods, is made even with a budget of 0. After that, each step either bounds one partial correspondence, by branch and bound, or tries a batch of swaps, by annealing. The same input and budget give the same answer, however the budget is split among calls. Graphs that are equal but had their edges added in another order count as other input, and may get other bounds until the distance is exact. For a time limit, call `refine` with small budgets until your time is up.
+The first assignment, which matches nodes by their neighborhoods, is made even with a budget of 0. After that, each step either bounds one partial correspondence, by branch and bound, or tries a batch of swaps, by annealing. The same input and budget give the same answer, however the budget between changes of limit is split among calls. Graphs that are equal but had their edges added in another order count as other input, and may get other bounds until the distance is exact. For a time limit, call `refine` with small budgets until your time is up.
 
-Memory has a limit that depends on the graphs, and not on the budget. A comparison's tables grow with the square of the number of nodes, and of different edge labels. It may keep another set of them for each price that's over three times the next lower one. A ranking also keeps its place in each graph that it has refined, which adds about 7 KB for a molecule of 30 atoms.
+Memory has a limit that depends on the graphs, and not on the budget. A comparison's tables grow with the square of the number of nodes, and of different edge labels. It may keep another set of them for each price that's over three times the next lower one. A ranking or a selection also keeps its place in each graph that it has refined, which adds about 7 KB for a molecule of 30 atoms.
 
 Steps take longer on larger and denser graphs. These figures are from bench/main.stet, on one core, with random graphs and every change costing 1. Those for pairs are means of ten.
 
@@ -65,16 +104,20 @@ Steps take longer on larger and denser graphs. These figures are from bench/main
 | Two dense graphs of 25 nodes | 1,000 | 0.4 s | 77 to 204 |
 | A molecule of 100 atoms, and a shuffled copy with 5 changes | 40 | 8 ms | exact |
 | The nearest 10 of 100,000 molecules, ten of which are close | 600,000 | 7 s | exact ranking |
+| All of those 100,000 that are within 6 | 18,000 | 4 s | exact selection |
 
 ## How sure it is
 **Proved,** for graphs of any size and any costs:
 - No correspondence costs less than a lower bound, and one costs exactly the upper bound. That holds wherever you read the bounds, including `nearest()`, and whether or not you ask for the edits.
 - The edits from `alignment()` all fit, turn the first graph into the second, and cost exactly the upper bound. `apply` makes just the edits that it's given, or fails at the first that doesn't fit. `turns` accepts just the alignments that are right.
 - A distance is called exact just when its bounds allow one value, which is then the least that any correspondence costs.
-- An exact ranking has the graphs that are truly nearest, in order (proved.stet). Any other has those with the least upper bounds.
-- `compare`, `rank` and `ranking.comparison` answer for the graphs and costs that you passed. The first two fail just when the directions are mixed, and `rank` lists `count` graphs, or all of them if there are fewer.
-- No call takes more steps than its budget, and one takes fewer only if its distance or ranking is exact. `refine` never loosens a bound, and takes no step if the answer was exact already.
-- A ranking never spends a step on a graph once the bounds show that `count` others are nearer.
+- A pair or a graph is called within a limit or beyond it only when that's true of its distance.
+- An exact ranking has the graphs that are truly nearest, in order (proved.stet). Any other has those with the least upper bounds. With a limit, it lists only graphs that are within, and if it's exact and lists fewer than `count`, no other is truly within.
+- A selection's lists have just the graphs that are within and just those that are open, in order of index. It's exact just when none is open, and then it lists every graph that's truly within.
+- `compare`, `rank`, `select` and `comparison(index)` answer for the graphs and costs that you passed. The first three fail just when the directions are mixed. `rank` lists `count` graphs, or all that there are, or with a limit all that are within, if that's fewer.
+- No call takes more steps than its budget, and one takes fewer only if its answer is exact, or for `refine_toward` if the limit is settled. None takes a step if that was so already, and none loosens a bound.
+- A ranking never spends a step on a graph once it's beyond the limit, or the bounds show that `count` others are nearer. A selection spends steps only on open graphs.
+- `set_limit` takes no step, and leaves every graph's bounds and search as they were.
 
 To rely on the bounds in a claim of your own, write `Pair { first, second, costs }.has_bounds(bounds)`.
 
@@ -86,6 +129,7 @@ To rely on the bounds in a claim of your own, write `Pair { first, second, costs
 **Only tested:**
 - That no list of edits is cheaper than the cheapest correspondence. The lower bound is compared with made-up lists, on graphs of up to 40 nodes, with one price for each kind of edit. With prices by label, a list that edits one part twice can be cheaper.
 - That those definitions agree with a separate model, which tries every correspondence of graphs of five or six nodes, and replays and prices the edits. On molecules of 20 to 40 atoms, it prices correspondences that are known beforehand.
-- That the calls don't panic, that enough budget makes a distance or a ranking exact, that the graphs in doubt take turns, and that splitting a budget changes nothing.
+- That the calls don't panic, that enough budget makes any answer exact, that the graphs in doubt take turns even as a limit changes, and that splitting a budget changes nothing.
+- That `refine_toward` stops at the very first step that settles its limit.
 - That a high price gives about as good edits as a modest one. On drawn molecules of 20 to 35 atoms, with one or two changes forbidden, at least 7 pairs in 8 have to come within four ordinary edits of it.
 - That the lower bound keeps rising when prices differ widely. How far each round of the search looks ahead is a guess, and a rare pair still spends thousands of steps on one round.
