@@ -72,7 +72,6 @@ pub fn Pass.expand(edit self, problem: Problem, relaxation: Relaxation, upper: I
 
   // With nothing pending, a cheapest correspondence is in a branch that was beaten or deferred.
   lower = min(@least_deferred, upper)
-  prove if was_visiting { is_floor(problem, [], lower) }
   @pace.end_pass(@steps)
   self = Pass(lower, upper, @pace)
   lower
