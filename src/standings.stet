@@ -74,6 +74,11 @@ pub fn Standings.is_exact(self) -> Bool {
     if not is_surely_nearer(@bounds, listed[at - 1], listed[at]) { return false }
   }
 
+  // Neighbors that are surely in order put the whole list in order.
+  prove every later in 0..listed.size {
+    every earlier in 0..later { is_surely_nearer(@bounds, listed[earlier], listed[later]) }
+  }
+
   // With a place to spare, every graph that's within is listed, and any that's open might be.
   if listed.size < @leaders.size {
     for index in 0..@bounds.size {
