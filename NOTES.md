@@ -7,11 +7,12 @@
 4. Spending more budget never loosens a bound, and no call spends more than I gave it.
 5. A distance, a ranking or a selection is called exact only when the bounds prove it, and an exact answer leaves out no graph that belongs in it.
 6. In a ranking, budget is spent only on graphs that might still be among the nearest, and in a selection only on those that are open. No step is spent on a graph that's beyond the limit.
-7. The same input and budget give the same answer, however the budget between changes of limit is split among calls.
+7. The same input and budget give the same answer, however the budget between changes of limit, or before and after turning a comparison around, is split among calls.
 8. No node or edge is edited twice in the edits that a distance counts, so a chain of cheap edits never undercuts a dear one. Removing a part and adding another in its place is allowed, and `apply` makes any edits that fit.
 9. Parallel edges are refused: two nodes have at most one edge, or one each way in a directed graph. A double bond or a second door goes in the edge's label.
 10. A graph is called within a limit or beyond it only when that's true of its distance from the query.
 11. Changing a selection's limit spends no budget, and every graph keeps its bounds and its progress.
+12. Turning a comparison around spends no step, and leaves the original as it was. Rules 1 to 3 hold of the new one at the same prices, even where the way back costs more or less.
 
 ## Other rules
 - Labels are compared byte for byte, and may be empty. Keeping a label is free, whatever the price table says.
@@ -24,3 +25,6 @@
 - A change of limit ends the turn that's under way, and the open graph that has waited longest goes next. So no graph starves, however often the limit changes. Setting the limit that a selection already has changes nothing.
 - A limit decides when a pair's search stops, and not which steps it takes. The same number of steps on a pair gives the same bounds and edits, with any limit or none.
 - One graph of the other direction makes a whole ranking or selection fail, whatever the limit.
+- A comparison that's turned around matches the same nodes unless it has a strictly cheaper correspondence, so a tie goes to the same nodes. Its bounds are never looser than a new comparison's with a budget of 0.
+- A lower bound is carried to the way back only where the two graphs' labels have prices that keep it true. Otherwise it starts from the first assignment's, and an exact distance may be open again.
+- Turning around twice loses neither bound, whatever the prices.
