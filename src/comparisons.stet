@@ -2,6 +2,7 @@
 
 import ./alignments { Alignment }
 import ./bounds { Bounds, Limit, Verdict }
+import ./correspondences { inverse }
 import ./costs { Costs }
 import ./distances { Pair }
 import ./graphs { Graph }
@@ -36,6 +37,13 @@ pub fn start(take first: Graph, take second: Graph, take costs: Costs) -> Compar
   }
 
   if first.direction != second.direction { fail MixedDirections {} }
+  assign(first, second, costs)
+}
+
+// Makes the first assignment.
+fn assign(take first: Graph, take second: Graph, take costs: Costs) -> Comparison {
+  require first.direction == second.direction
+
   problem = Problem(first, second, costs)
   tiers = tiers_of(first, second, costs)
   var relaxation = Relaxation()
@@ -121,6 +129,15 @@ pub fn Comparison.alignment(self) -> Alignment {
   correspondence = @problem.correspondence(@search.best)
   proof problems.price_is_cost(@problem, @pair(), @search.best, correspondence)
   alignments.align(@first, @second, @costs, correspondence)
+}
+
+// Returns the comparison from the second graph to the first, at the same prices, and spends no
+// budget. It matches the same nodes, unless it has a cheaper correspondence.
+pub fn Comparison.turned_around(self) -> Comparison {
+  var back = assign(@second, @first, @costs)
+  matched = inverse(@problem.correspondence(@search.best), @second.nodes.size)
+  back.search.prefer(back.problem, back.problem.partners(matched))
+  back
 }
 
 pub spec fn Comparison.pair(self) -> Pair { Pair { first: @first, second: @second, costs: @costs } }

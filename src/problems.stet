@@ -128,6 +128,11 @@ pub fn Problem.correspondence(self, partners: [Size?]) -> List<Size?> {
   if @is_flipped { inverse(partners, @columns.size) } else { copy partners }
 }
 
+// Restates the partners of the first graph's nodes as those of the rows.
+pub fn Problem.partners(self, correspondence: [Size?]) -> List<Size?> {
+  if @is_flipped { inverse(correspondence, @rows.size) } else { copy correspondence }
+}
+
 fn earlier_twin(columns: Side, node_savings: Table, column: Size) -> Size? {
   claim if result is some(twin) {
     twin < column and are_alike(columns, node_savings, column, twin)

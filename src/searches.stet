@@ -68,6 +68,11 @@ fn Search.offer(edit self, problem: Problem, partners: [Size?]) {
   @improved_at = @steps
 }
 
+// Keeps a correspondence that was found elsewhere, unless the search has a cheaper one.
+pub fn Search.prefer(edit self, problem: Problem, partners: [Size?]) {
+  if problem.cost(partners) == @bounds.upper { @best = partners } else { @offer(problem, partners) }
+}
+
 // The bounds are true of this problem, and the search can carry on with it.
 pub spec fn Search.is_right_for(self, problem: Problem) -> Bool {
   opaque

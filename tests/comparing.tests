@@ -1,17 +1,9 @@
 import random
-import ../graphdistance { Bounds, Comparison, Costs, Graph, MixedDirections, Prices, compare }
+import ../graphdistance { Bounds, Costs, Graph, MixedDirections, Prices, compare }
+import ./checks { expect_sound_edits }
 import ./drugs
 import ./model
 import ./samples
-
-// Expects the edits to give the second graph, at the cost of the upper bound.
-fn expect_sound_edits(comparison: Comparison) {
-  found = comparison.alignment()
-  partners = found.correspondence + found.added.map(node => some(node))
-  cost = model.replay(comparison.first, comparison.second, comparison.costs, found.edits, partners)
-  expect cost == comparison.bounds().upper
-  expect found.turns(comparison.first, comparison.second)
-}
 
 test "ethanol is one edit from ethylamine" {
   ethanol = Graph(:undirected, ["C", "C", "O"], [(0, 1, "-"), (1, 2, "-")])

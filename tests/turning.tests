@@ -1,0 +1,127 @@
+import random
+import ../graphdistance { Bounds, Comparison, Costs, Graph, Prices, compare, rank, select }
+import ./checks { expect_sound_edits }
+import ./drugs
+import ./model
+import ./samples
+
+fn exactly(distance: Size) -> Bounds { Bounds { lower: distance, upper: distance } }
+
+// Turns a comparison around, and expects all that holds of that whatever the prices are.
+fn checked_turn(there: Comparison) -> Comparison {
+  back = there.turned_around()
+  expect back.first == there.second and back.second == there.first and back.costs == there.costs
+  expect back.bounds().is_within(compare(there.second, there.first, there.costs, 0).bounds())
+  expect_sound_edits(back)
+
+  matched = there.alignment().correspondence
+  same_nodes: List<Size?> = List.filled_by(back.first.nodes.size, node => matched.find(node))
+  expect back.alignment().correspondence == same_nodes
+    or back.bounds().upper < model.cost_of(back.first, back.second, back.costs, same_nodes)
+
+  back
+}
+
+test "a workflow's edits are taken back, and its edges keep their direction" {
+  longer = Graph(:directed, ["order", "pay", "ship"], [(0, 1, "next"), (1, 2, "next")])
+  shorter = Graph(:directed, ["pay", "order"], [(1, 0, "next")])
+  there = compare(longer, shorter, Costs {}, 100)
+  back = checked_turn(there)
+  expect there.bounds() == exactly(2) and back.bounds() == exactly(2)
+  expect back.alignment().correspondence == [1, 0] and back.alignment().added == [2]
+  expect back.alignment().edits == [:add_node(2, "ship"), :add_edge(0, 2, "next")]
+}
+
+test "the way back is at the same prices" {
+  methylamine = drugs.small_collection()[0]
+  costs = Costs { nodes: Prices { add: 2, remove: 2, relabel: 3 } }
+  there = compare(drugs.ethanol(), methylamine, costs, 100)
+  var back = checked_turn(there)
+  expect back.first == methylamine and back.second == drugs.ethanol()
+  expect there.bounds() == exactly(6) and back.bounds() == exactly(6) and back.refine(100) == 0
+  expect back.alignment().cost(costs) == 6 and back.alignment().turns(methylamine, drugs.ethanol())
+}
+
+test "a selection's copy is turned around, and the selection stays as it was" {
+  selection = select(drugs.ethanol(), drugs.small_collection(), Costs {}, limit: 1, budget: 100)
+  back = checked_turn(selection.comparison(1))
+  expect back.bounds() == exactly(1)
+  expect back.alignment().edits == [:relabel_edge(1, 2, "double", "single")]
+  expect selection.within().map(found => found.index) == [1, 2, 4]
+}
+
+test "removing all of a graph turns into adding it, and back again" {
+  there = compare(drugs.ethanol(), Graph(:undirected), Costs {}, 100)
+  back = checked_turn(there)
+  expect there.bounds() == exactly(5) and back.bounds() == exactly(5)
+  expect back.alignment().edits == [
+    :add_node(0, "C"),
+    :add_node(1, "C"),
+    :add_node(2, "O"),
+    :add_edge(0, 1, "single"),
+    :add_edge(1, 2, "single"),
+  ]
+
+  again = checked_turn(back)
+  expect again.first == drugs.ethanol() and again.bounds() == exactly(5)
+  expect again.alignment().edits == [
+    :remove_edge(0, 1, "single"),
+    :remove_edge(1, 2, "single"),
+    :remove_node(0, "C"),
+    :remove_node(1, "C"),
+    :remove_node(2, "O"),
+  ]
+}
+
+test "the way back may be nearer or farther, and match other nodes" {
+  costs = Costs { nodes: Prices { relabel_by_labels: Map.of_pairs([(("F", "Cl"), 100)]) } }
+  fluorine = Graph(:undirected, ["F"])
+  chlorine = Graph(:undirected, ["Cl"])
+
+  dear = compare(fluorine, chlorine, costs, 100)
+  expect dear.bounds() == exactly(2) and checked_turn(dear).bounds() == exactly(1)
+
+  cheap = compare(chlorine, fluorine, costs, 100)
+  expect cheap.bounds() == exactly(1) and checked_turn(cheap).bounds() == exactly(2)
+}
+
+test "the bounds hold the true distance through any turns and steps, and meet" (seed: u32) {
+  var rng = random.new(seed)
+  samples.Pair { first, second, costs } = samples.pair(edit rng, 5)
+  distances = [model.distance(first, second, costs), model.distance(second, first, costs)]
+  var comparison = compare(first, second, costs, 0)
+  for turns in 1..=5 {
+    _ = comparison.refine(if rng.chance(0.7) { rng.below(8) } else { 10_000 })
+    comparison = checked_turn(comparison)
+    expect comparison.bounds().lower <= distances[turns % 2] <= comparison.bounds().upper
+  }
+
+  _ = comparison.refine(10_000)
+  expect comparison.bounds().is_exact() and comparison.bounds().upper == distances[1]
+  expect_sound_edits(comparison)
+}
+
+test "a ranking's copies are turned around, and then settle a limit" (seed: u32) {
+  var rng = random.new(seed)
+  samples.Library { query, collection, costs } = samples.library(edit rng, 3)
+  ranking = rank(query, collection, costs, 2, rng.below(20))
+  for index, graph in collection {
+    distance = model.distance(graph, query, costs)
+    limit = samples.limit_near(edit rng, [distance])
+    var back = checked_turn(ranking.comparison(index))
+    _ = back.refine_toward(limit, 10_000)
+    expect back.verdict(limit) == if distance <= limit { :within } else { :beyond }
+  }
+}
+
+test "the budget before and after turning around can be split" (seed: u32, budgets: [u8; 4]) {
+  var rng = random.new(seed)
+  samples.Pair { first, second, costs } = samples.pair(edit rng, 10)
+  var there = compare(first, second, costs, budgets[0])
+  _ = there.refine(budgets[1])
+  var in_parts = there.turned_around()
+  var at_once = compare(first, second, costs, Int(budgets[0]) + budgets[1]).turned_around()
+  expect in_parts.refine(budgets[2]) + in_parts.refine(budgets[3])
+    == at_once.refine(Int(budgets[2]) + budgets[3])
+  expect in_parts.bounds() == at_once.bounds() and in_parts.alignment() == at_once.alignment()
+}
