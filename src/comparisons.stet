@@ -8,6 +8,7 @@ import ./distances { Pair }
 import ./graphs { Graph }
 import ./problems { Problem }
 import ./relaxations { Relaxation }
+import ./savings
 import ./searches { Search }
 import ./tiers { Tier, tiers_of }
 
@@ -137,6 +138,14 @@ pub fn Comparison.turned_around(self) -> Comparison {
   var back = assign(@second, @first, @costs)
   matched = inverse(@problem.correspondence(@search.best), @second.nodes.size)
   back.search.prefer(back.problem, back.problem.partners(matched))
+
+  // Prices may differ by direction, so a lower bound needn't be true of the way back. But it limits
+  // what any correspondence saves, and that limit stands if no part saves more there.
+  if savings.are_no_greater_back(@first, @second, @costs) {
+    most_saved = @problem.rebuild_cost - @search.bounds.lower
+    back.search.raise_lower(back.problem.rebuild_cost - most_saved)
+  }
+
   back
 }
 

@@ -82,6 +82,19 @@ pub fn Graph.edge(self, from: Size, to: Size) -> Str? {
   try @edges.get(@direction.ends(from, to))
 }
 
+// The different labels that the nodes have.
+internal fn Graph.node_labels(self) -> List<Str> {
+  var labels = List<Str>()
+  for label in @nodes { labels.push_unique(label) }
+  labels
+}
+
+internal fn Graph.edge_labels(self) -> List<Str> {
+  var labels = List<Str>()
+  for _, label in @edges { labels.push_unique(label) }
+  labels
+}
+
 fn Graph.known_node(self, node: Int) -> Size {
   if not (0 <= node < @nodes.size) { fail GraphError.no_such_node(node) }
   node

@@ -38,6 +38,19 @@ pub fn of_links(prices: Prices, from: Link, to: Link) -> Int {
   of_edges(prices, from.outgoing, to.outgoing) + of_edges(prices, from.incoming, to.incoming)
 }
 
+// Whether no two parts save more on the way from the second graph to the first than on the way
+// there. Only these graphs' labels count, and adding needn't cost the same as removing.
+pub fn are_no_greater_back(first: Graph, second: Graph, costs: Costs) -> Bool {
+  other_nodes = second.node_labels()
+  other_edges = second.edge_labels()
+  first.node_labels().all(a => {
+    other_nodes.all(b => of_labels(costs.nodes, b, a) <= of_labels(costs.nodes, a, b))
+  })
+    and first.edge_labels().all(a => {
+      other_edges.all(b => of_edges(costs.edges, b, a) <= of_edges(costs.edges, a, b))
+    })
+}
+
 // What two nodes and their loops save.
 pub spec fn of_nodes(first: Graph, second: Graph, costs: Costs, node: Size, partner: Size) -> Int {
   require node < first.nodes.size, partner < second.nodes.size

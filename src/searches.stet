@@ -73,6 +73,13 @@ pub fn Search.prefer(edit self, problem: Problem, partners: [Size?]) {
   if problem.cost(partners) == @bounds.upper { @best = partners } else { @offer(problem, partners) }
 }
 
+// Begins the passes from a lower bound that was found elsewhere, unless the search has a higher
+// one.
+pub fn Search.raise_lower(edit self, lower: Int) {
+  @bounds = Bounds { ..@bounds, lower: max(lower, @bounds.lower) }
+  @pass = Pass(@bounds.lower, @bounds.upper)
+}
+
 // The bounds are true of this problem, and the search can carry on with it.
 pub spec fn Search.is_right_for(self, problem: Problem) -> Bool {
   opaque

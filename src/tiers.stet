@@ -22,8 +22,8 @@ type Labels { first: List<Str>, second: List<Str> }
 
 // The tier with the lowest prices is first. If the prices are all alike, there are none.
 pub fn tiers_of(first: Graph, second: Graph, costs: Costs) -> List<Tier> {
-  nodes = Labels { first: node_labels(first), second: node_labels(second) }
-  edges = Labels { first: edge_labels(first), second: edge_labels(second) }
+  nodes = Labels { first: first.node_labels(), second: second.node_labels() }
+  edges = Labels { first: first.edge_labels(), second: second.edge_labels() }
   prices = (nodes.all_prices(costs.nodes) + edges.all_prices(costs.edges)).sorted()
 
   // Only these heat the walk, so a gap above them all does no harm.
@@ -43,18 +43,6 @@ pub fn tiers_of(first: Graph, second: Graph, costs: Costs) -> List<Tier> {
   }
 
   found
-}
-
-fn node_labels(graph: Graph) -> List<Str> {
-  var labels = List<Str>()
-  for label in graph.nodes { labels.push_unique(label) }
-  labels
-}
-
-fn edge_labels(graph: Graph) -> List<Str> {
-  var labels = List<Str>()
-  for _, label in graph.edges { labels.push_unique(label) }
-  labels
 }
 
 // The prices of removing the first graph's parts and adding the second's.

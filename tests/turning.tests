@@ -125,3 +125,49 @@ test "the budget before and after turning around can be split" (seed: u32, budge
     == at_once.refine(Int(budgets[2]) + budgets[3])
   expect in_parts.bounds() == at_once.bounds() and in_parts.alignment() == at_once.alignment()
 }
+
+test "bounds that took 10,000 steps hold for the way back" {
+  back = checked_turn(compare(drugs.sildenafil(), drugs.ciprofloxacin(), Costs {}, 10_000))
+  expect back.bounds() == Bounds { lower: 29, upper: 32 }
+  expect back.verdict(28) == :beyond and back.verdict(32) == :within
+
+  anew = compare(drugs.ciprofloxacin(), drugs.sildenafil(), Costs {}, 0)
+  expect anew.bounds() == Bounds { lower: 21, upper: 66 }
+}
+
+test "a comparison, the one that it turns into and a copy of that each go their own way" {
+  var there = compare(drugs.sildenafil(), drugs.gefitinib(), Costs {}, 1000)
+  expect there.bounds() == Bounds { lower: 18, upper: 23 }
+
+  var in_parts = checked_turn(there), at_once = copy in_parts
+  expect in_parts.refine(300) + in_parts.refine(700) == at_once.refine(1000)
+  expect in_parts.bounds() == at_once.bounds() and in_parts.alignment() == at_once.alignment()
+  expect at_once.bounds().is_within(Bounds { lower: 18, upper: 23 })
+
+  _ = there.refine(1000)
+  unturned = compare(drugs.sildenafil(), drugs.gefitinib(), Costs {}, 2000)
+  expect there.bounds() == unturned.bounds() and there.alignment() == unturned.alignment()
+}
+
+test "prices for labels that neither graph has don't lose the lower bound" {
+  costs = Costs {
+    nodes: Prices { relabel_by_labels: Map.of_pairs([(("Br", "C"), 9), (("C", "I"), 9)]) },
+    edges: Prices { remove_by_label: Map.of_pairs([("triple", 1_000_000)]) },
+  }
+
+  there = compare(drugs.sildenafil(), drugs.gefitinib(), costs, 1000)
+  expect checked_turn(there).bounds() == there.bounds()
+}
+
+test "without prices by label, the bounds are no further apart on the way back" (seed: u32) {
+  var rng = random.new(seed)
+  samples.Pair { first, second, costs } = samples.pair(edit rng, 8)
+  plain = Costs { nodes: without_tables(costs.nodes), edges: without_tables(costs.edges) }
+  there = compare(first, second, plain, rng.below(200))
+  back = checked_turn(there).bounds()
+  expect back.upper - back.lower <= there.bounds().upper - there.bounds().lower
+}
+
+fn without_tables(prices: Prices) -> Prices {
+  Prices { add: prices.add, remove: prices.remove, relabel: prices.relabel }
+}
