@@ -137,13 +137,13 @@ pub fn Comparison.alignment(self) -> Alignment {
 pub fn Comparison.turned_around(self) -> Comparison {
   var back = assign(@second, @first, @costs)
   matched = inverse(@problem.correspondence(@search.best), @second.nodes.size)
-  back.search.prefer(back.problem, back.problem.partners(matched))
+  back.search.take_best(back.problem, @search, back.problem.partners(matched))
 
   // Prices may differ by direction, so a lower bound needn't be true of the way back. But it limits
   // what any correspondence saves, and that limit stands if no part saves more there.
   if savings.are_no_greater_back(@first, @second, @costs) {
     most_saved = @problem.rebuild_cost - @search.bounds.lower
-    back.search.raise_lower(back.problem.rebuild_cost - most_saved)
+    back.search.take_lower(@search, back.problem.rebuild_cost - most_saved)
   }
 
   back

@@ -15,7 +15,7 @@ pub type Pass {
   path: List<Choice> = [],
   pending: List<Pending> = [],  // The next to be searched is last.
   least_deferred: Int,          // This is never above the upper bound that the pass began with.
-  pace: Pace,
+  pub readonly pace: Pace,
 }
 
 // A branch, which follows the first `depth` choices of the path.

@@ -22,7 +22,7 @@ pub type Search {
   pass: Pass,
   walk: Walk = Walk(),
   pub readonly steps: Int = 0,
-  improved_at: Int = 0,  // The step that found `best`.
+  improved_at: Int = 0,  // The step that found `best`, or an earlier search's if that's later.
 }
 
 // Starts from the assignment of all the nodes' neighborhoods.
@@ -40,11 +40,12 @@ pub fn Search.step(edit self, problem: Problem, tiers: [Tier], edit relaxation: 
   claim @bounds.is_within(old @bounds) and @steps == old @steps + 1
   claim if (old self).is_right_for(problem) { @is_right_for(problem) }
 
-  is_idle = @steps > least_patience + 8 * @improved_at
-  period = if is_idle { idle_walk_period } else { eager_walk_period }
+  period = if @is_idle() { idle_walk_period } else { eager_walk_period }
   if @steps % period == 0 { @wander(problem, tiers) } else { @branch(problem, edit relaxation) }
   @steps += 1
 }
+
+fn Search.is_idle(self) -> Bool { @steps > least_patience + 8 * @improved_at }
 
 fn Search.wander(edit self, problem: Problem, tiers: [Tier]) {
   @walk.step(problem, tiers, @best, @bounds.upper - @bounds.lower)
@@ -65,19 +66,22 @@ fn Search.offer(edit self, problem: Problem, partners: [Size?]) {
   if cost >= @bounds.upper { return }
   @bounds = Bounds { ..@bounds, upper: cost }
   @best = partners
-  @improved_at = @steps
+  @improved_at = max(@improved_at, @steps)
 }
 
-// Keeps a correspondence that was found elsewhere, unless the search has a cheaper one.
-pub fn Search.prefer(edit self, problem: Problem, partners: [Size?]) {
+// Keeps an earlier search's correspondence, restated for this problem, unless it has a cheaper one.
+// The walk gets as long to better it as it had there, or it would give up almost at once.
+pub fn Search.take_best(edit self, problem: Problem, earlier: Search, partners: [Size?]) {
   if problem.cost(partners) == @bounds.upper { @best = partners } else { @offer(problem, partners) }
+  @improved_at = earlier.improved_at
 }
 
-// Begins the passes from a lower bound that was found elsewhere, unless the search has a higher
-// one.
-pub fn Search.raise_lower(edit self, lower: Int) {
-  @bounds = Bounds { ..@bounds, lower: max(lower, @bounds.lower) }
-  @pass = Pass(@bounds.lower, @bounds.upper)
+// Keeps an earlier search's lower bound, restated for this problem, unless it has a higher one. The
+// pace comes too, since learning that again from long passes would cost more than starting anew.
+pub fn Search.take_lower(edit self, earlier: Search, lower: Int) {
+  if lower < @bounds.lower { return }
+  @bounds = Bounds { ..@bounds, lower }
+  @pass = Pass(lower, @bounds.upper, earlier.pass.pace)
 }
 
 // The bounds are true of this problem, and the search can carry on with it.

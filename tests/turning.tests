@@ -1,4 +1,4 @@
-import random
+import random { Rng }
 import ../graphdistance { Bounds, Comparison, Costs, Graph, Prices, compare, rank, select }
 import ./checks { expect_sound_edits }
 import ./drugs
@@ -170,4 +170,34 @@ test "without prices by label, the bounds are no further apart on the way back" 
 
 fn without_tables(prices: Prices) -> Prices {
   Prices { add: prices.add, remove: prices.remove, relabel: prices.relabel }
+}
+
+// Prices with many digits, which are the same both ways.
+fn fine_prices(edit rng: Rng, labels: [Str]) -> Prices {
+  var prices = Prices { relabel: u32(rng.between(1_000_000, 2_000_000)) }
+  for label in labels {
+    prices.add_by_label[label] = u32(rng.between(1_000_000, 2_000_000))
+  }
+
+  Prices { ..prices, remove_by_label: prices.add_by_label }
+}
+
+// A round is lost in turning, so this is a standard to meet and not a law for every pair.
+test "finishing a search that was turned around halfway takes fewer steps than a new one" {
+  set_time_limit(120s)
+  var rng = random.new(1), anew = 0, after_turning = 0
+  for _ in 0..10 {
+    nodes = fine_prices(edit rng, ["C", "O"])
+    costs = Costs { nodes, edges: fine_prices(edit rng, ["-", "="]) }
+    first = samples.molecule(edit rng, 13)
+    second = samples.molecule(edit rng, rng.between(12, 14))
+    var swapped = compare(second, first, costs, 0)
+    steps = swapped.refine(100_000)
+    var back = compare(first, second, costs, steps / 2).turned_around()
+    anew += steps
+    after_turning += back.refine(100_000)
+    expect back.bounds().is_exact() and back.bounds() == swapped.bounds()
+  }
+
+  expect after_turning < anew
 }

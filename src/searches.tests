@@ -1,0 +1,17 @@
+import random
+import ./costs { Costs }
+import /tests/samples
+
+test "the walk is as patient with a correspondence that it's given as with one that it found" {
+  var rng = random.new(each(0..4)), relaxation = Relaxation()
+  first = samples.molecule(edit rng, 40)
+  problem = Problem(first, samples.molecule(edit rng, 42), Costs {})
+  var earlier = Search(problem, edit relaxation), later = Search(problem, edit relaxation)
+  for _ in 0..300 { earlier.step(problem, [], edit relaxation) }
+
+  later.take_best(problem, earlier, earlier.best)
+  for _ in 0..least_patience + 8 * earlier.improved_at {
+    expect not later.is_idle()
+    later.step(problem, [], edit relaxation)
+  }
+}
