@@ -27,6 +27,9 @@ pub type Comparison {
   tiers: List<Tier>,
   search: Search,
   relaxation: Relaxation,
+  // The search that this was turned around from. If prices differ by direction, it may know more
+  // about its own direction than this one can.
+  turned_from: Search? = none,
 }
   claim @problem.is_for(@first, @second, @costs) and @search.is_right_for(@problem)
 
@@ -136,6 +139,12 @@ pub fn Comparison.alignment(self) -> Alignment {
 // budget. It matches the same nodes, unless it has a cheaper correspondence.
 pub fn Comparison.turned_around(self) -> Comparison {
   var back = assign(@second, @first, @costs)
+  back.turned_from = @search
+  if @turned_from is some(earlier) {
+    back.search.take_best(back.problem, earlier, earlier.best)
+    back.search.take_lower(earlier, earlier.bounds.lower)
+  }
+
   matched = inverse(@problem.correspondence(@search.best), @second.nodes.size)
   back.search.take_best(back.problem, @search, back.problem.partners(matched))
 

@@ -90,9 +90,12 @@ test "the bounds hold the true distance through any turns and steps, and meet" (
   samples.Pair { first, second, costs } = samples.pair(edit rng, 5)
   distances = [model.distance(first, second, costs), model.distance(second, first, costs)]
   var comparison = compare(first, second, costs, 0)
+  var last_left: Bounds? = none
   for turns in 1..=5 {
     _ = comparison.refine(if rng.chance(0.7) { rng.below(8) } else { 10_000 })
+    left = comparison.bounds()
     comparison = checked_turn(comparison)
+    if replace(edit last_left, left) is some(known) { expect comparison.bounds().is_within(known) }
     expect comparison.bounds().lower <= distances[turns % 2] <= comparison.bounds().upper
   }
 
@@ -200,4 +203,12 @@ test "finishing a search that was turned around halfway takes fewer steps than a
   }
 
   expect after_turning < anew
+}
+
+test "turning around twice loses nothing, though the way back is another problem" {
+  costs = Costs { edges: Prices { remove_by_label: Map.of_pairs([("double", 1_000_000)]) } }
+  there = compare(drugs.sildenafil(), drugs.ciprofloxacin(), costs, 1000)
+  again = checked_turn(checked_turn(there))
+  expect again.bounds() == there.bounds()
+  expect there.bounds().lower > compare(there.first, there.second, costs, 0).bounds().lower
 }
