@@ -56,6 +56,11 @@ pub fn compare(take first: Graph, take second: Graph, take costs: Costs, budget:
     result.steps() == budget or result.steps() < budget and result.bounds().is_exact()
   }
 
+  // With no budget, its bounds are those of the first assignment.
+  claim if succeeds and budget == 0 and comparisons.start(first, second, costs) returns assigned {
+    result.bounds() == assigned.bounds()
+  }
+
   var comparison = comparisons.start(first, second, costs)
   _ = comparison.refine(budget)
   comparison

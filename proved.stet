@@ -1,6 +1,7 @@
 // Laws that are stated through the package's public calls. Users can't import this file.
 
-import ./graphdistance { Comparison, Limit, Ranking, Selection }
+import ./graphdistance { Comparison, Limit, Prices, Ranking, Selection, compare }
+import ./src/savings
 
 // A distance that's called exact is the least that any correspondence costs.
 pub proof fn an_exact_distance_is_right(comparison: Comparison) {
@@ -13,6 +14,56 @@ pub proof fn a_verdict_is_right(comparison: Comparison, limit: Limit, distance: 
   require comparison.pair().has_distance(distance)
   claim if comparison.verdict(limit) == :within { distance <= limit }
   claim if comparison.verdict(limit) == :beyond { distance > limit }
+}
+
+// Turning a comparison around is never worse than comparing the swapped graphs with no budget.
+pub proof fn turning_around_is_no_worse_than_starting_anew(there: Comparison) {
+  claim if compare(there.second, there.first, there.costs, 0) returns anew
+      and there.turned_around() returns back {
+    back.bounds().is_within(anew.bounds())
+  }
+}
+
+// At prices that are the same both ways, turning around loosens neither bound.
+pub proof fn turning_around_at_even_prices_loses_nothing(there: Comparison) {
+  require are_even(there.costs.nodes), are_even(there.costs.edges)
+  claim if there.turned_around() returns back { back.bounds().is_within(there.bounds()) }
+
+  prove savings.never_gains_by_turning(there.pair())
+  prove savings.never_gains_by_turning(there.pair().turned_around())
+  prove savings.shift(there.pair()) == 0
+}
+
+// Without prices by label, the bounds get no further apart, whatever adding and removing cost. So
+// an exact distance stays exact.
+pub proof fn turning_around_at_plain_prices_widens_nothing(there: Comparison) {
+  require are_plain(there.costs.nodes), are_plain(there.costs.edges)
+  claim if there.turned_around() returns back {
+    back.bounds().upper - back.bounds().lower <= there.bounds().upper - there.bounds().lower
+  }
+
+  prove savings.never_gains_by_turning(there.pair())
+  prove savings.never_gains_by_turning(there.pair().turned_around())
+}
+
+// At any prices, turning around twice loosens neither bound.
+pub proof fn turning_around_twice_loses_nothing(there: Comparison) {
+  claim if there.turned_around() returns back and back.turned_around() returns again {
+    again.bounds().is_within(there.bounds())
+  }
+}
+
+spec fn are_even(prices: Prices) -> Bool {
+  every a: Text {
+    prices.to_add(a) == prices.to_remove(a)
+      and every b: Text { prices.to_relabel(a, b) == prices.to_relabel(b, a) }
+  }
+}
+
+spec fn are_plain(prices: Prices) -> Bool {
+  prices.add_by_label.is_empty()
+    and prices.remove_by_label.is_empty()
+    and prices.relabel_by_labels.is_empty()
 }
 
 // In an exact ranking, each graph that's listed is truly nearer than every graph that isn't listed

@@ -2,7 +2,7 @@
 
 import ./alignments { Alignment }
 import ./bounds { Bounds, Limit, Verdict }
-import ./correspondences { inverse }
+import ./correspondences { are_inverse, inverse }
 import ./costs { Costs }
 import ./distances { Pair }
 import ./graphs { Graph }
@@ -32,6 +32,7 @@ pub type Comparison {
   turned_from: Search? = none,
 }
   claim @problem.is_for(@first, @second, @costs) and @search.is_right_for(@problem)
+  claim if @turned_from is some(earlier) { earlier.has_findings_for(@pair().turned_around()) }
 
 pub fn start(take first: Graph, take second: Graph, take costs: Costs) -> Comparison
     fails MixedDirections {
@@ -47,6 +48,7 @@ pub fn start(take first: Graph, take second: Graph, take costs: Costs) -> Compar
 // Makes the first assignment.
 fn assign(take first: Graph, take second: Graph, take costs: Costs) -> Comparison {
   require first.direction == second.direction
+  claim identical(result.pair(), Pair { first, second, costs }) and result.steps() == 0
 
   problem = Problem(first, second, costs)
   tiers = tiers_of(first, second, costs)
@@ -126,39 +128,112 @@ pub fn Comparison.alignment(self) -> Alignment {
   // The edits turn the first graph into the second, and cost exactly the upper bound.
   claim result.gives(@first, @second) and alignments.total(result.edits, @costs) == @bounds().upper
 
+  claim result.correspondence == @correspondence()
+
   // So a caller who checks them finds the same.
   claim if result.turns(@first, @second) returns does_turn { does_turn }
   claim if result.cost(@costs) returns total { total == @bounds().upper }
 
-  correspondence = @problem.correspondence(@search.best)
-  proof problems.price_is_cost(@problem, @pair(), @search.best, correspondence)
-  alignments.align(@first, @second, @costs, correspondence)
+  alignments.align(@first, @second, @costs, @correspondence())
 }
 
 // Returns the comparison from the second graph to the first, at the same prices, and spends no
 // budget. It matches the same nodes, unless it has a cheaper correspondence.
 pub fn Comparison.turned_around(self) -> Comparison {
+  spec pair = @pair().turned_around()
+  claim identical(result.pair(), pair) and result.steps() == 0
+
+  // It knows all that a new comparison would, and all that the one that this came from did.
+  claim if start(@second, @first, @costs) returns anew { result.bounds().is_within(anew.bounds()) }
+  claim if @bounds_turned_from() is some(earlier) { result.bounds().is_within(earlier) }
+  claim result.bounds_turned_from() == @bounds()
+
+  claim are_inverse(@correspondence(), result.correspondence())
+    or result.bounds().upper < pair.cost(inverse(@correspondence(), @second.nodes.size))
+
+  // If every two parts save the same both ways, each bound just moves by what rebuilding costs.
+  spec shift = savings.shift(@pair())
+  claim if savings.never_gains_by_turning(@pair()) {
+    result.bounds().lower >= @bounds().lower + shift
+  }
+
+  claim if savings.never_gains_by_turning(pair) { result.bounds().upper <= @bounds().upper + shift }
+
   var back = assign(@second, @first, @costs)
-  back.turned_from = @search
-  if @turned_from is some(earlier) {
-    back.search.take_best(back.problem, earlier, earlier.best)
-    back.search.take_lower(earlier, earlier.bounds.lower)
+  if @turned_from is some(earlier) { back.recall(earlier) }
+  back.match_as(self)
+  back.bound_by(self)
+  proof searches.findings_outlast_tables(@search, @problem, @pair())
+  Comparison { ..back, turned_from: @search }
+}
+
+// Takes both bounds from an earlier search in the same direction.
+fn Comparison.recall(edit self, earlier: Search) {
+  proved require earlier.has_findings_for(@pair())
+  claim @is_tighter_than(old self) and @bounds().is_within(earlier.bounds)
+
+  @search.take_best(@problem, earlier, earlier.best)
+  @search.take_lower(earlier, earlier.bounds.lower)
+}
+
+// Matches the same nodes as the comparison in the other direction, unless that's dearer.
+fn Comparison.match_as(edit self, there: Comparison) {
+  proved require identical(@pair(), there.pair().turned_around())
+  claim @is_tighter_than(old self)
+  claim are_inverse(there.correspondence(), @correspondence())
+    or @bounds().upper < @pair().cost(inverse(there.correspondence(), @first.nodes.size))
+  claim if savings.never_gains_by_turning(@pair()) {
+    @bounds().upper <= there.bounds().upper + savings.shift(there.pair())
   }
 
-  matched = inverse(@problem.correspondence(@search.best), @second.nodes.size)
-  back.search.take_best(back.problem, @search, back.problem.partners(matched))
-
-  // Prices may differ by direction, so a lower bound needn't be true of the way back. But it limits
-  // what any correspondence saves, and that limit stands if no part saves more there.
-  if savings.are_no_greater_back(@first, @second, @costs) {
-    most_saved = @problem.rebuild_cost - @search.bounds.lower
-    back.search.take_lower(@search, back.problem.rebuild_cost - most_saved)
+  matched = inverse(there.correspondence(), @first.nodes.size)
+  partners = @problem.partners(matched)
+  proof problems.price_is_cost(@problem, @pair(), partners, matched)
+  proof if savings.never_gains_by_turning(@pair()) {
+    savings.way_back_saves_no_more(@pair(), matched, there.correspondence())
   }
 
-  back
+  @search.take_best(@problem, there.search, partners)
+}
+
+// Prices may differ by direction, so the other direction's lower bound needn't be true of this one.
+// But it limits what any correspondence saves, and that limit stands if no parts save more here.
+fn Comparison.bound_by(edit self, there: Comparison) {
+  proved require identical(@pair(), there.pair().turned_around())
+  claim @is_tighter_than(old self)
+  claim @bounds().upper == (old self).bounds().upper and @search.best == (old self).search.best
+  claim if savings.never_gains_by_turning(there.pair()) {
+    @bounds().lower >= there.bounds().lower + savings.shift(there.pair())
+  }
+
+  if not savings.are_no_greater_back(there.first, there.second, @costs) { return }
+  most_saved = there.problem.rebuild_cost - there.bounds().lower
+  lower = @problem.rebuild_cost - most_saved
+  proof savings.floor_turns_around(there.pair(), there.bounds().lower)
+  proof searches.floor_is_true(@problem, @pair(), lower)
+  @search.take_lower(there.search, lower)
+}
+
+// The best correspondence so far, without its edits.
+internal fn Comparison.correspondence(self) -> List<Size?> {
+  claim @problem.restates(@search.best, result)
+  claim @pair().allows(result) and @pair().cost(result) == @bounds().upper
+
+  correspondence = @problem.correspondence(@search.best)
+  proof problems.price_is_cost(@problem, @pair(), @search.best, correspondence)
+  correspondence
 }
 
 pub spec fn Comparison.pair(self) -> Pair { Pair { first: @first, second: @second, costs: @costs } }
 
 // How much budget has been spent in all.
 pub spec fn Comparison.steps(self) -> Int { @search.steps }
+
+pub spec fn Comparison.bounds_turned_from(self) -> Bounds? { @turned_from?.bounds }
+
+// It's about the same pair, has spent no more, and knows no less.
+spec fn Comparison.is_tighter_than(self, before: Comparison) -> Bool {
+  identical(@pair(), before.pair())
+    and @steps() == before.steps()
+    and @bounds().is_within(before.bounds())
+}

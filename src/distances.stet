@@ -11,6 +11,10 @@ import ./sums
 
 pub spec data Pair { first: Graph, second: Graph, costs: Costs }
 
+pub spec fn Pair.turned_around(self) -> Pair {
+  Pair { first: @second, second: @first, costs: @costs }
+}
+
 // No correspondence costs less than the lower bound, and one costs exactly the upper bound.
 pub spec fn Pair.has_bounds(self, known: Bounds) -> Bool {
   opaque

@@ -84,12 +84,22 @@ pub fn Graph.edge(self, from: Size, to: Size) -> Str? {
 
 // The different labels that the nodes have.
 internal fn Graph.node_labels(self) -> List<Str> {
+  claim every label in @nodes { result.has(label) }
+  claim every label in result {
+    any node in @nodes { node == label }
+  }
+
   var labels = List<Str>()
   for label in @nodes { labels.push_unique(label) }
   labels
 }
 
 internal fn Graph.edge_labels(self) -> List<Str> {
+  claim every _, label in @edges { result.has(label) }
+  claim every label in result {
+    any _, edge in @edges { edge == label }
+  }
+
   var labels = List<Str>()
   for _, label in @edges { labels.push_unique(label) }
   labels

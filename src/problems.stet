@@ -130,6 +130,10 @@ pub fn Problem.correspondence(self, partners: [Size?]) -> List<Size?> {
 
 // Restates the partners of the first graph's nodes as those of the rows.
 pub fn Problem.partners(self, correspondence: [Size?]) -> List<Size?> {
+  claim if @allows_restated(correspondence) {
+    @allows(result) and @restates(result, correspondence)
+  }
+
   if @is_flipped { inverse(correspondence, @rows.size) } else { copy correspondence }
 }
 
@@ -162,6 +166,14 @@ fn loops_of(graph: Graph) -> List<Str?> {
 
 pub spec fn Problem.allows(self, partners: [Size?]) -> Bool {
   is_correspondence(partners, @rows.size, @columns.size)
+}
+
+pub spec fn Problem.allows_restated(self, correspondence: [Size?]) -> Bool {
+  if @is_flipped {
+    is_correspondence(correspondence, @columns.size, @rows.size)
+  } else {
+    @allows(correspondence)
+  }
 }
 
 pub spec fn Problem.restates(self, partners: [Size?], correspondence: [Size?]) -> Bool {

@@ -1,8 +1,8 @@
 // How much less it costs to turn one part into another than to remove it and add the other.
 
-part proofs/savings
+part proofs/savings, proofs/turning
 
-import ./correspondences { partner_of }
+import ./correspondences { are_inverse, inverse_of, partner_of }
 import ./costs { Costs, Prices }
 import ./distances { Pair }
 import ./graphs { Ends, Graph }
@@ -41,6 +41,8 @@ pub fn of_links(prices: Prices, from: Link, to: Link) -> Int {
 // Whether no two parts save more on the way from the second graph to the first than on the way
 // there. Only these graphs' labels count, and adding needn't cost the same as removing.
 pub fn are_no_greater_back(first: Graph, second: Graph, costs: Costs) -> Bool {
+  claim result == never_gains_by_turning(Pair { first, second, costs })
+
   other_nodes = second.node_labels()
   other_edges = second.edge_labels()
   first.node_labels().all(a => {
@@ -49,6 +51,21 @@ pub fn are_no_greater_back(first: Graph, second: Graph, costs: Costs) -> Bool {
     and first.edge_labels().all(a => {
       other_edges.all(b => of_edges(costs.edges, b, a) <= of_edges(costs.edges, a, b))
     })
+}
+
+pub spec fn never_gains_by_turning(pair: Pair) -> Bool {
+  opaque
+
+  (every a in pair.first.nodes {
+    every b in pair.second.nodes {
+      of_labels(pair.costs.nodes, b, a) <= of_labels(pair.costs.nodes, a, b)
+    }
+  })
+    and every _, a in pair.first.edges {
+      every _, b in pair.second.edges {
+        of_edges(pair.costs.edges, b, a) <= of_edges(pair.costs.edges, a, b)
+      }
+    }
 }
 
 // What two nodes and their loops save.
@@ -65,6 +82,9 @@ pub spec fn rebuilding(pair: Pair) -> Int {
     + pair.second.nodes.sum(label => Int(pair.costs.nodes.to_add(label)))
     + pair.second.edges.entry_list().sum(edge => Int(pair.costs.edges.to_add(edge.value)))
 }
+
+// How much more it costs to rebuild on the way back, which may be negative.
+pub spec fn shift(pair: Pair) -> Int { rebuilding(pair.turned_around()) - rebuilding(pair) }
 
 // What two of the first graph's nodes save together. A link is counted from both ends, so a node
 // with itself counts its own saving twice.

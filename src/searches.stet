@@ -72,6 +72,12 @@ fn Search.offer(edit self, problem: Problem, partners: [Size?]) {
 // Keeps an earlier search's correspondence, restated for this problem, unless it has a cheaper one.
 // The walk gets as long to better it as it had there, or it would give up almost at once.
 pub fn Search.take_best(edit self, problem: Problem, earlier: Search, partners: [Size?]) {
+  claim @bounds.is_within(old @bounds) and @steps == old @steps
+
+  spec is_sound = (old self).is_right_for(problem) and problem.allows(partners)
+  claim if is_sound { @is_right_for(problem) }
+  claim if is_sound { @best == partners or @bounds.upper < problem.price(partners) }
+
   if problem.cost(partners) == @bounds.upper { @best = partners } else { @offer(problem, partners) }
   @improved_at = earlier.improved_at
 }
@@ -79,6 +85,12 @@ pub fn Search.take_best(edit self, problem: Problem, earlier: Search, partners: 
 // Keeps an earlier search's lower bound, restated for this problem, unless it has a higher one. The
 // pace comes too, since learning that again from long passes would cost more than starting anew.
 pub fn Search.take_lower(edit self, earlier: Search, lower: Int) {
+  claim @bounds == Bounds { ..old @bounds, lower: max(lower, old @bounds.lower) }
+  claim @best == old @best and @steps == old @steps
+  claim every problem: Problem {
+    if (old self).is_right_for(problem) and is_floor(problem, [], lower) { @is_right_for(problem) }
+  }
+
   if lower < @bounds.lower { return }
   @bounds = Bounds { ..@bounds, lower }
   @pass = Pass(lower, @bounds.upper, earlier.pass.pace)
@@ -95,6 +107,34 @@ pub spec fn Search.is_right_for(self, problem: Problem) -> Bool {
     and @walk.suits(problem)
 }
 
+// The bounds and the best correspondence are true of any tables for this pair.
+pub spec fn Search.has_findings_for(self, pair: Pair) -> Bool {
+  every problem: Problem {
+    if problem.is_for(pair.first, pair.second, pair.costs) {
+      is_floor(problem, [], @bounds.lower)
+        and problem.allows(@best)
+        and problem.price(@best) == @bounds.upper
+    }
+  }
+}
+
+pub proof fn findings_outlast_tables(search: Search, own: Problem, pair: Pair) {
+  require own.is_for(pair.first, pair.second, pair.costs), search.is_right_for(own)
+  claim search.has_findings_for(pair)
+
+  bounds_are_true(search, own, pair)
+  prove every problem: Problem {
+    if problem.is_for(pair.first, pair.second, pair.costs) {
+      is_floor(problem, [], search.bounds.lower)
+        and problem.allows(search.best)
+        and problem.price(search.best) == search.bounds.upper
+    }
+  } by {
+    floor_is_true(problem, pair, search.bounds.lower)
+    problems.prices_agree(own, problem, pair, search.best)
+  }
+}
+
 // Bounds that are true of the tables are true of the graphs.
 pub proof fn bounds_are_true(search: Search, problem: Problem, pair: Pair) {
   require problem.is_for(pair.first, pair.second, pair.costs), search.is_right_for(problem)
@@ -105,5 +145,17 @@ pub proof fn bounds_are_true(search: Search, problem: Problem, pair: Pair) {
     if pair.allows(restated) { pair.cost(restated) >= search.bounds.lower }
   } by {
     problems.each_cost_is_a_price(problem, pair, restated)
+  }
+}
+
+// A lower bound that's true of the graphs is true of the tables.
+pub proof fn floor_is_true(problem: Problem, pair: Pair, least: Int) {
+  require problem.is_for(pair.first, pair.second, pair.costs), pair.costs_at_least(least)
+  claim is_floor(problem, [], least)
+
+  prove every partners: List<Size?> {
+    if problem.allows(partners) { problem.price(partners) >= least }
+  } by {
+    problems.each_price_is_a_cost(problem, pair, partners)
   }
 }

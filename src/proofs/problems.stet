@@ -263,3 +263,16 @@ pub proof fn each_cost_is_a_price(problem: Problem, pair: Pair, restated: [Size?
     restated,
   )
 }
+
+// Any two sets of tables for one pair price a correspondence alike.
+pub proof fn prices_agree(problem: Problem, other: Problem, pair: Pair, partners: [Size?]) {
+  require problem.is_for(pair.first, pair.second, pair.costs), problem.allows(partners)
+  require other.is_for(pair.first, pair.second, pair.costs)
+  claim other.allows(partners) and other.price(partners) == problem.price(partners)
+
+  sizes_agree(problem, pair)
+  sizes_agree(other, pair)
+  restated = if problem.is_flipped { inverse_of(partners, problem.columns.size) } else { partners }
+  price_is_cost(problem, pair, partners, restated)
+  price_is_cost(other, pair, partners, restated)
+}
