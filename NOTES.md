@@ -25,6 +25,5 @@
 - A change of limit ends the turn that's under way, and the open graph that has waited longest goes next. So no graph starves, however often the limit changes. Setting the limit that a selection already has changes nothing.
 - A limit decides when a pair's search stops, and not which steps it takes. The same number of steps on a pair gives the same bounds and edits, with any limit or none.
 - One graph of the other direction makes a whole ranking or selection fail, whatever the limit.
-- A comparison that's turned around matches the same nodes unless it has a strictly cheaper correspondence, so a tie goes to the same nodes. Its bounds are never looser than a new comparison's with a budget of 0.
-- A lower bound is carried to the way back only where the two graphs' labels have prices that keep it true. Otherwise it starts from the first assignment's, and an exact distance may be open again.
-- Turning around twice loses neither bound, whatever the prices.
+- In turning a comparison around, a tie in cost goes to the same nodes.
+- Matching two nodes or two edges saves what it costs to remove one and add the other, less the relabeling. A lower bound is carried to the way back if no label of one graph saves more there with any label of the other. It then moves by the difference in what it costs to remove all of one graph and add all of the other.

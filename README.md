@@ -57,6 +57,31 @@ fn main() {
 
 A limit is any `Int` from 0 up, at your own prices. Until an answer is exact, a graph that it doesn't list may still be close enough. A limit that's very near a hard pair's distance can take as long to settle as the distance does.
 
+## Turning a comparison around
+To get the edits that go the other way, turn a comparison around. That gives a new one, from the second graph to the first at the same prices, which starts from the work already done. It takes no budget and can't fail, and the original stays as it was.
+
+```stet
+import me/graphdistance { Costs, Graph, compare }
+
+fn main() {
+  before = Graph(:directed, ["order", "pay", "ship"], [(0, 1, "next"), (1, 2, "next")])
+  after = Graph(:directed, ["pay", "order"], [(1, 0, "next")])
+  forward = compare(before, after, Costs {}, budget: 100)
+
+  var back = forward.turned_around()
+  _ = back.refine(100)  // This spends nothing here, but some prices leave more to find.
+  Console.print("{back.bounds()}")  // exactly 2
+  for change in back.alignment().edits { Console.print("{change}") }
+}
+```
+
+It matches the same nodes, unless it has a cheaper correspondence, and its bounds are never looser than a new comparison's with a budget of 0. A directed edge keeps its direction. What else it keeps depends on your prices for the labels in the two graphs:
+- If they're the same both ways, it keeps both bounds.
+- If only `add` and `remove` differ, with no prices by label, the way back may have another distance. But the bounds are no further apart, so an exact distance stays exact.
+- If prices by label differ by direction, as when you forbid removing a bond but not adding it, the way back is another problem. The lower bound usually starts again from the first assignment's, so an exact distance may be open, and take about as long to settle as a new comparison would.
+
+Turning around twice loses neither bound, at any prices. The round of search that was under way is dropped, and a late round may be most of the steps so far. So if you want both distances exact, refine first and then turn around.
+
 ## Calls
 | Call | What it does |
 |-|-|
@@ -67,6 +92,7 @@ A limit is any `Int` from 0 up, at your own prices. Until an answer is exact, a 
 | `comparison.verdict(limit)` | `:within`, `:beyond` or `:open`, without spending budget. `bounds.verdict(limit)` says the same of any bounds. |
 | `comparison.refine_toward(limit, budget)` | Carries on until the first step that settles the limit, and returns the steps that it spent. |
 | `comparison.alignment()` | The best `correspondence` so far, the second graph's `added` nodes, and the `edits`. |
+| `comparison.turned_around()` | A new `Comparison` from the second graph to the first, without spending budget. Its edits use the node numbers of the graph that's now first. |
 | `alignment.cost(costs)`, `alignment.turns(first, second)` | What the edits cost, and whether they give the second graph with its nodes matched as the alignment says. |
 | `rank(query, collection, costs, count, budget, limit)` | Returns a `Ranking` of the `count` graphs that are cheapest to turn the query into. `limit` is optional. With one, it lists only graphs that are within it, so there may be fewer or none. |
 | `ranking.nearest()` | Each one's `index` and `bounds`, nearest first. |
@@ -75,7 +101,7 @@ A limit is any `Int` from 0 up, at your own prices. Until an answer is exact, a 
 | `selection.within()`, `selection.open()` | Each one's `index` and `bounds`, in order of index. |
 | `selection.is_exact()` | Whether none is open. The distances needn't be exact. |
 | `selection.set_limit(limit)` | Raises or lowers `selection.limit`, without spending budget. The lists follow at once, and every graph keeps its bounds and its progress. |
-| `bounds(index)`, `comparison(index)` | In a ranking or a selection, any graph's bounds, or a copy of its `Comparison`, for its edits or a closer distance. |
+| `bounds(index)`, `comparison(index)` | In a ranking or a selection, any graph's bounds, or a copy of its `Comparison`, for its edits, a closer distance or the way back. |
 | `refine(budget)` | Carries on a comparison, a ranking or a selection, and returns the steps that it spent. |
 | `apply(graph, edits)` | Returns the edited graph. With an alignment's edits, that's the second graph with its nodes in the first one's order, and the added ones last. |
 
@@ -90,7 +116,7 @@ These limits remain:
 - Prices of many different sizes share the budget, so the cheapest edits improve more slowly. Prices that climb by steps of three times or less, such as 1, 3, 9 and 27, all count as ordinary, and get no such help.
 
 ## The budget
-The first assignment, which matches nodes by their neighborhoods, is made even with a budget of 0. After that, each step either bounds one partial correspondence, by branch and bound, or tries a batch of swaps, by annealing. The same input and budget give the same answer, however the budget between changes of limit is split among calls. Graphs that are equal but had their edges added in another order count as other input, and may get other bounds until the distance is exact. For a time limit, call `refine` with small budgets until your time is up.
+The first assignment, which matches nodes by their neighborhoods, is made even with a budget of 0. After that, each step either bounds one partial correspondence, by branch and bound, or tries a batch of swaps, by annealing. The same input and budget give the same answer, however the budget between changes of limit, or before and after turning around, is split among calls. Graphs that are equal but had their edges added in another order count as other input, and may get other bounds until the distance is exact. For a time limit, call `refine` with small budgets until your time is up.
 
 Memory has a limit that depends on the graphs, and not on the budget. A comparison's tables grow with the square of the number of nodes, and of different edge labels. It may keep another set of them for each price that's over three times the next lower one. A ranking or a selection also keeps its place in each graph that it has refined, which adds about 7 KB for a molecule of 30 atoms.
 
@@ -118,6 +144,8 @@ Steps take longer on larger and denser graphs. These figures are from bench/main
 - No call takes more steps than its budget, and one takes fewer only if its answer is exact, or for `refine_toward` if the limit is settled. None takes a step if that was so already, and none loosens a bound.
 - A ranking never spends a step on a graph once it's beyond the limit, or the bounds show that `count` others are nearer. A selection spends steps only on open graphs.
 - `set_limit` takes no step, and leaves every graph's bounds and search as they were.
+- `turned_around` takes no step, and gives a comparison of the swapped graphs at the same prices, of which all of the above holds. It matches the same nodes unless it has a cheaper correspondence, and its bounds are no looser than those of `compare` with a budget of 0.
+- Turning around loosens neither bound if all prices are the same both ways, and leaves them no further apart if there are no prices by label. Turning around twice in a row loosens neither at any prices (proved.stet).
 
 To rely on the bounds in a claim of your own, write `Pair { first, second, costs }.has_bounds(bounds)`.
 
@@ -131,5 +159,7 @@ To rely on the bounds in a claim of your own, write `Pair { first, second, costs
 - That those definitions agree with a separate model, which tries every correspondence of graphs of five or six nodes, and replays and prices the edits. On molecules of 20 to 40 atoms, it prices correspondences that are known beforehand.
 - That the calls don't panic, that enough budget makes any answer exact, that the graphs in doubt take turns even as a limit changes, and that splitting a budget changes nothing.
 - That `refine_toward` stops at the very first step that settles its limit.
+- That prices for labels that neither graph has don't matter to turning around, and that steps between two turns lose nothing.
+- That a search that's turned around halfway, at prices that are the same both ways, finishes in fewer steps than a new one. That's in total over drawn molecules, and not for every pair.
 - That a high price gives about as good edits as a modest one. On drawn molecules of 20 to 35 atoms, with one or two changes forbidden, at least 7 pairs in 8 have to come within four ordinary edits of it.
 - That the lower bound keeps rising when prices differ widely. How far each round of the search looks ahead is a guess, and a rare pair still spends thousands of steps on one round.

@@ -43,3 +43,9 @@ Within 2: [1, 2]
 Nearest within 2:
 [2, 1]
 END
+
+expect_example 3 <<'END'
+exactly 2
+add node 2 (ship)
+add edge 0-2 (next)
+END
