@@ -130,7 +130,6 @@ pub proof fn findings_outlast_tables(search: Search, own: Problem, pair: Pair) {
         and problem.price(search.best) == search.bounds.upper
     }
   } by {
-    floor_is_true(problem, pair, search.bounds.lower)
     problems.prices_agree(own, problem, pair, search.best)
   }
 }

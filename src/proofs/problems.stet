@@ -270,8 +270,6 @@ pub proof fn prices_agree(problem: Problem, other: Problem, pair: Pair, partners
   require other.is_for(pair.first, pair.second, pair.costs)
   claim other.allows(partners) and other.price(partners) == problem.price(partners)
 
-  sizes_agree(problem, pair)
-  sizes_agree(other, pair)
   restated = if problem.is_flipped { inverse_of(partners, problem.columns.size) } else { partners }
   price_is_cost(problem, pair, partners, restated)
   price_is_cost(other, pair, partners, restated)
