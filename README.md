@@ -133,26 +133,29 @@ Steps take longer on larger and denser graphs. These figures are from bench/main
 | All of those 100,000 that are within 6 | 18,000 | 4 s | exact selection |
 
 ## How sure it is
+A **correspondence** says which node of the second graph each node of the first becomes, if any, and it costs what the edits that follow from it cost. In the proofs, the **distance** is the least that any correspondence costs. That no other list of edits is cheaper is only tested.
+
 **Proved,** for graphs of any size and any costs:
-- No correspondence costs less than a lower bound, and one costs exactly the upper bound. That holds wherever you read the bounds, including `nearest()`, and whether or not you ask for the edits.
-- The edits from `alignment()` all fit, turn the first graph into the second, and cost exactly the upper bound. `apply` makes just the edits that it's given, or fails at the first that doesn't fit. `turns` accepts just the alignments that are right.
-- A distance is called exact just when its bounds allow one value, which is then the least that any correspondence costs.
-- A pair or a graph is called within a limit or beyond it only when that's true of its distance.
-- An exact ranking has the graphs that are truly nearest, in order (proved.stet). Any other has those with the least upper bounds. With a limit, it lists only graphs that are within, and if it's exact and lists fewer than `count`, no other is truly within.
-- A selection's lists have just the graphs that are within and just those that are open, in order of index. It's exact just when none is open, and then it lists every graph that's truly within.
-- `compare`, `rank`, `select` and `comparison(index)` answer for the graphs and costs that you passed. The first three fail just when the directions are mixed. `rank` lists `count` graphs, or all that there are, or with a limit all that are within, if that's fewer.
-- No call takes more steps than its budget, and one takes fewer only if its answer is exact, or for `refine_toward` if the limit is settled. None takes a step if that was so already, and none loosens a bound.
+- The distance is never below a lower bound, and some correspondence costs exactly the upper bound. That holds wherever you read the bounds, including `nearest()`.
+- The edits from `alignment()` turn the first graph into the second, and cost exactly the upper bound.
+- `apply` makes just the edits that it's given, or fails at the first that doesn't fit. `turns` is true just when the edits give the second graph, with its nodes matched as the alignment says.
+- A distance is called exact just when its bounds meet, and within a limit or beyond it only when that's true.
+- An exact ranking has the graphs that are truly nearest, in order (proved.stet). Any other has those with the least upper bounds.
+- A ranking lists `count` graphs, or all that there are. With a limit, it lists only those that are already known to be within. If that's fewer than `count` and the ranking is exact, all the others are truly beyond.
+- A selection lists just the graphs that are known to be within, and just those that are open, in order of index. It's exact just when none is open, and then it lists every graph that's truly within.
+- `compare`, `rank`, `select` and `comparison(index)` answer for the graphs and costs that you passed. The first three fail just when the directions are mixed.
+- No call loosens a bound, or takes more steps than its budget. It takes fewer only if its answer is exact, or for `refine_toward` if the limit is settled. Refining what's already exact or settled takes no step.
 - A ranking never spends a step on a graph once it's beyond the limit, or the bounds show that `count` others are nearer. A selection spends steps only on open graphs.
 - `set_limit` takes no step, and leaves every graph's bounds and search as they were.
 - `turned_around` takes no step, and gives a comparison of the swapped graphs at the same prices, of which all of the above holds. It matches the same nodes unless it has a cheaper correspondence, and its bounds are no looser than those of `compare` with a budget of 0.
-- Turning around loosens neither bound if all prices are the same both ways, and leaves them no further apart if there are no prices by label. Turning around twice in a row loosens neither at any prices (proved.stet).
+- Turning around loosens neither bound if every edit costs the same as the one that undoes it. With no prices by label, the bounds may move but get no further apart. Turning around twice in a row loosens neither, at any prices (proved.stet).
 
 To rely on the bounds in a claim of your own, write `Pair { first, second, costs }.has_bounds(bounds)`.
 
 **Where the proofs stop:**
 - They cover the calls that return. They don't rule out a panic: indexes, overflow and that the bounds don't cross are checked at run time.
 - They go by two definitions: what a correspondence costs (src/distances.stet), and what a list of edits does (src/replays.stet). The claims share the code that looks up a label's price and an edit's, which is only tested.
-- They count steps, and not time or memory.
+- They count steps, and not time or memory, and don't say how many steps it takes to tighten a bound. A small pair may take millions, and far more one way than the other (REVIEWS.md).
 
 **Only tested:**
 - That no list of edits is cheaper than the cheapest correspondence. The lower bound is compared with made-up lists, on graphs of up to 40 nodes, with one price for each kind of edit. With prices by label, a list that edits one part twice can be cheaper.
