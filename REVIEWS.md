@@ -41,3 +41,40 @@ README.md or NOTES.md names each of these, but they could hurt a user. The drugs
 - **Memory can grow faster than README.md says,** which is with the square of the number of nodes and of edge labels. Two complete graphs of 100 nodes with 100 edge labels take 305 MB if they're directed, and under 20 MB if they aren't.
 
 The other gaps that they name did no harm when tried: the order of edges, editing a part twice, and `turns` rejecting a node that's added and removed.
+
+## 2027-01-08, at e676bcb
+This looked where the review above didn't, and the code is the same. No wrong answer and no panic was found. There are two more bugs, and again a call takes minutes where seconds would do.
+
+### What was tried
+All of it went through programs that added the package with `stet add`, and aren't committed.
+- Graphs with repeated parts, against a copy with a few changes: workflows with parallel branches, floor plans, trees, grids, isomers with their hydrogens, and molecules among waters. There were 180 drawn pairs, and 28 made by hand that were run both ways.
+- Known answers: 200 fragments against the molecule that they came from, both ways, with adding or removing free. All came to exactly 0 at once.
+- 180 pairs of drugs at scaled, nearly equal and tie-breaking prices, and at prices that climb by threes. All but one were exact within 15 s.
+- Price tables of 100 to 1,000,000 entries, and dense graphs of up to 80 nodes with few or many edge labels.
+- A caller's own claims by `has_bounds`, which were proved, comparing from several tasks at once, and the words of each failure.
+
+### Bugs
+**1. Adding one step to a workflow with parallel branches leaves the distance open after five minutes, both ways.**
+- Input: A is directed, and has the nodes start and end, and 12 branches start→build→test→end, so 26 nodes in all. Every edge is labeled next. B is A with a node lint between the first branch's build and test, in place of their edge. Call `compare(A, B, Costs {}, 65_000_000)`.
+- Right answer: exactly 4, in seconds. B has one more node and one more edge. Each of its nodes has at least two edges, so the added node brings two, and one has to be removed. If each branch has labels of its own, the package shows that in 26 steps.
+- It did: 2 to 4, after 65 million steps and 300 s. B to A did the same, so unlike the first bug above, swapping the graphs is no way out. `select(A, [B], Costs {}, limit: 3, …)` still had B open after 45 million steps and 240 s.
+- Each branch multiplies the work, by more each time:
+
+| Branches | Steps until exact | Time |
+|-|-|-|
+| 8 | 42,485 | 0.1 s |
+| 9 | 339,469 | 0.7 s |
+| 10 | 3,054,748 | 9 s |
+| 11 | 30,546,953 | 122 s |
+
+- A floor plan does it too. Take an undirected hall with doors to 14 rooms, each with a door to its own bath, and then move the first bath's door to the second room. The distance is 2, and the bounds are 1 to 2 after 49 million steps and 240 s. Here the other way takes 22 steps.
+
+**2. With a large price table, reading a selection's edits takes minutes, and each comparison that's kept takes 100 MB.**
+- Input: 1,000 labels task0 to task999, and a nodes' `relabel_by_labels` that prices task*a* to task*b* at 1 + (*a* + *b*) % 3, for every pair. Graph *i*, for *i* from 0 to 1,999, is a directed chain of 8 nodes, labeled task*i* onward (modulo 1,000), with edges labeled next. The query is graph 0. Call `select(query, collection, costs, 100, 1000)`, and then `comparison(found.index).alignment()` for each of the 2,000 that are within.
+- Right answer: those edits in about a second, since each pair uses at most 64 of the prices. Comparing each pair anew with just those gives the same edits in 0.08 s in all. README.md says that memory has a limit that depends on the graphs.
+- It did: the selection was exact in 0.08 s, and reading its edits took 143 s. Keeping 50 of the comparisons took 5 GB, where the table itself takes 100 MB. `compare` and `turned_around` also take about 75 ms a call with this table, for the same 8 nodes.
+
+### For the owner to decide
+README.md or NOTES.md names each of these, but they could hurt a user.
+- **With free changes, a renumbered copy gets needless edits.** With every edge price at 0, the chain 0→1→2→3 to the chain 3→2→1→0, all with one label, removes all three edges and adds three. With relabeling a node free, a ring of six with its N at node 0, to one with its N at node 3, relabels two nodes. Each is exactly 0 and needs no edit, and more budget changes nothing.
+- **Prices that climb by threes can give poor edits at a small budget.** With add, remove and relabel at 81, 9 and 3 for nodes, and 243, 27 and 1 for edges, morphine to naproxen costs 778 after 1,000 steps, though the distance is 508. That was the worst of 120 pairs, and the next was 19% over.
