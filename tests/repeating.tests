@@ -1,0 +1,75 @@
+// Graphs that have the same part many times, such as parallel branches or like rooms.
+
+import ../graphdistance { Bounds, Costs, Graph, compare, select }
+import ./checks { expect_sound_edits }
+import ./model
+
+// Each branch goes from the start through a build and a test to the end. With `has_lint`, the first
+// has one more step between those two. `last_label` is on the edge between the last one's.
+fn workflow(branches: Size, has_lint: Bool, last_label: Str = "next") -> Graph {
+  var made = Graph(:directed, ["start", "end"])
+  for branch in 0..branches {
+    build = made.add_node("build")
+    check = made.add_node("test")
+    made.add_edge(0, build, "next")
+    if branch > 0 or not has_lint {
+      made.add_edge(build, check, if branch == branches - 1 { last_label } else { "next" })
+    }
+
+    made.add_edge(check, 1, "next")
+  }
+
+  if has_lint {
+    lint = made.add_node("lint")
+    made.add_edge(2, lint, "next")
+    made.add_edge(lint, 3, "next")
+  }
+
+  made
+}
+
+// A hall with 14 rooms. Each has its own bath, but the first bath is entered from this node.
+fn floor_plan(first_bath_from: Size) -> Graph {
+  var made = Graph(:undirected, ["hall"] + List.filled(14, ["room", "bath"]).flat_map(pair => pair))
+  for at in 0..14 {
+    made.add_edge(0, 2 * at + 1, "door")
+    made.add_edge(if at == 0 { first_bath_from } else { 2 * at + 1 }, 2 * at + 2, "door")
+  }
+
+  made
+}
+
+fn expect_distance_both_ways(a: Graph, b: Graph, distance: Size) {
+  for comparison in [compare(a, b, Costs {}, 1_000_000), compare(b, a, Costs {}, 1_000_000)] {
+    expect comparison.bounds() == Bounds { lower: distance, upper: distance }
+    expect_sound_edits(comparison)
+  }
+}
+
+test "a step that's put into one of many like branches is exactly 4 away" {
+  branches = each(12, 20)
+  plain = workflow(branches, has_lint: false)
+  linted = workflow(branches, has_lint: true)
+  expect_distance_both_ways(plain, linted, 4)
+
+  selection = select(plain, [linted, plain], Costs {}, limit: 3, budget: 1_000_000)
+  expect selection.is_exact() and selection.within().map(found => found.index) == [1]
+}
+
+test "a branch that only looks like the others is told from them" {
+  retrying = workflow(12, has_lint: false, last_label: "retry")
+  linted = workflow(12, has_lint: true)
+  expect_distance_both_ways(retrying, linted, 4)
+
+  edits = compare(retrying, linted, Costs {}, 1_000_000).alignment().edits
+  expect edits.size == 4
+  expect edits[..2] == [:remove_edge(24, 25, "retry"), :add_node(26, "lint")]
+  expect edits.has(:add_edge(24, 26, "next")) and edits.has(:add_edge(26, 25, "next"))
+
+  same_numbers = List<Size?>.filled_by(26, node => node)
+  expect model.cost_of(retrying, linted, Costs {}, same_numbers) == 5
+}
+
+test "a door that's moved between two of many like rooms is exactly 2 away" {
+  expect_distance_both_ways(floor_plan(first_bath_from: 1), floor_plan(first_bath_from: 3), 2)
+}
