@@ -1,8 +1,10 @@
 // Graphs that have the same part many times, such as parallel branches or like rooms.
 
+import random { Rng }
 import ../graphdistance { Bounds, Costs, Graph, compare, select }
 import ./checks { expect_sound_edits }
 import ./model
+import ./samples
 
 // Each branch goes from the start through a build and a test to the end. With `has_lint`, the first
 // has one more step between those two. `last_label` is on the edge between the last one's.
@@ -72,4 +74,36 @@ test "a branch that only looks like the others is told from them" {
 
 test "a door that's moved between two of many like rooms is exactly 2 away" {
   expect_distance_both_ways(floor_plan(first_bath_from: 1), floor_plan(first_bath_from: 3), 2)
+}
+
+// Ten to sixteen like parts of any shape, which may come in like groups.
+fn repetitive(edit rng: Rng) -> Graph {
+  part = samples.graph(edit rng, samples.any_direction(edit rng), rng.between(2, 4))
+  if rng.chance(0.7) {
+    return samples.like_parts(edit rng, part, rng.between(10, 16))
+  }
+
+  group = samples.like_parts(edit rng, part, rng.between(3, 4))
+  samples.like_parts(edit rng, group, 4)
+}
+
+// Ten parts have over three million orders. This is a standard to meet and not a law for every
+// seed.
+test "however like parts are shaped, nested and numbered, two changes among them settle soon" {
+  set_time_limit(300s)
+  var rng = random.new(each(0..60))
+  original = repetitive(edit rng)
+  changed = samples.with_edge_changed(edit rng, original)
+  var pair = if rng.chance(0.5) {
+    [changed, samples.with_edge_changed(edit rng, original)]
+  } else {
+    [original, samples.with_edge_changed(edit rng, changed)]
+  }
+
+  rng.shuffle(edit pair)
+  first = samples.variant(edit rng, pair[0], 0).graph
+  second = samples.variant(edit rng, pair[1], 0).graph
+  comparison = compare(first, second, Costs {}, 5000)
+  expect comparison.bounds().is_exact() and comparison.bounds().upper <= 8
+  expect_sound_edits(comparison)
 }

@@ -81,6 +81,47 @@ pub fn molecule(edit rng: Rng, size: Size) -> Graph {
   made
 }
 
+// Copies of a part, each joined in the same way to a hub, and maybe to a second one.
+pub fn like_parts(edit rng: Rng, part: Graph, count: Size) -> Graph {
+  has_end = rng.chance(0.5)
+  var made = Graph(part.direction, ["hub", "hub"][..1 + Int(has_end)])
+  for _ in 0..count {
+    start = made.nodes.size
+    for label in part.nodes { _ = made.add_node(label) }
+    for (from, to), label in part.edges { made.add_edge(start + from, start + to, label) }
+    made.add_edge(0, start, "a")
+    if has_end { made.add_edge(made.nodes.size - 1, 1, "a") }
+  }
+
+  made
+}
+
+// Puts a new node into one edge, or moves one of its ends, or relabels or removes it.
+pub fn with_edge_changed(edit rng: Rng, original: Graph) -> Graph {
+  changed = rng.choice(original.edges.keys()) else return original
+  var made = Graph(original.direction)
+  for label in original.nodes { _ = made.add_node(label) }
+  for ends, label in original.edges {
+    if ends != changed { made.add_edge(ends.0, ends.1, label) }
+  }
+
+  (from, to) = changed
+  match rng.below(3) {
+    0 => {
+      added = made.add_node("a")
+      made.add_edge(from, added, "a")
+      if from != to { made.add_edge(added, to, "a") }
+    }
+    1 => made.add_edge(from, to, "c")
+    else => {
+      other = rng.below(made.nodes.size)
+      if made.edge(other, to) is none { made.add_edge(other, to, "a") }
+    }
+  }
+
+  made
+}
+
 // A renumbered copy of a graph, and the number that each of the original's nodes has in it.
 pub data Variant { graph: Graph, numbers: List<Size?> }
 
