@@ -3,7 +3,7 @@
 ## Rules that must always hold
 1. The edits that I'm given turn my first graph into my second.
 2. Those edits cost exactly the upper bound, at my own prices, however high those are.
-3. No way of editing the first graph into the second costs less than the lower bound, unless it edits one node or edge twice (see rule 8).
+3. No way of editing the first graph into the second costs less than the lower bound, however alike the parts of my graphs are, unless it edits one node or edge twice (see rule 8).
 4. Spending more budget never loosens a bound, and no call spends more than I gave it.
 5. A distance, a ranking or a selection is called exact only when the bounds prove it, and an exact answer leaves out no graph that belongs in it.
 6. In a ranking, budget is spent only on graphs that might still be among the nearest, and in a selection only on those that are open. No step is spent on a graph that's beyond the limit.

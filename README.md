@@ -115,6 +115,15 @@ These limits remain:
 - If the change applies to most of a graph's edges, as removing a single bond does, then just avoiding it is hard. A small budget may return edits that pay for it needlessly. If the upper bound reaches your price and the lower bound doesn't, that's still open, so `refine`.
 - Prices of many different sizes share the budget, so the cheapest edits improve more slowly. Prices that climb by steps of three times or less, such as 1, 3, 9 and 27, all count as ordinary, and get no such help.
 
+## Repeated parts
+Parts are interchangeable if they can trade places without changing what any correspondence costs, as parallel branches or like rooms off one hall can. The search tries those in one order only, in both graphs, however they're numbered or nested. So putting a step into one of 12 like branches is settled in 50 steps, and one of 100 in 370. Parts that only look alike, because a label or an edge somewhere in them differs, are still told apart.
+
+These kinds of repetition remain slow:
+- **Many changes among like parts.** Each one multiplies the work. Putting a step into three of those 12 branches takes 2,000 steps, and into six takes 120,000.
+- **Like parts against a graph that has none like them,** such as stages of parallel jobs against a long chain. Like any two graphs that are far apart, those may take millions of steps.
+- **Parts that nearly match, in both graphs.** If each differs a little from the rest, but suits the other graph about as well, they're tried in every order. That includes parts that differ only in an edge's label, even if your prices treat those labels alike.
+- **Repeats that can't trade places in pairs,** such as the nodes around a directed ring, which can only rotate. Each such ring multiplies the work by up to its size. Finding a trade is also a guess, which may miss one between parts that are very regular inside.
+
 ## The budget
 The first assignment, which matches nodes by their neighborhoods, is made even with a budget of 0. After that, each step either bounds one partial correspondence, by branch and bound, or tries a batch of swaps, by annealing. The same input and budget give the same answer, however the budget between changes of limit, or before and after turning around, is split among calls. Graphs that are equal but had their edges added in another order count as other input, and may get other bounds until the distance is exact. For a time limit, call `refine` with small budgets until your time is up.
 
@@ -164,5 +173,6 @@ To rely on the bounds in a claim of your own, write `Pair { first, second, costs
 - That `refine_toward` stops at the very first step that settles its limit.
 - That prices for labels that neither graph has don't matter to turning around, and that steps between two turns lose nothing.
 - That a search that's turned around halfway, at prices that are the same both ways, finishes in fewer steps than a new one. That's in total over drawn molecules, and not for every pair.
+- That interchangeable parts don't multiply the work. On drawn graphs with 10 to 16 of them, two changes have to be settled in 5,000 steps. That skipping their other orders keeps the bounds true is proved.
 - That a high price gives about as good edits as a modest one. On drawn molecules of 20 to 35 atoms, with one or two changes forbidden, at least 7 pairs in 8 have to come within four ordinary edits of it.
 - That the lower bound keeps rising when prices differ widely. How far each round of the search looks ahead is a guess, and a rare pair still spends thousands of steps on one round.

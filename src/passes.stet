@@ -3,8 +3,12 @@
 // A pass searches depth first through the branches whose bounds are within its threshold, and puts
 // off the others. When it ends, nothing that it hasn't seen can cost less than the least of
 // those. A best-first search would repeat less, but would fill memory as the budget grew.
+//
+// A branch that mirrors one that the pass has finished is dropped, so that like parts aren't tried
+// in every order.
 
-import ./choices { Choice, is_floor }
+import ./choices as choosing { Choice, is_floor }
+import ./mirrors { Mirrors, stands_in }
 import ./paces { Pace }
 import ./problems { Problem }
 import ./relaxations { Branch, Relaxation }
@@ -14,12 +18,17 @@ pub type Pass {
   steps: Int = 0,
   path: List<Choice> = [],
   pending: List<Pending> = [],  // The next to be searched is last.
-  least_deferred: Int,          // This is never above the upper bound that the pass began with.
+  finished: List<Finished> = [],
+  mirrors: Mirrors? = none,  // These are worked out when they're first needed.
+  least_deferred: Int,       // This is never above the upper bound that the pass began with.
   pub readonly pace: Pace,
 }
 
 // A branch, which follows the first `depth` choices of the path.
 type Pending { depth: Size, branch: Branch }
+
+// A branch off the path with nothing left in it to search, in this pass.
+type Finished { depth: Size, choice: Choice }
 
 pub fn Pass.new(lower: Int, upper: Int, pace: Pace = Pace()) -> Pass {
   claim result.is_at_start()
@@ -36,12 +45,9 @@ pub fn Pass.visit(edit self, problem: Problem, edit relaxation: Relaxation) {
   }
 
   if @pending.pop() is some(next) {
-    proof unfold next.branch.is_sound(problem, @before(next))
-    @path.truncate(next.depth)
+    proof unfold next.branch.is_sound(problem, @path_to(next.depth))
     @path.push(next.branch.choice)
-    prove if (old self).is_sound(problem) {
-      every each in @pending { @before(each) == (old self).before(each) }
-    }
+    prove every depth in 0..@path.size { @path[..depth] == (old @path)[..depth] }
   }
 
   relaxation.solve(problem, @path)
@@ -58,23 +64,60 @@ pub fn Pass.expand(edit self, problem: Problem, relaxation: Relaxation, upper: I
   claim if was_visiting and result is some(lower) { is_floor(problem, [], lower) }
 
   @split(problem, relaxation, upper)
-  while @pending.last() is some(next) and next.branch.bound >= upper {
+  while @pending.last() is some(next) {
     invariant if was_visiting { @is_sound(problem) and @misses_nothing(problem, upper) }
 
-    proof if was_visiting {
-      relaxations.below_branch(problem, @before(next), next.branch)
-    }
-
+    @go_back(next.depth)
+    if next.branch.bound < upper and not @is_mirrored(problem, next.branch.choice) { return none }
+    proof if was_visiting { relaxations.below_branch(problem, @path, next.branch) }
+    proof choosing.floor_outlasts_choices(problem, @path, next.branch.choice)
     _ = @pending.pop()
   }
-
-  if not @pending.is_empty() { return none }
 
   // With nothing pending, a cheapest correspondence is in a branch that was beaten or deferred.
   lower = min(@least_deferred, upper)
   @pace.end_pass(@steps)
-  self = Pass(lower, upper, @pace)
+  self = Pass { ..Pass(lower, upper, @pace), mirrors: @mirrors.take() }
   lower
+}
+
+// Cuts the path back to this depth, and so finishes the branch that it took there.
+fn Pass.go_back(edit self, depth: Size) {
+  claim @pending == old @pending and @least_deferred == old @least_deferred
+  claim @path.size == min(depth, old @path.size)
+  claim every problem: Problem {
+    every upper: Int {
+      if (old self).is_sound(problem)
+          and (old self).misses_nothing(problem, upper)
+          and @pending.last()?.depth == depth {
+        @is_sound(problem) and @misses_nothing(problem, upper)
+      }
+    }
+  }
+
+  choice = @path.get(depth) else return
+  @finished.retain(each => each.depth <= depth)
+  @finished.push(Finished { depth, choice })
+  @path.truncate(depth)
+  prove every earlier in 0..=depth { @path[..earlier] == (old @path)[..earlier] }
+  prove @path + [choice] == (old @path)[..depth + 1]
+}
+
+// Whether all that could follow from adding this choice to the path mirrors a finished branch.
+fn Pass.is_mirrored(edit self, problem: Problem, choice: Choice) -> Bool {
+  claim identical(self, Pass { ..old self, mirrors: @mirrors })
+  claim if result {
+    any each in @finished {
+      each.depth <= @path.size and stands_in(problem, @path[..each.depth], each.choice, choice)
+    }
+  }
+
+  if @finished.is_empty() { return false }
+  mirrors = @mirrors.take() else Mirrors(problem)
+  found =
+    @finished.any(each => mirrors.are_alike(problem, @path[..each.depth], each.choice, choice))
+  @mirrors = mirrors
+  found
 }
 
 fn Pass.split(edit self, problem: Problem, relaxation: Relaxation, upper: Int) {
@@ -121,44 +164,69 @@ fn Pass.admit(edit self, bound: Int, upper: Int) -> Bool {
   false
 }
 
-pub spec fn Pass.is_at_start(self) -> Bool { @pending.is_empty() and @path.is_empty() }
+pub spec fn Pass.is_at_start(self) -> Bool {
+  @pending.is_empty() and @path.is_empty() and @finished.is_empty()
+}
 
 // What's true between steps.
 pub spec fn Pass.is_ready(self, problem: Problem, upper: Int) -> Bool {
   @is_at_start()
-    or not @pending.is_empty() and @is_sound(problem) and @misses_nothing(problem, upper)
+    or @pending.last()?.depth == @path.size
+      and @is_sound(problem)
+      and @misses_nothing(problem, upper)
 }
 
 // What's true between `visit` and `expand`, when the path counts as one more pending branch.
 pub spec fn Pass.is_visiting(self, problem: Problem, relaxation: Relaxation, upper: Int) -> Bool {
-  relaxation.is_solved(problem, @path) and @is_sound(problem) and every least: Int {
-    @accounts_for(problem, upper, least) or not is_floor(problem, @path, least)
-  }
+  relaxation.is_solved(problem, @path)
+    and @is_sound(problem)
+    and @has_finished(problem, upper)
+    and every least: Int {
+      every depth in 0..=@path.size {
+        @accounts_for(problem, upper, depth, least) or not is_floor(problem, @path, least)
+      }
+    }
 }
 
 spec fn Pass.misses_nothing(self, problem: Problem, upper: Int) -> Bool {
-  every least: Int { @accounts_for(problem, upper, least) }
+  @has_finished(problem, upper) and every least: Int {
+    every depth in 0..=@path.size { @accounts_for(problem, upper, depth, least) }
+  }
 }
 
-// If some correspondence costs less than this, and it's too cheap to be among the branches that
-// were beaten or deferred, then a pending branch has one that does.
-spec fn Pass.accounts_for(self, problem: Problem, upper: Int, least: Int) -> Bool {
-  is_floor(problem, [], least) or least > min(@least_deferred, upper) or any each in @pending {
-    not is_floor(problem, @before(each) + [each.branch.choice], least)
+// If some correspondence that follows the path to this depth costs less than `least`, and it's too
+// cheap to be among the branches that were beaten or deferred, then a pending branch from there on
+// has one that does.
+spec fn Pass.accounts_for(self, problem: Problem, upper: Int, depth: Size, least: Int) -> Bool {
+  is_floor(problem, @path_to(depth), least)
+    or least > min(@least_deferred, upper)
+    or any each in @pending {
+      each.depth >= depth
+        and not is_floor(problem, @path_to(each.depth) + [each.branch.choice], least)
+    }
+}
+
+// All that's in a finished branch is as dear as those that were beaten or deferred.
+spec fn Pass.has_finished(self, problem: Problem, upper: Int) -> Bool {
+  every each in @finished {
+    each.depth <= @path.size and every least: Int {
+      least > min(@least_deferred, upper)
+        or is_floor(problem, @path_to(each.depth) + [each.choice], least)
+    }
   }
 }
 
 // Each pending branch has a true bound, and the path to it is kept until it's visited.
 spec fn Pass.is_sound(self, problem: Problem) -> Bool {
   (every each in @pending {
-    each.depth <= @path.size and each.branch.is_sound(problem, @before(each))
+    each.depth <= @path.size and each.branch.is_sound(problem, @path_to(each.depth))
   })
     and every later in 0..@pending.size {
       every earlier in 0..later { @pending[earlier].depth <= @pending[later].depth }
     }
 }
 
-spec fn Pass.before(self, each: Pending) -> [Choice] { @path[..min(each.depth, @path.size)] }
+spec fn Pass.path_to(self, depth: Size) -> [Choice] { @path[..min(depth, @path.size)] }
 
 // What's added is all of the branches, but for those that are beaten or deferred.
 spec fn Pass.are_admitted(self, added: [Pending], branches: [Branch], upper: Int) -> Bool {

@@ -6,16 +6,8 @@ import /tests/samples
 
 // In a whole search the walk often finds the distance first, which would hide a branch that was
 // wrongly dropped. Here the passes have to find it themselves.
-test "the passes alone close in on the true distance" (seed: u32) {
-  var rng = random.new(seed), relaxation = Relaxation()
-  direction = samples.any_direction(edit rng)
-  first = samples.graph(edit rng, direction, rng.between(4, 6))
-  second = samples.graph(edit rng, direction, rng.between(4, 5))
-  costs = samples.costs(edit rng)
-  distance = model.distance(first, second, costs)
-
-  problem = Problem(first, second, costs)
-  var lower = 0, upper = problem.rebuild_cost, pass = Pass(lower, upper)
+fn expect_passes_to_find(problem: Problem, distance: Int) {
+  var relaxation = Relaxation(), lower = 0, upper = problem.rebuild_cost, pass = Pass(lower, upper)
   for _ in 0..10_000 {
     pass.visit(problem, edit relaxation)
     upper = min(upper, problem.cost(relaxation.partners))
@@ -25,6 +17,43 @@ test "the passes alone close in on the true distance" (seed: u32) {
   }
 
   expect lower == distance and upper == distance
+}
+
+test "the passes alone close in on the true distance" (seed: u32) {
+  var rng = random.new(seed)
+  direction = samples.any_direction(edit rng)
+  first = samples.graph(edit rng, direction, rng.between(4, 6))
+  second = samples.graph(edit rng, direction, rng.between(4, 5))
+  costs = samples.costs(edit rng)
+  expect_passes_to_find(Problem(first, second, costs), model.distance(first, second, costs))
+}
+
+// Tries every branch that might cost less than `upper`, and knows nothing of mirrors.
+fn cheapest_completion(problem: Problem, choices: [Choice], upper: Int) -> Int {
+  var relaxation = Relaxation()
+  relaxation.solve(problem, choices)
+  var least = min(upper, problem.cost(relaxation.partners))
+  if relaxation.bound(problem) >= least { return least }
+  for branch in relaxation.branches(problem, least) {
+    if branch.bound < least {
+      least = cheapest_completion(problem, choices + [branch.choice], least)
+    }
+  }
+
+  least
+}
+
+test "the passes tell like parts from those that only look alike, at any prices" (seed: u32) {
+  var rng = random.new(seed)
+  part = samples.graph(edit rng, samples.any_direction(edit rng), rng.between(2, 3))
+  var pair = List.filled_by(2, _ => samples.like_parts(edit rng, part, rng.between(2, 3)))
+  for edit graph in pair {
+    for _ in 0..rng.below(3) { graph = samples.with_edge_changed(edit rng, graph) }
+    graph = samples.variant(edit rng, graph, rng.below(2)).graph
+  }
+
+  problem = Problem(pair[0], pair[1], samples.costs(edit rng))
+  expect_passes_to_find(problem, cheapest_completion(problem, [], problem.rebuild_cost))
 }
 
 // The lower bound after so many steps of passes that never look past the bound that they start at.

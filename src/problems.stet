@@ -30,7 +30,8 @@ pub type Problem {
   link_savings: Table,  // By kind. None is negative.
 }
   claim @rows.size <= @columns.size and @rows.is_in_order() and @columns.is_in_order()
-  claim @node_savings.height == @rows.size and @has_sound_links()
+  claim @node_savings.height == @rows.size and @node_savings.width == @columns.size
+  claim @has_sound_links()
   claim @unit > 0 and divides_all(@unit, @node_savings) and divides_all(@unit, @link_savings)
   claim @earlier_twins.size == @columns.size
   claim every column, earlier in @earlier_twins {
@@ -135,6 +136,27 @@ pub fn Problem.partners(self, correspondence: [Size?]) -> List<Size?> {
   }
 
   if @is_flipped { inverse(correspondence, @rows.size) } else { copy correspondence }
+}
+
+// Whether no price would change if the rows traded places with their images.
+pub fn Problem.can_move_rows(self, images: [Size]) -> Bool {
+  claim if result { @has_like_rows(images) }
+
+  for row, image in images {
+    if row != image and not @node_savings.has_equal_rows(row, image) { return false }
+  }
+
+  @rows.can_move(images)
+}
+
+pub fn Problem.can_move_columns(self, images: [Size]) -> Bool {
+  claim if result { @has_like_columns(images) }
+
+  for column, image in images {
+    if column != image and not @node_savings.has_equal_columns(column, image) { return false }
+  }
+
+  @columns.can_move(images)
 }
 
 fn earlier_twin(columns: Side, node_savings: Table, column: Size) -> Size? {
@@ -244,6 +266,18 @@ spec fn Problem.has_sound_links(self) -> Bool {
         every y in 0..@columns.size { @is_sound_link(a, b, x, y) }
       }
     }
+  }
+}
+
+pub spec fn Problem.has_like_rows(self, images: [Size]) -> Bool {
+  @rows.is_kept_by(images) and every row, image in images {
+    every column in 0..@columns.size { @for_node(image, column) == @for_node(row, column) }
+  }
+}
+
+pub spec fn Problem.has_like_columns(self, images: [Size]) -> Bool {
+  @columns.is_kept_by(images) and every column, image in images {
+    every row in 0..@rows.size { @for_node(row, image) == @for_node(row, column) }
   }
 }
 

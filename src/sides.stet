@@ -122,6 +122,25 @@ pub fn Side.can_swap(self, a: Size, b: Size) -> Bool {
   is_alike
 }
 
+// Whether nodes can trade places with their images, all at once, and leave every link as it was.
+pub fn Side.can_move(self, images: [Size]) -> Bool {
+  claim if result { @is_kept_by(images) }
+
+  if images.size != @size { return false }
+  for node, image in images {
+    invariant every done in 0..node {
+      images.get(images[done]) == done and every near in @neighbors[done] {
+        @kind_at(images[done], images[near.node]) == near.kind
+      }
+    }
+
+    if images[image] != node { return false }
+    if @neighbors[node].any(near => @kind(image, images[near.node]) != near.kind) { return false }
+  }
+
+  true
+}
+
 pub spec fn Side.kind_at(self, from: Int, to: Int) -> Int {
   claim result >= 0
 
@@ -151,6 +170,13 @@ pub spec fn Side.is_in_order(self) -> Bool {
 // The second node's links are the first one's, with the two nodes swapped.
 pub spec fn Side.mirrors(self, a: Int, b: Int) -> Bool {
   every node in 0..@size { @kind_at(b, swapped(node, a, b)) == @kind_at(a, node) }
+}
+
+// Each node is its image's image, and any two have the same link as their images.
+pub spec fn Side.is_kept_by(self, images: [Size]) -> Bool {
+  images.size == @size and every a, x in images {
+    images.get(x) == a and every b, y in images { @kind_at(x, y) == @kind_at(a, b) }
+  }
 }
 
 pub spec fn swapped(node: Int, a: Int, b: Int) -> Int {

@@ -15,6 +15,7 @@ pub fn Table.new(
   value_of: fn(Size, Size) -> Int,
 ) -> Table {
   claim result.height == if is_flipped { second_size } else { first_size }
+  claim result.width == if is_flipped { first_size } else { second_size }
   claim every a in 0..first_size {
     every b in 0..second_size {
       value_of(a, b) == if is_flipped { result.value(b, a) } else { result.value(a, b) }
@@ -65,6 +66,16 @@ pub fn Table.at(self, row: Size, column: Size) -> Int {
   claim result == @value(row, column)
 
   @cells[row * @width + column]
+}
+
+pub fn Table.has_equal_rows(self, a: Size, b: Size) -> Bool {
+  claim result == every column in 0..@width { @value(a, column) == @value(b, column) }
+
+  for column in 0..@width {
+    if @at(a, column) != @at(b, column) { return false }
+  }
+
+  true
 }
 
 pub fn Table.has_equal_columns(self, a: Size, b: Size) -> Bool {

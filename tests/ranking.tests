@@ -126,9 +126,12 @@ test "a ranking is exact once every graph is beyond its limit" {
   expect ranking.bounds(1) == Bounds { lower: 34, upper: 78 }
 }
 
-test "without the limit, a hundred times the budget doesn't settle that ranking" {
+test "without the limit, that ranking takes over 80 times the budget" {
   set_time_limit(300s)
-  expect not nearest_to_ciprofloxacin(budget: 100_000, limit: none).is_exact()
+  var ranking = nearest_to_ciprofloxacin(budget: 80_000, limit: none)
+  expect not ranking.is_exact()
+  _ = ranking.refine(20_000)
+  expect ranking.is_exact() and indexes(ranking) == [2]
 }
 
 test "with a limit, an empty collection's ranking is exact, and a directed graph is refused" {

@@ -76,3 +76,14 @@ pub proof fn is_above_floor(problem: Problem, choices: [Choice], least: Int, par
   require is_floor(problem, choices, least), completes(problem, choices, partners)
   claim problem.price(partners) >= least
 }
+
+// More choices before the last one leave fewer completions, and so can't lower its floor.
+pub proof fn floor_outlasts_choices(problem: Problem, path: [Choice], last: Choice) {
+  claim every depth in 0..=path.size {
+    every least: Int {
+      if is_floor(problem, path[..depth] + [last], least) {
+        is_floor(problem, path + [last], least)
+      }
+    }
+  }
+}
