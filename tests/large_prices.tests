@@ -1,7 +1,9 @@
 // Price tables that are far larger than the graphs that they're used on.
 
+import random
 import tasks { Limits }
-import ../graphdistance { Bounds, Costs, Graph, Prices, select }
+import ../graphdistance { Bounds, Comparison, Costs, Graph, Prices, compare, rank, select }
+import ./samples
 
 // Eight tasks in a row, from this one on.
 fn chain(start: Size) -> Graph {
@@ -44,4 +46,46 @@ test "with a million prices, 2,000 comparisons are read, turned around and kept 
   _ = comparison.refine(1000)
   expect comparison.bounds() == Bounds { lower: 4, upper: 4 }
   expect comparison.costs.nodes.to_relabel("task500", "task501") == 3
+}
+
+// Adds to each table about 2 MB of prices, for labels that no sample has.
+fn padded(take prices: Prices) -> Prices {
+  for at in 0..30_000 {
+    prices.add_by_label["unused {at}"] = 7
+    prices.remove_by_label["unused {at}"] = 7
+    prices.relabel_by_labels[("a", "unused {at}")] = 7
+  }
+
+  prices
+}
+
+// Does all that a caller can with a comparison, and returns the bounds that it ends with.
+fn put_to_use(comparison: Comparison) -> Bounds {
+  var other = copy comparison
+  _ = other.refine(20)
+  other = other.turned_around()
+  _ = other.refine_toward(other.bounds().lower, 20)
+  expect other.alignment().cost(other.costs) == other.bounds().upper
+  other.turned_around().bounds()
+}
+
+test "once prices are handed over, no call needs room for a copy of one of their tables" {
+  set_time_limit(120s)
+  var rng = random.new(each(0..6))
+  samples.Pair { first, second, costs: few } = samples.pair(edit rng, 6)
+  many = Costs { nodes: padded(few.nodes), edges: padded(few.edges) }
+  comparison = compare(first, second, many, 0)
+  ranking = rank(first, [second], many, 1, 0)
+  selection = select(first, [second], many, 0, 0)
+
+  expected = put_to_use(compare(first, second, few, 0))
+  tasks.isolated(limits: Limits { memory: 500_000 }, () => {
+    expect put_to_use(comparison) == expected
+    expect put_to_use(ranking.comparison(0)) == expected
+    expect put_to_use(selection.comparison(0)) == expected
+  })
+
+  // It still has them all, and a collection's are read as ever.
+  expect selection.comparison(0).turned_around().costs.edges == many.edges
+  expect ranking.costs == many and selection.costs == many
 }
