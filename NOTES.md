@@ -13,6 +13,7 @@
 10. A graph is called within a limit or beyond it only when that's true of its distance from the query.
 11. Changing a selection's limit spends no budget, and every graph keeps its bounds and its progress.
 12. Turning a comparison around spends no step, and leaves the original as it was. Rules 1 to 3 hold of the new one at the same prices, even where the way back costs more or less.
+13. A comparison has all of my prices. Once I've handed them over, those that its graphs don't use add nothing to what it costs to take it from a collection, keep it or turn it around.
 
 ## Other rules
 - Labels are compared byte for byte, and may be empty. Keeping a label is free, whatever the price table says.

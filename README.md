@@ -89,6 +89,7 @@ Turning around twice loses neither bound, at any prices. The round of search tha
 | `Costs { nodes, edges }` | Each is a `Prices`, with `add`, `remove` and `relabel`, which are 1 by default. `add_by_label`, `remove_by_label` and `relabel_by_labels` override them for some labels. The last is keyed by `(from, to)`, so list both orders if you mean both. |
 | `compare(first, second, costs, budget)` | Returns a `Comparison`. It fails if just one of the graphs is directed. |
 | `comparison.bounds()` | `lower`, `upper` and `is_exact()`. |
+| `comparison.costs` | All of your prices, as a `Frozen<Costs>`. Read it or pass it as a `Costs`, but write `comparison.costs.value` to compare it with one or to edit a copy. |
 | `comparison.verdict(limit)` | `:within`, `:beyond` or `:open`, without spending budget. `bounds.verdict(limit)` says the same of any bounds. |
 | `comparison.refine_toward(limit, budget)` | Carries on until the first step that settles the limit, and returns the steps that it spent. |
 | `comparison.alignment()` | The best `correspondence` so far, the second graph's `added` nodes, and the `edits`. |
@@ -128,6 +129,8 @@ These kinds of repetition remain slow:
 The first assignment, which matches nodes by their neighborhoods, is made even with a budget of 0. After that, each step either bounds one partial correspondence, by branch and bound, or tries a batch of swaps, by annealing. The same input and budget give the same answer, however the budget between changes of limit, or before and after turning around, is split among calls. Graphs that are equal but had their edges added in another order count as other input, and may get other bounds until the distance is exact. For a time limit, call `refine` with small budgets until your time is up.
 
 Memory has a limit that depends on the graphs, and not on the budget. A comparison's tables grow with the square of the number of nodes, and of different edge labels. It may keep another set of them for each price that's over three times the next lower one. A ranking or a selection also keeps its place in each graph that it has refined, which adds about 7 KB for a molecule of 30 atoms.
+
+Your price tables may be as large as you like. `compare`, `rank` and `select` each take them over, which copies them if you go on using yours, and a ranking or a selection makes one more copy. All the comparisons that come from that call share it, so taking, keeping, copying and turning them around cost nothing for prices that their graphs don't use. To compare many graphs at one large table, use a ranking or a selection, and not a `compare` for each.
 
 Steps take longer on larger and denser graphs. These figures are from bench/main.stet, on one core, with random graphs and every change costing 1. Those for pairs are means of ten.
 

@@ -22,7 +22,8 @@ pub MixedDirections is Shown {
 pub type Comparison {
   pub readonly first: Graph,
   pub readonly second: Graph,
-  pub readonly costs: Costs,
+  // The tables may be far larger than the graphs, so all that's made from this shares them.
+  pub readonly costs: Frozen<Costs>,
   problem: Problem,
   tiers: List<Tier>,
   search: Search,
@@ -42,11 +43,11 @@ pub fn start(take first: Graph, take second: Graph, take costs: Costs) -> Compar
   }
 
   if first.direction != second.direction { fail MixedDirections {} }
-  assign(first, second, costs)
+  assign(first, second, Frozen.of(costs))
 }
 
 // Makes the first assignment.
-fn assign(take first: Graph, take second: Graph, take costs: Costs) -> Comparison {
+fn assign(take first: Graph, take second: Graph, take costs: Frozen<Costs>) -> Comparison {
   require first.direction == second.direction
   claim identical(result.pair(), Pair { first, second, costs }) and result.steps() == 0
 
@@ -62,7 +63,7 @@ fn assign(take first: Graph, take second: Graph, take costs: Costs) -> Compariso
 internal fn resume(
   take first: Graph,
   take second: Graph,
-  take costs: Costs,
+  take costs: Frozen<Costs>,
   take search: Search,
 ) -> Comparison {
   proved require first.direction == second.direction,

@@ -1,5 +1,5 @@
 // A search for each graph of a collection, and the turns in which they share a budget. The pool's
-// owner keeps the graphs and the costs, and says which graphs still want budget.
+// owner keeps the graphs, and says which graphs still want budget.
 
 import ./bounds { Bounds }
 import ./comparisons { Comparison, MixedDirections }
@@ -19,6 +19,7 @@ const turn_steps = 64
 pub data Match { index: Size, bounds: Bounds }
 
 pub type Pool {
+  pub readonly costs: Frozen<Costs>,  // The comparisons that are taken from the pool share these.
   pub readonly searches: List<Search>,
   waiting: Deque<Size>,          // A graph goes to the back as its turn begins.
   passed_over: List<Size> = [],  // These reached the front, in this order, and wanted no budget.
@@ -38,7 +39,9 @@ type Turn { index: Size, problem: Problem, tiers: List<Tier>, steps_left: Size }
 pub fn start(query: Graph, collection: [Graph], costs: Costs) -> Pool fails MixedDirections {
   claim fails == any graph in collection { graph.direction != query.direction }
   claim if succeeds {
-    result.is_right_for(query, collection, costs) and result.steps() == 0
+    result.is_right_for(query, collection)
+      and identical(result.costs.value, costs)
+      and result.steps() == 0
   }
 
   claim if succeeds {
@@ -58,7 +61,7 @@ pub fn start(query: Graph, collection: [Graph], costs: Costs) -> Pool fails Mixe
   }
 
   waiting = first_queue(all.map(search => search.bounds))
-  Pool { searches: all, waiting, relaxation }
+  Pool { costs: Frozen.of(costs), searches: all, waiting, relaxation }
 }
 
 // The likeliest graphs go first, since their upper bounds rule others out.
@@ -78,18 +81,12 @@ fn first_queue(all: [Bounds]) -> Deque<Size> {
 }
 
 // Returns a copy of the query's comparison with one graph.
-internal fn Pool.comparison(
-  self,
-  query: Graph,
-  collection: [Graph],
-  costs: Costs,
-  index: Size,
-) -> Comparison {
-  proved require @is_right_for(query, collection, costs), index < collection.size
-  claim identical(result.pair(), Pair { first: query, second: collection[index], costs })
+internal fn Pool.comparison(self, query: Graph, collection: [Graph], index: Size) -> Comparison {
+  proved require @is_right_for(query, collection), index < collection.size
+  claim identical(result.pair(), Pair { first: query, second: collection[index], costs: @costs })
   claim result.bounds() == @searches[index].bounds
 
-  comparisons.resume(query, collection[index], costs, @searches[index])
+  comparisons.resume(query, collection[index], @costs, @searches[index])
 }
 
 // Spends one step on the graph whose turn it is, and returns its index, or none if no graph wants
@@ -99,11 +96,10 @@ internal fn Pool.step(
   edit self,
   query: Graph,
   collection: [Graph],
-  costs: Costs,
   wants_budget: pure fn(Size, Bounds) -> Bool,
 ) -> Size? {
-  proved require @is_right_for(query, collection, costs)
-  claim @is_right_for(query, collection, costs)
+  proved require @is_right_for(query, collection)
+  claim @is_right_for(query, collection) and identical(@costs, old @costs)
   claim @steps() == (old self).steps() + Int(result is not none)
 
   // The step goes to a graph that wants it or is in its turn, and no other graph's search changes.
@@ -124,10 +120,10 @@ internal fn Pool.step(
     }
   }
 
-  turn = @turn.take() else try @next_turn(query, collection, costs, wants_budget)
+  turn = @turn.take() else try @next_turn(query, collection, wants_budget)
   index = turn.index
   @searches[index].step(turn.problem, turn.tiers, edit @relaxation)
-  spec pair = Pair { first: query, second: collection[index], costs }
+  spec pair = Pair { first: query, second: collection[index], costs: @costs }
   proof searches.bounds_are_true(@searches[index], turn.problem, pair)
   if turn.steps_left > 1 { @turn = Turn { ..turn, steps_left: turn.steps_left - 1 } }
   index
@@ -150,7 +146,6 @@ fn Pool.next_turn(
   edit self,
   query: Graph,
   collection: [Graph],
-  costs: Costs,
   wants_budget: pure fn(Size, Bounds) -> Bool,
 ) -> Turn? {
   while @waiting.pop_front() is some(index) {
@@ -160,8 +155,8 @@ fn Pool.next_turn(
       @waiting.push_back(index)
       return Turn {
         index,
-        problem: Problem(query, collection[index], costs),
-        tiers: tiers_of(query, collection[index], costs),
+        problem: Problem(query, collection[index], @costs),
+        tiers: tiers_of(query, collection[index], @costs),
         steps_left: turn_steps,
       }
     }
@@ -182,15 +177,15 @@ pub spec fn Pool.is_waiting(self, index: Int) -> Bool { @waiting.items().has(ind
 pub spec fn Pool.has_turn(self, index: Int) -> Bool { @turn is some(turn) and turn.index == index }
 
 // Each graph's search suits the tables that are built anew for its turn, and has true bounds.
-pub spec fn Pool.is_right_for(self, query: Graph, collection: [Graph], costs: Costs) -> Bool {
+pub spec fn Pool.is_right_for(self, query: Graph, collection: [Graph]) -> Bool {
   @searches.size == collection.size
     and (every index, graph in collection {
       graph.direction == query.direction
-        and @searches[index].is_right_for(Problem(query, graph, costs))
-        and Pair { first: query, second: graph, costs }.has_bounds(@searches[index].bounds)
+        and @searches[index].is_right_for(Problem(query, graph, @costs))
+        and Pair { first: query, second: graph, costs: @costs }.has_bounds(@searches[index].bounds)
     })
     and if @turn is some(turn) {
-      turn.problem.is_for(query, collection[turn.index], costs)
-        and identical(turn.problem, Problem(query, collection[turn.index], costs))
+      turn.problem.is_for(query, collection[turn.index], @costs)
+        and identical(turn.problem, Problem(query, collection[turn.index], @costs))
     }
 }

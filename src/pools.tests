@@ -21,7 +21,7 @@ test "each turn goes to the graph that has waited longest, of those that want bu
       }
 
       expected = if wanted.has(true) { by_wait.last() } else { none }
-      expect pool.step(query, collection, Costs {}, (index, _) => wanted[index]) == expected
+      expect pool.step(query, collection, (index, _) => wanted[index]) == expected
     }
   }
 }

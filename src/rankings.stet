@@ -11,11 +11,11 @@ import ./standings { Standings }
 pub type Ranking {
   pub readonly query: Graph,
   pub readonly collection: List<Graph>,
-  pub readonly costs: Costs,
+  pub readonly costs: Costs,  // The pool has its own, so that callers can have these unfrozen.
   pool: Pool,
   standings: Standings,
 }
-  claim @pool.is_right_for(@query, @collection, @costs)
+  claim @pool.is_right_for(@query, @collection) and identical(@pool.costs.value, @costs)
   claim @standings.bounds.size == @collection.size
   claim every index, search in @pool.searches { search.bounds == @standings.bounds[index] }
   // No graph that's in doubt leaves the queue, and no other has the turn.
@@ -91,7 +91,7 @@ pub fn Ranking.comparison(self, index: Size) -> Comparison {
   require index < @collection.size
   claim identical(result.pair(), @pair(index)) and result.bounds() == @bounds(index)
 
-  @pool.comparison(@query, @collection, @costs, index)
+  @pool.comparison(@query, @collection, index)
 }
 
 // Searches for up to `budget` more steps in all, and returns how many it took, which is fewer only
@@ -138,8 +138,8 @@ fn Ranking.step(edit self) -> Bool {
     standings.ruled_out_is_not_in_doubt(old @standings, index)
   }
 
-  index = @pool.step(@query, @collection, @costs, (next, _) => @standings.is_in_doubt(next))
-    else return false
+  index =
+    @pool.step(@query, @collection, (next, _) => @standings.is_in_doubt(next)) else return false
 
   tighter = @pool.searches[index].bounds
   if tighter != @standings.bounds[index] {

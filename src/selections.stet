@@ -10,11 +10,11 @@ import ./pools { Match, Pool }
 pub type Selection {
   pub readonly query: Graph,
   pub readonly collection: List<Graph>,
-  pub readonly costs: Costs,
+  pub readonly costs: Costs,  // The pool has its own, so that callers can have these unfrozen.
   pub readonly limit: Limit,
   pool: Pool,
 }
-  claim @pool.is_right_for(@query, @collection, @costs)
+  claim @pool.is_right_for(@query, @collection) and identical(@pool.costs.value, @costs)
   // No graph that's open leaves the queue, and no other has the turn.
   claim every index, search in @pool.searches {
     if search.bounds.verdict(@limit) == :open {
@@ -91,7 +91,7 @@ pub fn Selection.comparison(self, index: Size) -> Comparison {
   require index < @collection.size
   claim identical(result.pair(), @pair(index)) and result.bounds() == @bounds(index)
 
-  @pool.comparison(@query, @collection, @costs, index)
+  @pool.comparison(@query, @collection, index)
 }
 
 // Searches for up to `budget` more steps in all, and returns how many it took, which is fewer only
@@ -133,8 +133,8 @@ fn Selection.step(edit self) -> Bool {
   claim result == not (old self).is_exact()
   claim @has_spent_on_open_graphs(old self)
 
-  index = @pool.step(@query, @collection, @costs, (_, known) => known.verdict(@limit) == :open)
-    else return false
+  index =
+    @pool.step(@query, @collection, (_, known) => known.verdict(@limit) == :open) else return false
 
   if @pool.searches[index].bounds.verdict(@limit) != :open { @pool.end_turn() }
   true
