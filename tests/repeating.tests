@@ -1,8 +1,8 @@
 // Graphs that have the same part many times, such as parallel branches or like rooms.
 
 import random { Rng }
-import ../graphdistance { Bounds, Costs, Graph, compare, select }
-import ./checks { expect_sound_edits }
+import ../graphdistance { Costs, Graph, compare, select }
+import ./checks { expect_distance_both_ways, expect_sound_edits }
 import ./model
 import ./samples
 
@@ -39,13 +39,6 @@ fn floor_plan(first_bath_from: Size) -> Graph {
   }
 
   made
-}
-
-fn expect_distance_both_ways(a: Graph, b: Graph, distance: Size) {
-  for comparison in [compare(a, b, Costs {}, 1_000_000), compare(b, a, Costs {}, 1_000_000)] {
-    expect comparison.bounds() == Bounds { lower: distance, upper: distance }
-    expect_sound_edits(comparison)
-  }
 }
 
 test "a step that's put into one of many like branches is exactly 4 away" {
