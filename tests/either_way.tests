@@ -1,7 +1,9 @@
 // It shouldn't matter which of two graphs a caller puts first.
 
-import ../graphdistance { Graph }
+import random
+import ../graphdistance { Costs, Graph, Prices, compare, select }
 import ./checks { expect_distance_both_ways }
+import ./samples
 
 // A first job, two stages of so many parallel jobs, and a last job.
 fn stages(width: Size) -> Graph {
@@ -31,4 +33,26 @@ test "22 jobs in stages are exactly 118 from a chain with shortcuts, both ways" 
 test "24 jobs in stages are exactly 140 from a plain chain, both ways" {
   set_time_limit(300s)
   expect_distance_both_ways(stages(11), chain(24), 140)
+}
+
+// If they have as many nodes and as many edges, the order still matters, as README.md says.
+test "at even prices, graphs that differ in size have the same bounds both ways at any budget" (
+  seed: u32,
+) {
+  var rng = random.new(seed)
+  direction = samples.any_direction(edit rng)
+  a = samples.graph(edit rng, direction, rng.between(8, 9))
+  b = samples.graph(edit rng, direction, rng.between(8, 9))
+  if a.nodes.size == b.nodes.size and a.edges.size == b.edges.size { return }
+  price = u32(rng.between(1, 9))
+  costs = Costs { edges: Prices { add: price, remove: price } }
+
+  var there = compare(a, b, costs, 0), back = compare(b, a, costs, 0)
+  for _ in 0..10 {
+    expect there.bounds() == back.bounds()
+    expect there.refine(20) == back.refine(20)
+  }
+
+  limit = there.bounds().lower
+  expect select(a, [b], costs, limit, 100).bounds(0) == select(b, [a], costs, limit, 100).bounds(0)
 }
