@@ -125,6 +125,13 @@ These kinds of repetition remain slow:
 - **Parts that nearly match, in both graphs.** If each differs a little from the rest, but suits the other graph about as well, they're tried in every order. That includes parts that differ only in an edge's label, even if your prices treat those labels alike.
 - **Repeats that can't trade places in pairs,** such as the nodes around a directed ring, which can only rotate. Each such ring multiplies the work by up to its size. Finding a trade is also a guess, which may miss one between parts that are very regular inside.
 
+## Which graph goes first
+You needn't guess. The search works from the graph with fewer nodes, or if they have as many, from the one with fewer edges. So at prices that are the same both ways, either order takes the same steps to the same bounds.
+
+These limits remain:
+- The rule isn't the best for every pair, and a pair that it suits badly is slow both ways. A workflow of 22 jobs in stages is settled against a chain of 22 in 60,000 steps, but against a chain of 23 it's still open after 2 million.
+- If the graphs have as many nodes and as many edges, as two trees of one size do, it works from the first, or from a collection's query. One order may then take a hundred times the steps of the other. If such a pair is slow, try it swapped, and turn the answer around.
+
 ## The budget
 The first assignment, which matches nodes by their neighborhoods, is made even with a budget of 0. After that, each step either bounds one partial correspondence, by branch and bound, or tries a batch of swaps, by annealing. The same input and budget give the same answer, however the budget between changes of limit, or before and after turning around, is split among calls. Graphs that are equal but had their edges added in another order count as other input, and may get other bounds until the distance is exact. For a time limit, call `refine` with small budgets until your time is up.
 
@@ -167,7 +174,7 @@ To rely on the bounds in a claim of your own, write `Pair { first, second, costs
 **Where the proofs stop:**
 - They cover the calls that return. They don't rule out a panic: indexes, overflow and that the bounds don't cross are checked at run time.
 - They go by two definitions: what a correspondence costs (src/distances.stet), and what a list of edits does (src/replays.stet). The claims share the code that looks up a label's price and an edit's, which is only tested.
-- They count steps, and not time or memory, and don't say how many steps it takes to tighten a bound. A small pair may take millions, and far more one way than the other (REVIEWS.md).
+- They count steps, and not time or memory, and don't say how many steps it takes to tighten a bound. A small pair may take millions.
 
 **Only tested:**
 - That no list of edits is cheaper than the cheapest correspondence. The lower bound is compared with made-up lists, on graphs of up to 40 nodes, with one price for each kind of edit. With prices by label, a list that edits one part twice can be cheaper.
@@ -177,5 +184,6 @@ To rely on the bounds in a claim of your own, write `Pair { first, second, costs
 - That prices for labels that neither graph has don't matter to turning around, and that steps between two turns lose nothing.
 - That a search that's turned around halfway, at prices that are the same both ways, finishes in fewer steps than a new one. That's in total over drawn molecules, and not for every pair.
 - That interchangeable parts don't multiply the work. On drawn graphs with 10 to 16 of them, two changes have to be settled in 5,000 steps. That skipping their other orders keeps the bounds true is proved.
+- That the order of two graphs that differ in size doesn't change the steps or the bounds, at prices that are the same both ways.
 - That a high price gives about as good edits as a modest one. On drawn molecules of 20 to 35 atoms, with one or two changes forbidden, at least 7 pairs in 8 have to come within four ordinary edits of it.
 - That the lower bound keeps rising when prices differ widely. How far each round of the search looks ahead is a guess, and a rare pair still spends thousands of steps on one round.

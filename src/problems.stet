@@ -42,7 +42,7 @@ pub fn Problem.new(first: Graph, second: Graph, costs: Costs) -> Problem {
   require first.direction == second.direction
   claim result.is_for(first, second, costs)
 
-  is_flipped = first.nodes.size > second.nodes.size
+  is_flipped = is_larger(first, second)
   (first_side, first_links) = side_of(first)
   (second_side, second_links) = side_of(second)
   first_loops = loops_of(first)
@@ -70,6 +70,12 @@ pub fn Problem.new(first: Graph, second: Graph, costs: Costs) -> Problem {
     node_savings,
     link_savings,
   }
+}
+
+// The assignment needs the rows to be no more than the columns. In a tie, the search is usually
+// quicker with the sparser graph's nodes as its rows, and sometimes by hundreds of times.
+fn is_larger(graph: Graph, other: Graph) -> Bool {
+  (graph.nodes.size, graph.edges.size) > (other.nodes.size, other.edges.size)
 }
 
 pub fn Problem.node_saving(self, row: Size, column: Size) -> Int { @node_savings.at(row, column) }
@@ -300,7 +306,7 @@ pub spec fn Problem.is_for(self, first: Graph, second: Graph, costs: Costs) -> B
   (size, other_size) = (first.nodes.size, second.nodes.size)
   first.direction == second.direction
     and @rebuild_cost == savings.rebuilding(Pair { first, second, costs })
-    and @is_flipped == (size > other_size)
+    and @is_flipped == is_larger(first, second)
     and @rows.size == min(size, other_size)
     and @columns.size == max(size, other_size)
     and (every a in 0..size {

@@ -194,7 +194,7 @@ proof fn sizes_agree(problem: Problem, pair: Pair) {
 
   claim pair.first.direction == pair.second.direction,
     problem.rebuild_cost == savings.rebuilding(pair)
-  claim problem.is_flipped == (size > other_size),
+  claim problem.is_flipped == is_larger(pair.first, pair.second),
     problem.rows.size == min(size, other_size),
     problem.columns.size == max(size, other_size)
 }
