@@ -1,0 +1,53 @@
+// Ranks large collections, which has to take at most three times as long as comparing each pair
+// until it's exact, and has to give the same order. test/rankings.sh runs this.
+
+import ../graphdistance { Costs, Graph, Limit, compare, rank }
+
+const size = 100_000
+const budget = 100_000_000
+const atoms: List<Text> = ["C", "N", "O"]
+
+fn chain(labels: [Str]) -> Graph {
+  var made = Graph(:undirected, labels)
+  for at in 1..labels.size { made.add_edge(at - 1, at, "single") }
+  made
+}
+
+// It has 5 to 10 atoms, which spell a number in base 3.
+fn molecule(index: Size) -> Graph {
+  chain(List.filled_by(5 + index % 6, at => atoms[index / 6 / 3.pow(at) % 3][..]))
+}
+
+// Returns the ranking's indexes.
+fn timed(
+  name: Str,
+  collection: [Graph],
+  costs: Costs,
+  count: Size,
+  limit: Limit? = none,
+) -> List<Size> {
+  query = chain(["C", "C", "N", "C", "C", "O", "C", "C"])
+  start = Clock.monotonic()
+  distances = collection.map(graph => compare(copy query, graph, copy costs, budget).bounds().upper)
+  compared = Clock.monotonic()
+  ranking = rank(query, collection, costs, count, budget, limit)
+  found = ranking.nearest().map(each => each.index)
+  (by_pairs, by_ranking) = (compared - start, Clock.monotonic() - compared)
+  Console.print("{name}: {by_ranking.ms()} ms, and {by_pairs.ms()} ms by pairs")
+
+  expected = List
+    .filled_by(collection.size, index => Size(index))
+    .filter(index => distances[index] <= (limit else Int.max_value()))
+    .sorted_by(index => distances[index])
+  if not ranking.is_exact() or found != expected.first_items(count) { panic("the order is wrong") }
+  if by_ranking > by_pairs * 3 { panic("the ranking is too slow") }
+  found
+}
+
+fn main() {
+  molecules = List.filled_by(size, index => molecule(index))
+  nearest = timed("all", molecules, Costs {}, size)
+  if nearest[..8] != [1569, 2973, 40935, 42339, 80301, 81705, 57, 111] {
+    panic("the nearest are wrong")
+  }
+}
