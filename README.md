@@ -139,6 +139,8 @@ Memory has a limit that depends on the graphs, and not on the budget. A comparis
 
 Your price tables may be as large as you like. `compare`, `rank` and `select` each take them over, which copies them if you go on using yours, and a ranking or a selection makes one more copy. All the comparisons that come from that call share it, so taking, keeping, copying and turning them around cost nothing for prices that their graphs don't use. To compare many graphs at one large table, use a ranking or a selection, and not a `compare` for each.
 
+However many graphs you ask for, a ranking takes about as long as their first assignments and its steps do.
+
 Steps take longer on larger and denser graphs. These figures are from bench/main.stet, on one core, with random graphs and every change costing 1. Those for pairs are means of ten.
 
 | Input | Steps | Time | Bounds |
@@ -185,5 +187,6 @@ To rely on the bounds in a claim of your own, write `Pair { first, second, costs
 - That a search that's turned around halfway, at prices that are the same both ways, finishes in fewer steps than a new one. That's in total over drawn molecules, and not for every pair.
 - That interchangeable parts don't multiply the work. On drawn graphs with 10 to 16 of them, two changes have to be settled in 5,000 steps. That skipping their other orders keeps the bounds true is proved.
 - That the order of two graphs that differ in size doesn't change the steps or the bounds, at prices that are the same both ways.
+- That ranking all of 100,000 molecules takes at most three times as long as comparing each pair, and that no call on a comparison copies a table of prices.
 - That a high price gives about as good edits as a modest one. On drawn molecules of 20 to 35 atoms, with one or two changes forbidden, at least 7 pairs in 8 have to come within four ordinary edits of it.
 - That the lower bound keeps rising when prices differ widely. How far each round of the search looks ahead is a guess, and a rare pair still spends thousands of steps on one round.

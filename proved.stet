@@ -119,6 +119,8 @@ pub proof fn an_exact_ranking_is_right(
   spec listed = ranking.nearest()[place].index
   claim distances[listed] < distances[other]
     or distances[listed] == distances[other] and listed < other
+
+  prove (ranking.bounds(listed).upper, listed) < (ranking.bounds(other).lower, other)
 }
 
 // A selection calls no graph within that's too far, and a graph that's close enough is either

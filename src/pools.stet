@@ -129,6 +129,14 @@ internal fn Pool.step(
   index
 }
 
+// Whether any graph in the queue wants budget. Those that don't are soon passed over, so this
+// seldom asks about many.
+internal fn Pool.has_waiting(self, wants_budget: pure fn(Size) -> Bool) -> Bool {
+  claim result == any index in @waiting.items() { wants_budget(index) }
+
+  @waiting.any(index => wants_budget(index))
+}
+
 pub fn Pool.end_turn(edit self) { @turn = none }
 
 // Has every graph asked again whether it wants budget. Those that were passed over have waited

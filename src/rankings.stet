@@ -76,7 +76,11 @@ pub fn Ranking.nearest(self) -> List<Match> {
 // Whether the bounds prove that `nearest` has the right graphs in the right order, with a tie going
 // to the lower index. That may be proved before their distances are. If it lists fewer than were
 // asked for, all the others have to be beyond the limit.
-pub fn Ranking.is_exact(self) -> Bool { @standings.is_exact() }
+pub fn Ranking.is_exact(self) -> Bool {
+  claim result == @standings.is_exact() by { standings.exact_unless_in_doubt(@standings) }
+
+  not @pool.has_waiting(index => @standings.is_in_doubt(index))
+}
 
 pub fn Ranking.bounds(self, index: Size) -> Bounds {
   require index < @collection.size
@@ -154,7 +158,7 @@ fn Ranking.step(edit self) -> Bool {
 pub spec fn Ranking.steps(self) -> Int { @pool.steps() }
 
 // The most graphs that it may list.
-pub spec fn Ranking.places(self) -> Int { @standings.leaders.size }
+pub spec fn Ranking.places(self) -> Int { @standings.places }
 
 pub spec fn Ranking.limit(self) -> Limit? { @standings.limit }
 

@@ -15,6 +15,8 @@ pub type Rope {
 }
   claim @size == @items.size and @items == @parts.items()
   claim every item in @items { @least <= item }
+  claim @size == 0 or @items.has(@least)
+  claim @parts.are_filled()
 
 type Parts = short(List<Item>) | halves(Rope, Rope)
 
@@ -30,13 +32,21 @@ pub fn Rope.new(items: [Item]) -> Rope {
 pub fn Rope.at(self, position: Size) -> Item {
   require position < @size
   claim result == @items[position]
+  claim never panics
 
-  match @parts {
-    :short(list) => list[position]
-    :halves(front, back) => if position < front.size {
-      front.at(position)
-    } else {
-      back.at(position - front.size)
+  var rope: read Rope = self, at = position
+  loop {
+    invariant at < rope.size and rope.items[at] == @items[position]
+    decreases rope.size
+
+    match rope.parts {
+      :short(list) => return list[at]
+      :halves(front, back) => if at < front.size {
+        rope = front
+      } else {
+        at -= front.size
+        rope = back
+      }
     }
   }
 }
@@ -55,31 +65,30 @@ pub fn Rope.first_items(self, count: Size) -> List<Item> {
   }
 }
 
-// How many items come before the first that fails the test, if all that pass it come first.
-pub fn Rope.partition_point(self, passes: pure fn(Item) -> Bool) -> Size {
-  claim result <= @size
-  claim result == 0 or passes(@items[result - 1])
-  claim result == @size or not passes(@items[result])
-
-  var low: Size = 0, high = @size
-  while low < high {
-    middle = (low + high) / 2
-    if passes(@at(middle)) { low = middle + 1 } else { high = middle }
-  }
-
-  low
-}
-
 // Whether any item from this position on is less than the limit.
 pub fn Rope.has_under(self, start: Size, limit: Item) -> Bool {
-  claim result == any position in start..@size { @items[position] < limit }
+  claim result == @holds_under(start, limit)
+  claim never panics
 
-  if start >= @size or @least >= limit { return false }
-  match @parts {
-    :short(list) => list[start..].any(item => item < limit)
-    :halves(front, back) =>
-      front.has_under(start, limit) or back.has_under(max(start - front.size, 0), limit)
+  var rope: read Rope = self, at = start
+  while at < rope.size {
+    invariant rope.holds_under(at, limit) == @holds_under(start, limit)
+    decreases rope.size
+
+    match rope.parts {
+      :short(list) => return list[at..].any(item => item < limit)
+      :halves(front, back) => if at >= front.size {
+        at -= front.size
+        rope = back
+      } else if back.least < limit {
+        return true
+      } else {
+        rope = front
+      }
+    }
   }
+
+  false
 }
 
 pub fn Rope.inserted(take self, position: Size, item: Item) -> Rope {
@@ -115,7 +124,7 @@ pub fn Rope.removed(take self, position: Size) -> Rope {
 fn balanced(take front: Rope, take back: Rope) -> Rope {
   claim result.items == front.items + back.items
 
-  if max(front.size, back.size) <= 3 * min(front.size, back.size) {
+  if 0 < max(front.size, back.size) <= 3 * min(front.size, back.size) {
     joined(:halves(front, back))
   } else {
     Rope(front.first_items(front.size) + back.first_items(back.size))
@@ -123,6 +132,7 @@ fn balanced(take front: Rope, take back: Rope) -> Rope {
 }
 
 fn joined(take parts: Parts) -> Rope {
+  proved require parts.are_filled()
   claim result.items == parts.items()
 
   (size, least) = match parts {
@@ -138,4 +148,12 @@ spec fn Parts.items(self) -> [Item] {
     :short(list) => list
     :halves(front, back) => front.items + back.items
   }
+}
+
+spec fn Parts.are_filled(self) -> Bool {
+  if self is :halves(front, back) { front.size > 0 and back.size > 0 }
+}
+
+pub spec fn Rope.holds_under(self, start: Size, limit: Item) -> Bool {
+  any position in start..@size { @items[position] < limit }
 }

@@ -30,12 +30,6 @@ test "a rope agrees with a plain list as it grows and shrinks" (seed: u32) {
   expect rope.first_items(rope.size) == list
 }
 
-test "the partition point is where the items stop passing" {
-  rope = Rope(List<Item>.filled_by(100, at => (at, 0)))
-  passing = each(0..=100)
-  expect rope.partition_point(item => item.0 < passing) == passing
-}
-
 test "a rope stays shallow when every item is moved to one place" {
   var rope = Rope(List<Item>.filled(5000, (0, 0)))
   target = each(0, 2500)

@@ -4,29 +4,25 @@
 // ranking the same whatever budget it was found with.
 
 import ./bounds { Bounds, Limit, Verdict }
+import ./ropes { Item, Rope }
 
 pub type Standings {
   pub readonly bounds: List<Bounds>,
-  // The graphs with the least upper bounds, in that order, and as many as were asked for.
-  pub readonly leaders: List<Size>,
+  // Each graph's lower bound and index, in order of upper bound. It's asked about at every turn, so
+  // no question may read all of it.
+  order: Rope,
+  pub readonly places: Size,  // So many were asked for, and the first so many are the leaders.
   pub readonly limit: Limit?,
 }
-  claim every leader in @leaders { leader < @bounds.size }
-  claim every later in 0..@leaders.size {
-    every earlier in 0..later { leads(@bounds, @leaders[earlier], @leaders[later]) }
-  }
-  claim every index in 0..@bounds.size {
-    @leaders.has(index) or every leader in @leaders { leads(@bounds, leader, index) }
-  }
+  claim @places <= @order.size and is_order_of(@bounds, @order.items)
 
 pub fn Standings.new(take all: List<Bounds>, count: Size, limit: Limit? = none) -> Standings {
-  claim result.bounds == old all and result.leaders.size == min(count, old all.size)
+  claim result.bounds == old all and result.places == min(count, old all.size)
   claim result.limit == limit
 
-  var leaders = List.filled_by(all.size, index => Size(index))
-  leaders.sort_by(index => (all[index].upper, index))
-  leaders.truncate(count)
-  Standings { bounds: all, leaders, limit }
+  var items = List<Item>.filled_by(all.size, index => (all[index].lower, index))
+  items.sort_by(((_, index)) => (all[index].upper, index))
+  Standings { places: min(count, all.size), bounds: all, order: Rope(items), limit }
 }
 
 // With no limit, every graph is within.
@@ -37,15 +33,19 @@ pub fn Standings.verdict(self, index: Size) -> Verdict {
 }
 
 // The leaders that are within the limit, which all come before those that aren't.
-pub fn Standings.listed(self) -> [Size] {
-  @leaders[..@leaders.find_where(leader => @verdict(leader) != :within) else @leaders.size]
+pub fn Standings.listed(self) -> List<Size> {
+  claim result == @leaders_within() and every index in result { index < @bounds.size }
+
+  // One more graph at the limit would come after all those that are within it.
+  within = if @limit is some(limit) { @position(@bounds.size, limit) } else { @places }
+  @order.first_items(min(within, @places)).map(item => item.1)
 }
 
 pub fn Standings.tighten(edit self, index: Size, tighter: Bounds) {
   require index < @bounds.size, tighter.is_within(@bounds[index])
-  claim @bounds == (old @bounds).with_item_at(index, tighter) and @leaders.size == old @leaders.size
+  claim @bounds == (old @bounds).with_item_at(index, tighter) and @places == old @places
   claim @limit == old @limit
-  claim if @leaders.last() is some(last) and (old @leaders).last() is some(was) {
+  claim if @last_leader() is some(last) and (old self).last_leader() is some(was) {
     (@bounds[last].upper, last) <= ((old @bounds)[was].upper, was)
   }
 
@@ -55,44 +55,46 @@ pub fn Standings.tighten(edit self, index: Size, tighter: Bounds) {
     doubt_never_returns(old self, self, other)
   }
 
+  from = @place_of(index)
+  to = @position(index, tighter.upper)
+  proof moving_up_keeps_order(@bounds, @order.items, tighter, from, to)
   @bounds[index] = tighter
-  position = @leaders.find_where(leader => not leads(@bounds, leader, index)) else return
-
-  // The graph moves up, from its place among the leaders or else in place of the last.
-  _ = @leaders.remove(@leaders.find(index) else @leaders.size - 1)
-  @leaders.insert(position, index)
+  @order = @order.removed(from).inserted(to, (tighter.lower, index))
 }
 
-// Whether the bounds prove that those listed are the nearest graphs within the limit, and are in
-// order.
-pub fn Standings.is_exact(self) -> Bool {
-  claim result == (@is_surely_in_order() and @surely_misses_none())
+fn Standings.place_of(self, index: Size) -> Size {
+  require index < @bounds.size
+  claim result < @order.size and @order.items[result].1 == index
 
-  last = @leaders.last() else return true
-  listed = @listed()
-  for at in 1..listed.size {
-    if not is_surely_nearer(@bounds, listed[at - 1], listed[at]) { return false }
+  @position(index, @bounds[index].upper)
+}
+
+// Where a graph belongs in the order, if this is its upper bound.
+fn Standings.position(self, index: Size, upper: Int) -> Size {
+  claim result <= @order.size
+  claim every at, item in @order.items {
+    (at < result) == ((@bounds[item.1].upper, item.1) < (upper, index))
   }
 
-  // Neighbors that are surely in order put the whole list in order.
-  prove every later in 0..listed.size {
-    every earlier in 0..later { is_surely_nearer(@bounds, listed[earlier], listed[later]) }
-  }
-
-  // With a place to spare, every graph that's within is listed, and any that's open might be.
-  if listed.size < @leaders.size {
-    for index in 0..@bounds.size {
-      if @verdict(index) == :open { return false }
+  var low: Size = 0, high = @order.size
+  while low < high {
+    invariant high <= @order.size and every at, item in @order.items {
+      low <= at < high or (at < low) == ((@bounds[item.1].upper, item.1) < (upper, index))
     }
 
-    return true
+    middle = (low + high) / 2
+    other = @order.at(middle).1
+    if (@bounds[other].upper, other) < (upper, index) { low = middle + 1 } else { high = middle }
   }
 
-  for index in 0..@bounds.size {
-    if leads(@bounds, last, index) and not is_surely_nearer(@bounds, last, index) { return false }
-  }
+  low
+}
 
-  true
+fn Standings.last_leader(self) -> Size? {
+  claim result == @leaders().last()
+  claim if result is some(last) { last < @bounds.size }
+
+  if @places == 0 { none } else { @order.at(@places - 1).1 }
 }
 
 // Whether tighter bounds on this graph could help to settle the ranking. Once that's false, it
@@ -101,24 +103,32 @@ pub fn Standings.is_in_doubt(self, index: Size) -> Bool {
   require index < @bounds.size
   claim if result { not @is_ruled_out(index) }
   claim result == @doubts(index)
+  claim never panics  // A pool's claims can only go by a test that's known to return.
 
-  last = @leaders.last() else return false
+  last = @last_leader() else return false
   if @verdict(index) == :beyond { return false }
   if @bounds[index].is_exact() or is_surely_nearer(@bounds, last, index) { return false }
 
   // Any graph that's surely nearer than this one is a leader, and isn't the last of them.
-  proof nearer_fit_in(@leaders[..@leaders.size - 1], @bounds, index, @bounds.size)
-  if leads(@bounds, last, index) or @verdict(index) == :open { return true }
-
-  for other in 0..@bounds.size {
-    is_apart = is_surely_nearer(@bounds, index, other) or is_surely_nearer(@bounds, other, index)
-    if other != index and not is_apart { return true }
-  }
-
-  false
+  proof nearer_fit_in(@leaders()[..@places - 1], @bounds, index, @bounds.size)
+  @verdict(index) == :open or @overlaps_another(index)
 }
 
-fn leads(all: [Bounds], a: Size, b: Size) -> Bool { (all[a].upper, a) < (all[b].upper, b) }
+fn Standings.overlaps_another(self, index: Size) -> Bool {
+  require index < @bounds.size
+  claim result == any other in 0..@bounds.size { overlap(@bounds, index, other) }
+
+  upper = @bounds[index].upper
+  at = @place_of(index)
+  if @order.has_under(at + 1, (upper, index)) { return true }
+  if at == 0 { return false }
+
+  // Of the graphs before it, the last has the highest upper bound.
+  (_, before) = @order.at(at - 1)
+  not is_surely_nearer(@bounds, before, index)
+}
+
+spec fn leads(all: [Bounds], a: Size, b: Size) -> Bool { (all[a].upper, a) < (all[b].upper, b) }
 
 fn is_surely_nearer(all: [Bounds], a: Size, b: Size) -> Bool {
   claim result == (all[a].upper < all[b].lower or all[a].upper == all[b].lower and a < b)
@@ -126,26 +136,53 @@ fn is_surely_nearer(all: [Bounds], a: Size, b: Size) -> Bool {
   (all[a].upper, a) < (all[b].lower, b)
 }
 
+// They're two graphs, and either might be the nearer.
+spec fn overlap(all: [Bounds], a: Size, b: Size) -> Bool {
+  a != b and not is_surely_nearer(all, a, b) and not is_surely_nearer(all, b, a)
+}
+
+spec fn is_order_of(all: [Bounds], items: [Item]) -> Bool {
+  items.size == all.size
+    and (every item in items { item.1 < all.size and item.0 == all[item.1].lower })
+    and (every index in 0..all.size {
+      any item in items { item.1 == index }
+    })
+    and every later in 0..items.size {
+      every earlier in 0..later { leads(all, items[earlier].1, items[later].1) }
+    }
+}
+
+// The graphs with the least upper bounds, in that order, and as many as were asked for.
+pub spec fn Standings.leaders(self) -> [Size] { @order.items[..@places].map(item => item.1) }
+
+spec fn Standings.leaders_within(self) -> [Size] {
+  @leaders()[..@leaders().find_where(leader => @verdict(leader) != :within) else @places]
+}
+
+// Whether the bounds prove that those listed are the nearest graphs within the limit, and are in
+// order.
+pub spec fn Standings.is_exact(self) -> Bool { @is_surely_in_order() and @surely_misses_none() }
+
 // Each graph that's listed is surely nearer than every graph that isn't listed before it.
 spec fn Standings.is_surely_in_order(self) -> Bool {
-  every at, leader in @listed() {
+  every at, leader in @leaders_within() {
     every other in 0..@bounds.size {
-      @listed()[..=at].has(other) or is_surely_nearer(@bounds, leader, other)
+      @leaders_within()[..=at].has(other) or is_surely_nearer(@bounds, leader, other)
     }
   }
 }
 
 // If fewer graphs are listed than were asked for, all the others are beyond the limit.
 spec fn Standings.surely_misses_none(self) -> Bool {
-  @listed().size == @leaders.size
-    or every other in 0..@bounds.size { @listed().has(other) or @verdict(other) == :beyond }
+  @leaders_within().size == @places
+    or every other in 0..@bounds.size { @leaders_within().has(other) or @verdict(other) == :beyond }
 }
 
 // Whether the bounds prove that this graph is beyond the limit, or that as many graphs as were
 // asked for are nearer.
 pub spec fn Standings.is_ruled_out(self, index: Int) -> Bool {
   0 <= index < @bounds.size
-    and (@verdict(index) == :beyond or count_nearer(@bounds, index, @bounds.size) >= @leaders.size)
+    and (@verdict(index) == :beyond or count_nearer(@bounds, index, @bounds.size) >= @places)
 }
 
 // The graph isn't surely beyond the limit or behind the last leader, and its bounds aren't exact,
@@ -153,23 +190,51 @@ pub spec fn Standings.is_ruled_out(self, index: Int) -> Bool {
 pub spec fn Standings.doubts(self, index: Int) -> Bool {
   opaque
 
-  last = @leaders.last() else return false
+  last = @leaders().last() else return false
   0 <= index < @bounds.size
     and not @bounds[index].is_exact()
     and @verdict(index) != :beyond
     and not is_surely_nearer(@bounds, last, index)
-    and (@verdict(index) == :open or any other in 0..@bounds.size {
-      other != index
-        and not is_surely_nearer(@bounds, index, other)
-        and not is_surely_nearer(@bounds, other, index)
-    })
+    and (@verdict(index) == :open
+      or any other in 0..@bounds.size { overlap(@bounds, index, other) })
+}
+
+proof fn moving_up_keeps_order(
+  all: [Bounds],
+  items: [Item],
+  tighter: Bounds,
+  from: Size,
+  to: Size,
+) {
+  require is_order_of(all, items), from < items.size, to <= items.size
+
+  spec index = items[from].1
+
+  require tighter.upper <= all[index].upper
+  require every at, item in items {
+    (at < to) == ((all[item.1].upper, item.1) < (tighter.upper, index))
+  }
+
+  spec rest = items.without(from)
+  spec moved = rest[..to] + [(tighter.lower, index)] + rest[to..]
+  claim to <= from and is_order_of(all.with_item_at(index, tighter), moved)
+
+  prove to <= from
+  prove moved[to].1 == index
+  prove every at, item in moved {
+    at == to or item.1 != index and item == items[if to < at <= from { at - 1 } else { at }]
+  }
+
+  prove every at, item in items {
+    moved[if at == from { to } else if to <= at < from { at + 1 } else { at }].1 == item.1
+  }
 }
 
 proof fn doubt_never_returns(before: Standings, after: Standings, index: Int) {
-  require after.bounds.size == before.bounds.size, after.leaders.size == before.leaders.size
+  require after.bounds.size == before.bounds.size, after.places == before.places
   require after.limit == before.limit
   require every at, known in after.bounds { known.is_within(before.bounds[at]) }
-  require if after.leaders.last() is some(last) and before.leaders.last() is some(was) {
+  require if after.leaders().last() is some(last) and before.leaders().last() is some(was) {
     (after.bounds[last].upper, last) <= (before.bounds[was].upper, was)
   }
 
@@ -178,6 +243,10 @@ proof fn doubt_never_returns(before: Standings, after: Standings, index: Int) {
 
 pub proof fn exact_unless_in_doubt(table: Standings) {
   claim table.is_exact() == every index in 0..table.bounds.size { not table.doubts(index) }
+
+  prove every index in 0..table.bounds.size { not (table.is_exact() and table.doubts(index)) } by {
+    cases table.leaders_within().has(index)
+  }
 }
 
 pub proof fn ruled_out_is_not_in_doubt(table: Standings, index: Size) {
@@ -185,7 +254,7 @@ pub proof fn ruled_out_is_not_in_doubt(table: Standings, index: Size) {
   claim not (table.is_ruled_out(index) and table.doubts(index))
 
   if table.doubts(index) {
-    nearer_fit_in(table.leaders[..table.leaders.size - 1], table.bounds, index, table.bounds.size)
+    nearer_fit_in(table.leaders()[..table.places - 1], table.bounds, index, table.bounds.size)
   }
 }
 

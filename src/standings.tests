@@ -1,4 +1,5 @@
 import random
+import ../graphdistance { Costs, Graph }
 
 fn every_small_bounds() -> List<Bounds> {
   var all = List<Bounds>()
@@ -38,8 +39,7 @@ test "a ranking is exact just when no other is possible, and only possible membe
       rankings = possible_rankings(all, count, limit)
       in_doubt =
         List.filled_by(4, index => Size(index)).filter(index => standings.is_in_doubt(index))
-      expect standings.is_exact() == rankings.all(ranking => ranking == standings.listed())
-      expect standings.is_exact() == in_doubt.is_empty()
+      expect in_doubt.is_empty() == rankings.all(ranking => ranking == standings.listed())
       expect in_doubt.all(index => rankings.any(ranking => ranking.has(index)))
     }
   }
@@ -54,10 +54,11 @@ test "tightening keeps the leaders as a fresh sort would have them" (seed: u32) 
     before = standings.bounds[index]
     upper = max(before.upper - rng.below(3), before.lower)
     standings.tighten(index, Bounds { lower: min(before.lower + rng.below(2), upper), upper })
-    expect standings.leaders == Standings(standings.bounds, count).leaders
+    expect standings.listed() == Standings(standings.bounds, count).listed()
   }
 }
 
 test "an empty collection's ranking is empty and exact" {
-  expect Standings([], 3).leaders.is_empty() and Standings([], 3).is_exact()
+  ranking = graphdistance.rank(Graph(:directed), [], Costs {}, 3, 0)
+  expect ranking.nearest().is_empty() and ranking.is_exact()
 }
