@@ -135,7 +135,11 @@ These limits remain:
 ## The budget
 The first assignment, which matches nodes by their neighborhoods, is made even with a budget of 0. After that, each step either bounds one partial correspondence, by branch and bound, or tries a batch of swaps, by annealing. The same input and budget give the same answer, however the budget between changes of limit, or before and after turning around, is split among calls. Graphs that are equal but had their edges added in another order count as other input, and may get other bounds until the distance is exact. For a time limit, call `refine` with small budgets until your time is up.
 
-Memory has a limit that depends on the graphs, and not on the budget. A comparison's tables grow with the square of the number of nodes, and of different edge labels. It may keep another set of them for each price that's over three times the next lower one. A ranking or a selection also keeps its place in each graph that it has refined, which adds about 7 KB for a molecule of 30 atoms.
+Memory has a limit that depends on the graphs, and not on the budget. A comparison's tables have two parts:
+- One grows with the square of the number of nodes. It's about 100 MB for two chains of 2,000, and up to 500 bytes for each two nodes of dense graphs.
+- The other takes 8 bytes, times the first graph's kinds of link, times the second's. In an undirected graph, each edge label is one kind. In a directed one, a kind is the labels that join two nodes in both directions. So with L edge labels and N nodes there are up to (L + 1)² kinds, but at most about N², and **this part can grow with the fourth power of either.** That takes many pairs of nodes with an edge each way: if there are none, there are at most 2L + 1 kinds. A directed graph of 100 nodes that are all joined both ways, by 100 labels, has 9,900 kinds, and takes 800 MB and some seconds to compare with itself.
+
+A comparison may keep another set of tables for each price that's over three times the next lower one, and a copy or a turned comparison has its own. A ranking or a selection has one graph's tables at a time. It also keeps its place in each graph that it has refined, which adds about 7 KB for a molecule of 30 atoms.
 
 Your price tables may be as large as you like. `compare`, `rank` and `select` each take them over, which copies them if you go on using yours, and a ranking or a selection makes one more copy. All the comparisons that come from that call share it, so taking, keeping, copying and turning them around cost nothing for prices that their graphs don't use. To compare many graphs at one large table, use a ranking or a selection, and not a `compare` for each.
 
@@ -188,5 +192,6 @@ To rely on the bounds in a claim of your own, write `Pair { first, second, costs
 - That interchangeable parts don't multiply the work. On drawn graphs with 10 to 16 of them, two changes have to be settled in 5,000 steps. That skipping their other orders keeps the bounds true is proved.
 - That the order of two graphs that differ in size doesn't change the steps or the bounds, at prices that are the same both ways.
 - That ranking all of 100,000 molecules takes at most three times as long as comparing each pair, and that no call on a comparison copies a table of prices.
+- That a comparison fits in the memory that's given above.
 - That a high price gives about as good edits as a modest one. On drawn molecules of 20 to 35 atoms, with one or two changes forbidden, at least 7 pairs in 8 have to come within four ordinary edits of it.
 - That the lower bound keeps rising when prices differ widely. How far each round of the search looks ahead is a guess, and a rare pair still spends thousands of steps on one round.

@@ -24,6 +24,7 @@ pub fn Table.new(
 
   (height, width) = if is_flipped { (second_size, first_size) } else { (first_size, second_size) }
   var cells = List<Int>()
+  cells.reserve(height * width)
   fill(edit cells, height, width, (row, column) => if is_flipped {
     value_of(column, row)
   } else {
