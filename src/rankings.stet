@@ -138,8 +138,6 @@ fn Ranking.step(edit self) -> Bool {
   // So a graph that's ruled out partway through a call of `refine` gets no more of its budget.
   claim every index in 0..@collection.size {
     if (old self).standings.is_ruled_out(index) { @steps_on(index) == (old self).steps_on(index) }
-  } by {
-    standings.ruled_out_is_not_in_doubt(old @standings, index)
   }
 
   index =

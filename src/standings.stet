@@ -219,12 +219,6 @@ proof fn moving_up_keeps_order(
   spec moved = rest[..to] + [(tighter.lower, index)] + rest[to..]
   claim to <= from and is_order_of(all.with_item_at(index, tighter), moved)
 
-  prove to <= from
-  prove moved[to].1 == index
-  prove every at, item in moved {
-    at == to or item.1 != index and item == items[if to < at <= from { at - 1 } else { at }]
-  }
-
   prove every at, item in items {
     moved[if at == from { to } else if to <= at < from { at + 1 } else { at }].1 == item.1
   }
@@ -245,7 +239,21 @@ pub proof fn exact_unless_in_doubt(table: Standings) {
   claim table.is_exact() == every index in 0..table.bounds.size { not table.doubts(index) }
 
   prove every index in 0..table.bounds.size { not (table.is_exact() and table.doubts(index)) } by {
-    cases table.leaders_within().has(index)
+    if table.is_exact() { exact_leaves_no_doubt(table, index) }
+  }
+}
+
+proof fn exact_leaves_no_doubt(table: Standings, index: Size) {
+  require table.is_exact(), index < table.bounds.size
+  claim not table.doubts(index)
+
+  listed = table.leaders_within()
+  if listed.find(index) is some(at) {
+    prove table.verdict(index) == :within
+    prove every earlier in 0..at { is_surely_nearer(table.bounds, listed[earlier], index) }
+    prove every other in 0..table.bounds.size { not overlap(table.bounds, index, other) }
+  } else if listed.size == table.places and listed.last() is some(last) {
+    prove table.leaders().last() == last and is_surely_nearer(table.bounds, last, index)
   }
 }
 

@@ -24,6 +24,7 @@ proof fn moved_rows_stand_in(
       }
     }
   } by {
+    // With its rows moved, it completes the first choice, for the same price.
     moving_rows_keeps_price(problem, images, partners)
     choosing.is_above_floor(problem, before + [made], least, move_rows(partners, images))
   }
@@ -51,6 +52,8 @@ proof fn moving_rows_keeps_price(problem: Problem, images: [Size], partners: [Si
     row => problem.saved_with_all(moved, row),
     row => problem.saved_with_all(partners, row),
   )
+
+  // Each price follows from that sum.
   problems.price_by_pairs(problem, partners)
   problems.price_by_pairs(problem, moved)
 }
@@ -111,6 +114,7 @@ proof fn moved_columns_stand_in(
       }
     }
   } by {
+    // With its columns moved, it completes the first choice, for no higher a price.
     moving_columns_keeps_price(problem, images, partners)
     choosing.is_above_floor(problem, before + [made], least, move_columns(partners, images))
   }
@@ -129,11 +133,6 @@ proof fn moving_columns_keeps_price(problem: Problem, images: [Size], partners: 
 
   spec moved = move_columns(partners, images)
   claim problem.allows(moved) and problem.price(moved) <= problem.price(partners)
-
-  prove problem.allows(moved)
-  prove every a in 0..partners.size {
-    every b in 0..partners.size { problem.saved(moved, a, b) == problem.saved(partners, a, b) }
-  }
 
   problems.saves_no_less(problem, partners, moved)
 }
