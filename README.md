@@ -129,7 +129,7 @@ These kinds of repetition remain slow:
 You needn't guess. The search works from the graph with fewer nodes, or if they have as many, from the one with fewer edges. So at prices that are the same both ways, either order takes the same steps to the same bounds.
 
 These limits remain:
-- The rule isn't the best for every pair, and a pair that it suits badly is slow both ways. A workflow of 22 jobs in stages is settled against a chain of 22 in 60,000 steps, but against a chain of 23 it's still open after 2 million.
+- The rule isn't the best for every pair, and a pair that it suits badly is slow both ways. A workflow of 22 jobs in stages is settled in 60,000 steps against a chain of 22 with a few shortcuts, but against one of 23 it's still open after 2 million.
 - If the graphs have as many nodes and as many edges, as two trees of one size do, it works from the first, or from a collection's query. One order may then take a hundred times the steps of the other. If such a pair is slow, try it swapped, and turn the answer around.
 
 ## The budget
@@ -149,13 +149,13 @@ Steps take longer on larger and denser graphs. These figures are from bench/main
 
 | Input | Steps | Time | Bounds |
 |-|-|-|-|
-| Two molecules of 15 atoms | 2,400 | 14 ms | exact |
-| Two of 20 | 41,000 | 0.3 s | exact |
-| Two of 50 | 1,000 | 60 ms | 17 to 44 |
-| Two dense graphs of 25 nodes | 1,000 | 0.4 s | 77 to 204 |
-| A molecule of 100 atoms, and a shuffled copy with 5 changes | 40 | 8 ms | exact |
+| Two molecules of 15 atoms | 2,100 | 12 ms | exact |
+| Two of 20 | 33,000 | 0.3 s | exact |
+| Two of 50 | 1,000 | 60 ms | 18 to 43 |
+| Two dense graphs of 25 nodes | 1,000 | 0.4 s | 76 to 204 |
+| A molecule of 100 atoms, and a shuffled copy with 5 changes | 60 | 12 ms | exact |
 | The nearest 10 of 100,000 molecules, ten of which are close | 600,000 | 7 s | exact ranking |
-| All of those 100,000 that are within 6 | 18,000 | 4 s | exact selection |
+| All of those 100,000 that are within 6 | 17,000 | 4 s | exact selection |
 
 ## How sure it is
 A **correspondence** says which node of the second graph each node of the first becomes, if any, and it costs what the edits that follow from it cost. In the proofs, the **distance** is the least that any correspondence costs. That no other list of edits is cheaper is only tested.
