@@ -6,9 +6,9 @@ import /tests/samples
 
 // In a whole search the walk often finds the distance first, which would hide a branch that was
 // wrongly dropped. Here the passes have to find it themselves.
-fn expect_passes_to_find(problem: Problem, distance: Int) {
+fn expect_passes_to_find(problem: Problem, distance: Int, steps: Size) {
   var relaxation = Relaxation(), lower = 0, upper = problem.rebuild_cost, pass = Pass(lower, upper)
-  for _ in 0..10_000 {
+  for _ in 0..steps {
     pass.visit(problem, edit relaxation)
     upper = min(upper, problem.cost(relaxation.partners))
     lower = pass.expand(problem, relaxation, upper) else continue
@@ -25,7 +25,7 @@ test "the passes alone close in on the true distance" (seed: u32) {
   first = samples.graph(edit rng, direction, rng.between(4, 6))
   second = samples.graph(edit rng, direction, rng.between(4, 5))
   costs = samples.costs(edit rng)
-  expect_passes_to_find(Problem(first, second, costs), model.distance(first, second, costs))
+  expect_passes_to_find(Problem(first, second, costs), model.distance(first, second, costs), 10_000)
 }
 
 // Tries every branch that might cost less than `upper`, and knows nothing of mirrors.
@@ -43,7 +43,7 @@ fn cheapest_completion(problem: Problem, choices: [Choice], upper: Int) -> Int {
   least
 }
 
-test "the passes tell like parts from those that only look alike, at any prices" (seed: u32) {
+fn expect_passes_to_tell_parts_apart(seed: u32) {
   var rng = random.new(seed)
   part = samples.graph(edit rng, samples.any_direction(edit rng), rng.between(2, 3))
   var pair = List.filled_by(2, _ => samples.like_parts(edit rng, part, rng.between(2, 3)))
@@ -53,7 +53,15 @@ test "the passes tell like parts from those that only look alike, at any prices"
   }
 
   problem = Problem(pair[0], pair[1], samples.costs(edit rng))
-  expect_passes_to_find(problem, cheapest_completion(problem, [], problem.rebuild_cost))
+  expect_passes_to_find(problem, cheapest_completion(problem, [], problem.rebuild_cost), 1_000_000)
+}
+
+test "the passes tell like parts from those that only look alike, at any prices" (seed: u32) {
+  expect_passes_to_tell_parts_apart(seed)
+}
+
+test "so they do on a pair whose prices are far apart, which takes over 10,000 steps" {
+  expect_passes_to_tell_parts_apart(2825627019)
 }
 
 // The lower bound after so many steps of passes that never look past the bound that they start at.
