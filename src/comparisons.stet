@@ -198,7 +198,9 @@ fn Comparison.match_as(edit self, there: Comparison) {
 }
 
 // Prices may differ by direction, so the other direction's lower bound needn't be true of this one.
-// But it limits what any correspondence saves, and that limit stands if no parts save more here.
+// But it caps what any correspondence saves, where matching two parts saves what it costs to remove
+// one and add the other, less the relabeling. If no two labels save more here than there, that cap
+// stands, and the bound just moves by the difference in what it costs to rebuild the graph.
 fn Comparison.bound_by(edit self, there: Comparison) {
   proved require identical(@pair(), there.pair().turned_around())
   claim @is_tighter_than(old self)
