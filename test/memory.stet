@@ -1,5 +1,5 @@
 // Compares a graph that has as many kinds of link as 100 nodes can, in the memory that README.md
-// gives for it. test/memory.sh runs this.
+// gives for it. That's too slow for a test, so it's a script.
 
 import tasks { Limits }
 import ../graphdistance { Costs, Graph, compare }

@@ -1,5 +1,6 @@
 // Ranks large collections, which has to take at most three times as long as comparing each pair
-// until it's exact, and has to give the same order. test/rankings.sh runs this.
+// until it's exact, and has to give the same order. It's a script, since a test's clock is
+// simulated.
 
 import ../graphdistance { Costs, Graph, Limit, compare, rank }
 
