@@ -2,6 +2,7 @@
 
 import random { Rng }
 import ../graphdistance { Costs, Graph, Limit, compare, rank, select }
+import ../tests/samples { variant }
 
 const atoms: List<Text> = ["C", "C", "C", "C", "C", "C", "C", "N", "O", "O"]
 const bonds: List<Text> = ["-", "-", "-", "="]
@@ -46,25 +47,6 @@ fn dense(edit rng: Rng, size: Size) -> Graph {
   graph
 }
 
-// A renumbered copy that's at most `changes` edits away.
-fn variant(edit rng: Rng, graph: Graph, changes: Size) -> Graph {
-  var labels = copy graph.nodes, edges = copy graph.edges
-  for _ in 0..changes {
-    if rng.chance(0.5) {
-      labels[rng.below(labels.size)] = "S"
-    } else if rng.choice(edges.keys()) is some(ends) {
-      _ = edges.swap_remove(ends)
-    }
-  }
-
-  var order = List.filled_by(labels.size, node => node), renumbered = Graph(graph.direction)
-  rng.shuffle(edit order)
-  var numbers = List.filled(labels.size, 0)
-  for node in order { numbers[node] = renumbered.add_node(labels[node]) }
-  for (from, to), label in edges { renumbered.add_edge(numbers[from], numbers[to], label) }
-  renumbered
-}
-
 // A variant's pair is 5 edits apart at most, and the others are unrelated.
 type Family = molecules | hydrogenated | variants | dense_graphs | dense_variants
 
@@ -79,7 +61,7 @@ fn pair(edit rng: Rng, family: Family, size: Size) -> (Graph, Graph) {
     :molecules => molecule(edit rng, size)
     :hydrogenated => with_hydrogens(molecule(edit rng, size))
     :dense_graphs => dense(edit rng, size)
-    :variants | :dense_variants => variant(edit rng, first, 5)
+    :variants | :dense_variants => variant(edit rng, first, 5).graph
   }
 
   (first, second)
@@ -111,7 +93,7 @@ fn library(size: Size) -> (Graph, List<Graph>) {
   var rng = random.new(size)
   query = molecule(edit rng, 20)
   var collection = List.filled_by(size - 10, _ => molecule(edit rng, rng.between(10, 30)))
-  for changes in 0..10 { collection.push(variant(edit rng, query, changes)) }
+  for changes in 0..10 { collection.push(variant(edit rng, query, changes).graph) }
   rng.shuffle(edit collection)
   (query, collection)
 }

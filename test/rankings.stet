@@ -3,20 +3,16 @@
 // simulated.
 
 import ../graphdistance { Costs, Graph, Limit, compare, rank }
+import ../tests/samples { chain }
 
 const size = 100_000
 const budget = 100_000_000
 const atoms: List<Text> = ["C", "N", "O"]
 
-fn chain(labels: [Str]) -> Graph {
-  var made = Graph(:undirected, labels)
-  for at in 1..labels.size { made.add_edge(at - 1, at, "single") }
-  made
-}
-
 // It has 5 to 10 atoms, which spell a number in base 3.
 fn molecule(index: Size) -> Graph {
-  chain(List.filled_by(5 + index % 6, at => atoms[index / 6 / 3.pow(at) % 3][..]))
+  labels = List.filled_by(5 + index % 6, at => atoms[index / 6 / 3.pow(at) % 3][..])
+  chain(:undirected, labels, "single")
 }
 
 // Each two molecules get three loops that cost 100 times their number to add. So few
@@ -42,7 +38,7 @@ fn timed(
   budget_per_call: Size,
   limit: Limit? = none,
 ) -> List<Size> {
-  query = chain(["C", "C", "N", "C", "C", "O", "C", "C"])
+  query = chain(:undirected, ["C", "C", "N", "C", "C", "O", "C", "C"], "single")
   start = Clock.monotonic()
   distances = collection.map(graph => compare(copy query, graph, copy costs, budget).bounds().upper)
   compared = Clock.monotonic()

@@ -17,22 +17,18 @@ fn stages(width: Size) -> Graph {
   made
 }
 
-fn chain(size: Size) -> Graph {
-  var made = Graph(:directed, List.filled(size, "job"))
-  for job in 1..size { made.add_edge(job - 1, job, "next") }
-  made
-}
+fn in_a_row(jobs: Size) -> Graph { samples.chain(:directed, List.filled(jobs, "job"), "next") }
 
 test "22 jobs in stages are exactly 118 from a chain with shortcuts, both ways" {
   set_time_limit(300s)
-  var shortcuts = chain(22)
+  var shortcuts = in_a_row(22)
   for job in 0..=18 by 3 { shortcuts.add_edge(job, job + 2, "next") }
   expect_distance_both_ways(stages(10), shortcuts, 118)
 }
 
 test "24 jobs in stages are exactly 140 from a plain chain, both ways" {
   set_time_limit(300s)
-  expect_distance_both_ways(stages(11), chain(24), 140)
+  expect_distance_both_ways(stages(11), in_a_row(24), 140)
 }
 
 // If they have as many nodes and as many edges, the order still matters, as README.md says.

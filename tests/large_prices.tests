@@ -6,14 +6,9 @@ import ../graphdistance { Bounds, Comparison, Costs, Graph, Prices, compare, ran
 import ./samples
 
 // Eight tasks in a row, from this one on.
-fn chain(start: Size) -> Graph {
-  var made = Graph(:directed)
-  for at in 0..8 {
-    _ = made.add_node("task{(start + at) % 1000}")
-    if at > 0 { made.add_edge(at - 1, at, "next") }
-  }
-
-  made
+fn tasks_from(start: Size) -> Graph {
+  labels = List.filled_by(8, at => "task{(start + at) % 1000}")
+  samples.chain(:directed, labels.map(label => label[..]), "next")
 }
 
 // A price for relabeling each of so many tasks to each other.
@@ -31,7 +26,8 @@ fn relabeling_table(labels: Size) -> Prices {
 test "with a million prices, 2,000 comparisons are read, turned around and kept in 200 MB" {
   set_time_limit(120s)
   costs = Costs { nodes: relabeling_table(1000) }
-  selection = select(chain(0), List.filled_by(2000, start => chain(start)), costs, 100, 1000)
+  collection = List.filled_by(2000, start => tasks_from(start))
+  selection = select(tasks_from(0), collection, costs, 100, 1000)
   expect selection.within().size == 2000
 
   kept = tasks.isolated(limits: Limits { memory: 200_000_000 }, () => {

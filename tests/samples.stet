@@ -1,4 +1,4 @@
-// Random graphs and costs for the tests.
+// Made-up graphs and costs. It's a plain module, so that scripts and benchmarks can use it too.
 
 import random { Rng }
 import ../graphdistance { Cost, Costs, Direction, Graph, Limit, Prices }
@@ -51,6 +51,13 @@ pub fn graph(edit rng: Rng, direction: Direction, size: Size) -> Graph {
     }
   }
 
+  made
+}
+
+// Nodes with these labels, each joined to the next.
+pub fn chain(direction: Direction, nodes: [Str], edge_label: Str) -> Graph {
+  var made = Graph(direction, nodes)
+  for at in 1..nodes.size { made.add_edge(at - 1, at, edge_label) }
   made
 }
 
