@@ -7,9 +7,8 @@ test "every correspondence's edits give the second graph, at the model's cost" (
   samples.Pair { first, second, costs: prices } = samples.pair(edit rng, 4)
   for partners in model.correspondences(first.nodes.size, second.nodes.size) {
     found = align(first, second, prices, partners)
-    numbers = found.correspondence + found.added.map(node => some(node))
     expect found.turns(first, second)
-    expect found.cost(prices) == model.replay(first, second, prices, found.edits, numbers)
+    expect found.cost(prices) == model.replay(first, second, prices, found)
     expect found.cost(prices) == model.cost_of(first, second, prices, partners)
   }
 }

@@ -1,6 +1,6 @@
 import random
 import ../graphdistance { Bounds, Costs, Graph, MixedDirections, Prices, compare }
-import ./checks { expect_sound_edits }
+import ./checks { exactly, expect_sound_edits }
 import ./drugs
 import ./model
 import ./samples
@@ -18,9 +18,9 @@ test "an empty graph is as far from another as it costs to add or remove that on
   empty = Graph(:directed)
   other = Graph(:directed, ["a", "b"], [(0, 1, "x"), (1, 1, "x")])
   costs = Costs { nodes: Prices { add: 1, remove: 10 }, edges: Prices { add: 100, remove: 1000 } }
-  expect compare(empty, empty, costs, 0).bounds() == Bounds { lower: 0, upper: 0 }
-  expect compare(empty, other, costs, 0).bounds() == Bounds { lower: 202, upper: 202 }
-  expect compare(other, empty, costs, 0).bounds() == Bounds { lower: 2020, upper: 2020 }
+  expect compare(empty, empty, costs, 0).bounds() == exactly(0)
+  expect compare(empty, other, costs, 0).bounds() == exactly(202)
+  expect compare(other, empty, costs, 0).bounds() == exactly(2020)
 }
 
 test "a directed graph isn't compared with an undirected one" {
@@ -70,7 +70,7 @@ test "one ring is told from two, though all their neighborhoods are alike" {
   var comparison = compare(rings(1, 12), rings(2, 6), Costs {}, 0)
   expect comparison.bounds().lower == 0 and not comparison.bounds().is_exact()
   expect comparison.refine(100_000) < 100_000
-  expect comparison.bounds() == Bounds { lower: 4, upper: 4 }
+  expect comparison.bounds() == exactly(4)
 }
 
 // Branch and bound alone is still over 70 after these steps.

@@ -3,6 +3,7 @@
 
 import random { Rng }
 import ../graphdistance { Costs, Edit, Graph, Prices, apply, compare }
+import ./checks { exactly }
 import ./samples
 
 const labels: List<Text> = ["a", "b", "C", "-"]
@@ -66,7 +67,7 @@ test "with prices by label, the distance ignores a cheaper list that edits one n
   costs = Costs { nodes: Prices { remove_by_label: Map.of_pairs([("O", 100)]) } }
   detour: List<Edit> = [:relabel_node(0, "O", "C"), :remove_node(0, "C")]
   expect apply(oxygen, detour) == nothing and detour.sum(change => Int(change.cost(costs))) == 2
-  expect "{compare(oxygen, nothing, costs, 0).bounds()}" == "exactly 100"
+  expect compare(oxygen, nothing, costs, 0).bounds() == exactly(100)
 
   comparison = compare(oxygen, nothing, costs, 10)
   expect "{comparison.bounds()}" == "exactly 100"

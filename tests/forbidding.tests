@@ -1,7 +1,8 @@
 // A very high price is how a caller forbids a change.
 
 import random
-import ../graphdistance { Comparison, Cost, Costs, Graph, Prices, compare, rank }
+import ../graphdistance { Cost, Costs, Graph, Prices, compare, rank }
+import ./checks { exactly, expect_sound_edits, indexes }
 import ./drugs
 import ./model
 import ./samples
@@ -10,18 +11,11 @@ fn keeping_double_bonds(price: Cost) -> Costs {
   Costs { edges: Prices { remove_by_label: Map.of_pairs([("double", price)]) } }
 }
 
-// What the model says that the edits cost at these prices. They have to give the second graph.
-fn cost_of_edits(comparison: Comparison, costs: Costs) -> Int {
-  found = comparison.alignment()
-  partners = found.correspondence + found.added.map(node => some(node))
-  model.replay(comparison.first, comparison.second, costs, found.edits, partners)
-}
-
 test "however much it costs to remove a double bond, a small budget finds good edits" {
   costs = keeping_double_bonds(each(1000, 1_000_000, 4_294_967_295))
   comparison = compare(drugs.sildenafil(), drugs.imatinib(), costs, 2000)
   expect comparison.bounds().upper <= 38
-  expect cost_of_edits(comparison, costs) == comparison.bounds().upper
+  expect_sound_edits(comparison)
 }
 
 test "the lower bound goes on rising while double bonds are kept" {
@@ -43,20 +37,20 @@ test "a small budget finds good edits when double bonds may be neither added nor
   costs.edges.add_by_label["double"] = 1_000_000
   comparison = compare(drugs.ciprofloxacin(), drugs.gefitinib(), costs, 2000)
   expect comparison.bounds().upper <= 33
-  expect cost_of_edits(comparison, costs) == comparison.bounds().upper
+  expect_sound_edits(comparison)
 }
 
 test "a high price doesn't mislead a ranking" {
   collection: List<Graph> = [drugs.imatinib(), drugs.gefitinib()]
   ranking = rank(drugs.ciprofloxacin(), collection, keeping_double_bonds(1_000_000), 1, 4000)
-  expect ranking.nearest().map(found => found.index) == [1]
+  expect indexes(ranking.nearest()) == [1]
   expect ranking.is_exact()
 }
 
 test "a high price that can't be avoided is paid in full" {
   carbonyl = Graph(:undirected, ["C", "O"], [(0, 1, "double")])
   comparison = compare(carbonyl, Graph(:undirected, ["C"]), keeping_double_bonds(1_000_000), 100)
-  expect comparison.bounds().is_exact() and comparison.bounds().upper == 1_000_001
+  expect comparison.bounds() == exactly(1_000_001)
 }
 
 test "with high prices, steps give the same answer in one call, in several or in a ranking" {
@@ -116,11 +110,12 @@ fn count_worse(change: Change, pairs: Size) -> Int {
     first = samples.molecule(edit rng, rng.between(20, 35))
     second = samples.molecule(edit rng, rng.between(20, 35))
     standard = compare(first, second, modest, 500)
-    avoids_forbidden = cost_of_edits(standard, high) == standard.bounds().upper
+    avoids_forbidden =
+      model.replay(first, second, high, standard.alignment()) == standard.bounds().upper
     if not avoids_forbidden { continue }
 
     comparison = compare(first, second, high, 500)
-    expect cost_of_edits(comparison, high) == comparison.bounds().upper
+    expect_sound_edits(comparison)
     expect comparison.bounds().lower <= standard.bounds().upper
     judged += 1
     worse += Int(comparison.bounds().upper > standard.bounds().upper + 4 * usual)

@@ -3,6 +3,7 @@
 import random
 import tasks { Limits }
 import ../graphdistance { Bounds, Comparison, Costs, Graph, Prices, compare, rank, select }
+import ./checks { exactly }
 import ./samples
 
 // Eight tasks in a row, from this one on.
@@ -40,7 +41,7 @@ test "with a million prices, 2,000 comparisons are read, turned around and kept 
 
   var comparison = selection.comparison(1)
   _ = comparison.refine(1000)
-  expect comparison.bounds() == Bounds { lower: 4, upper: 4 }
+  expect comparison.bounds() == exactly(4)
   expect comparison.costs.nodes.to_relabel("task500", "task501") == 3
 }
 

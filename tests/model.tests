@@ -1,6 +1,6 @@
 // A slow, plain account of edit distance. It reads the package's data, and calls none of its code.
 
-import ../graphdistance { Costs, Edit, Graph, Prices }
+import ../graphdistance { Alignment, Costs, Graph, Prices }
 
 // The least cost of any correspondence, found by trying them all.
 pub fn distance(first: Graph, second: Graph, costs: Costs) -> Int {
@@ -62,17 +62,10 @@ pub fn cost_of(first: Graph, second: Graph, costs: Costs, partners: [Size?]) -> 
 }
 
 // Makes the edits one by one, expects to end with the second graph, and returns what they cost.
-// `partners` has the second graph's node for each number that the edits use.
-pub fn replay(
-  first: Graph,
-  second: Graph,
-  costs: Costs,
-  changes: [Edit],
-  partners: [Size?],
-) -> Int {
+pub fn replay(first: Graph, second: Graph, costs: Costs, alignment: Alignment) -> Int {
   var nodes = Map<Size, Text>(), edges = copy first.edges, next: Size = first.nodes.size, total = 0
   for node, label in first.nodes { nodes[node] = label }
-  for change in changes {
+  for change in alignment.edits {
     match change {
       :add_node(node, label) => {
         expect node == next
@@ -107,6 +100,8 @@ pub fn replay(
     }
   }
 
+  // This has the second graph's node for each number that the edits use.
+  partners = alignment.correspondence + alignment.added.map(node => some(node))
   expect partners.size == next
     and nodes.size == second.nodes.size
     and edges.size == second.edges.size

@@ -1,10 +1,9 @@
 import random { Rng }
 import ../graphdistance { Bounds, Costs, Graph, Limit, MixedDirections, Ranking, rank }
+import ./checks { exactly, indexes }
 import ./drugs
 import ./model
 import ./samples
-
-fn indexes(ranking: Ranking) -> List<Size> { ranking.nearest().map(found => found.index) }
 
 test "at every step the bounds hold, an exact ranking is right, and only a contender is refined" (
   seed: u32,
@@ -24,7 +23,8 @@ test "at every step the bounds hold, an exact ranking is right, and only a conte
     before = all.map(index => ranking.bounds(index))
     expect all.all(index => before[index].lower <= distances[index] <= before[index].upper)
     within = all.filter(index => before[index].upper <= farthest)
-    expect indexes(ranking) == within.sorted_by(index => before[index].upper).first_items(count)
+    expect indexes(ranking.nearest())
+      == within.sorted_by(index => before[index].upper).first_items(count)
     if ranking.is_exact() { break }
     expect ranking.refine(1) == 1
 
@@ -36,13 +36,13 @@ test "at every step the bounds hold, an exact ranking is right, and only a conte
     }
   }
 
-  expect ranking.is_exact() and indexes(ranking) == expected
+  expect ranking.is_exact() and indexes(ranking.nearest()) == expected
   expect ranking.refine(1000) == 0
   for index in all {
     var comparison = ranking.comparison(index)
     expect comparison.alignment().cost(ranking.costs) == ranking.bounds(index).upper
     _ = comparison.refine(10_000)
-    expect comparison.bounds().is_exact() and comparison.bounds().upper == distances[index]
+    expect comparison.bounds() == exactly(distances[index])
   }
 }
 
@@ -70,7 +70,7 @@ test "graphs that take many turns end in the order of their exact distances" {
   distances =
     collection.map(graph => graphdistance.compare(query, graph, Costs {}, 1_000_000).bounds())
   expect ranking.is_exact() and distances.all(bounds => bounds.is_exact())
-  expect indexes(ranking)
+  expect indexes(ranking.nearest())
     == List.filled_by(12, index => Size(index)).sorted_by(index => distances[index].upper)[..4]
 }
 
@@ -94,7 +94,7 @@ test "a ranking can be exact while its distances aren't" {
   query = samples.tree(edit rng, 30)
   var ranking =
     rank(query, [samples.tree(edit rng, 100), samples.tree(edit rng, 30)], Costs {}, 9, 0)
-  expect ranking.is_exact() and indexes(ranking) == [1, 0] and ranking.refine(1000) == 0
+  expect ranking.is_exact() and indexes(ranking.nearest()) == [1, 0] and ranking.refine(1000) == 0
   expect ranking.nearest().all(found => not found.bounds.is_exact())
 }
 
@@ -110,9 +110,9 @@ test "one directed graph in an undirected collection is refused" {
 
 test "a limit cuts short the ranking of the small collection" {
   two = rank(drugs.ethanol(), drugs.small_collection(), Costs {}, count: 2, budget: 100, limit: 1)
-  expect indexes(two) == [2, 1] and two.is_exact()
+  expect indexes(two.nearest()) == [2, 1] and two.is_exact()
   five = rank(drugs.ethanol(), drugs.small_collection(), Costs {}, count: 5, budget: 100, limit: 2)
-  expect indexes(five) == [2, 1, 4, 3] and five.is_exact()
+  expect indexes(five.nearest()) == [2, 1, 4, 3] and five.is_exact()
 }
 
 fn nearest_to_ciprofloxacin(budget: Size, limit: Limit?) -> Ranking {
@@ -131,7 +131,7 @@ test "without the limit, that ranking takes over 80 times the budget" {
   var ranking = nearest_to_ciprofloxacin(budget: 80_000, limit: none)
   expect not ranking.is_exact()
   _ = ranking.refine(20_000)
-  expect ranking.is_exact() and indexes(ranking) == [2]
+  expect ranking.is_exact() and indexes(ranking.nearest()) == [2]
 }
 
 test "with a limit, an empty collection's ranking is exact, and a directed graph is refused" {

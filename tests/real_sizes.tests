@@ -2,22 +2,16 @@
 // one, and no lower bound may be above that price.
 
 import random
-import ../graphdistance { Bounds, Comparison, Costs, compare, rank }
+import ../graphdistance { Costs, compare, rank }
+import ./checks { exactly, expect_sound_edits }
 import ./model
 import ./samples
-
-// What the model says that the best correspondence so far costs.
-fn model_cost(comparison: Comparison) -> Int {
-  found = comparison.alignment()
-  expect found.turns(comparison.first, comparison.second)
-  model.cost_of(comparison.first, comparison.second, comparison.costs, found.correspondence)
-}
 
 test "a molecule is exactly 0 from a renumbered copy of itself" {
   var rng = random.new(each(0..12))
   molecule = samples.molecule(edit rng, rng.between(30, 60))
   renumbered = samples.variant(edit rng, molecule, 0).graph
-  expect compare(molecule, renumbered, Costs {}, 10_000).bounds() == Bounds { lower: 0, upper: 0 }
+  expect compare(molecule, renumbered, Costs {}, 10_000).bounds() == exactly(0)
 }
 
 test "the lower bound is never above the changes that made a variant" (seed: u32) {
@@ -32,7 +26,7 @@ test "the lower bound is never above the changes that made a variant" (seed: u32
   costs = samples.costs(edit rng)
   comparison = compare(original, variant.graph, costs, 100)
   expect comparison.bounds().lower <= model.cost_of(original, variant.graph, costs, variant.numbers)
-  expect comparison.bounds().upper == model_cost(comparison)
+  expect_sound_edits(comparison)
 }
 
 test "a molecule's renumbered copy is nearest, ahead of its close variants" {
@@ -44,7 +38,9 @@ test "a molecule's renumbered copy is nearest, ahead of its close variants" {
   for index, variant in variants {
     bounds = ranking.bounds(index)
     expect bounds.lower <= model.cost_of(query, variant.graph, Costs {}, variant.numbers)
-    expect bounds.upper == model_cost(ranking.comparison(index))
+    comparison = ranking.comparison(index)
+    expect comparison.bounds() == bounds
+    expect_sound_edits(comparison)
   }
 }
 

@@ -2,7 +2,7 @@
 
 import random { Rng }
 import ../graphdistance { Costs, Graph, compare, select }
-import ./checks { expect_distance_both_ways, expect_sound_edits }
+import ./checks { expect_distance_both_ways, expect_sound_edits, indexes }
 import ./model
 import ./samples
 
@@ -48,7 +48,7 @@ test "a step that's put into one of many like branches is exactly 4 away" {
   expect_distance_both_ways(plain, linted, 4)
 
   selection = select(plain, [linted, plain], Costs {}, limit: 3, budget: 1_000_000)
-  expect selection.is_exact() and selection.within().map(found => found.index) == [1]
+  expect selection.is_exact() and indexes(selection.within()) == [1]
 }
 
 test "a branch that only looks like the others is told from them" {

@@ -1,10 +1,9 @@
 import random { Rng }
 import ../graphdistance { Bounds, Costs, Graph, Match, MixedDirections, Prices, Selection, select }
+import ./checks { indexes }
 import ./drugs
 import ./model
 import ./samples
-
-fn indexes(all: [Match]) -> List<Size> { all.map(found => found.index) }
 
 fn all_bounds(selection: Selection) -> List<Bounds> {
   List.filled_by(selection.collection.size, index => selection.bounds(index))

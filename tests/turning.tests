@@ -1,11 +1,9 @@
 import random { Rng }
 import ../graphdistance { Bounds, Comparison, Costs, Graph, Prices, compare, rank, select }
-import ./checks { expect_sound_edits }
+import ./checks { exactly, expect_sound_edits, indexes }
 import ./drugs
 import ./model
 import ./samples
-
-fn exactly(distance: Size) -> Bounds { Bounds { lower: distance, upper: distance } }
 
 // Turns a comparison around, and expects all that holds of that whatever the prices are.
 fn checked_turn(there: Comparison) -> Comparison {
@@ -47,7 +45,7 @@ test "a selection's copy is turned around, and the selection stays as it was" {
   back = checked_turn(selection.comparison(1))
   expect back.bounds() == exactly(1)
   expect back.alignment().edits == [:relabel_edge(1, 2, "double", "single")]
-  expect selection.within().map(found => found.index) == [1, 2, 4]
+  expect indexes(selection.within()) == [1, 2, 4]
 }
 
 test "removing all of a graph turns into adding it, and back again" {
@@ -100,7 +98,7 @@ test "the bounds hold the true distance through any turns and steps, and meet" (
   }
 
   _ = comparison.refine(10_000)
-  expect comparison.bounds().is_exact() and comparison.bounds().upper == distances[1]
+  expect comparison.bounds() == exactly(distances[1])
   expect_sound_edits(comparison)
 }
 
