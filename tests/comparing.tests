@@ -1,5 +1,6 @@
 import random
 import ../graphdistance { Bounds, Costs, Graph, MixedDirections, Prices, compare }
+import ../src/problems { Problem }
 import ./checks { exactly, expect_sound_edits }
 import ./drugs
 import ./model
@@ -96,21 +97,28 @@ fn reversed(prices: Prices) -> Prices {
   }
 }
 
-// These are too large for the model. With graphs of one size, the two searches have other rows.
+fn expect_way_back_as_far(first: Graph, second: Graph, costs: Costs) {
+  back = Costs { nodes: reversed(costs.nodes), edges: reversed(costs.edges) }
+  bounds = compare(first, second, costs, 1_000_000).bounds()
+  expect bounds.is_exact() and bounds == compare(second, first, back, 1_000_000).bounds()
+}
+
+// These are too large for the model, so two searches check each other.
 test "the way back is as far, at the reversed prices" (seed: u32) {
   var rng = random.new(seed)
   direction = samples.any_direction(edit rng)
   first = samples.graph(edit rng, direction, 7)
   second = samples.graph(edit rng, direction, 7)
   costs = samples.costs(edit rng)
-  there = compare(first, second, costs, 1_000_000)
-  back = compare(
-    second,
-    first,
-    Costs { nodes: reversed(costs.nodes), edges: reversed(costs.edges) },
-    1_000_000,
-  )
-  expect there.bounds().is_exact() and there.bounds() == back.bounds()
+
+  // If one graph has fewer edges, it gives the rows both ways, so this only checks the tables.
+  expect_way_back_as_far(first, second, costs)
+
+  // With as many edges, one search's rows are the other's columns.
+  other = samples.with_edge_count(edit rng, second, first.edges.size)
+  expect Problem(first, other, costs).rows.neighbors
+    == Problem(other, first, costs).columns.neighbors
+  expect_way_back_as_far(first, other, costs)
 }
 
 // Each double bond is all but forbidden to change.

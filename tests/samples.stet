@@ -129,6 +129,21 @@ pub fn with_edge_changed(edit rng: Rng, original: Graph) -> Graph {
   made
 }
 
+// Leaves out edges or adds some, until the graph has so many. It has to have room for them.
+pub fn with_edge_count(edit rng: Rng, original: Graph, count: Size) -> Graph {
+  var made = Graph(original.direction), kept = original.edges.entry_list()
+  for label in original.nodes { _ = made.add_node(label) }
+  rng.shuffle(edit kept)
+  for edge in kept.first_items(count) { made.add_edge(edge.key.0, edge.key.1, edge.value) }
+  while made.edges.size < count {
+    from = rng.below(made.nodes.size)
+    to = rng.below(made.nodes.size)
+    if made.edge(from, to) is none { made.add_edge(from, to, labels[rng.below(labels.size)]) }
+  }
+
+  made
+}
+
 // A renumbered copy of a graph, and the number that each of the original's nodes has in it.
 pub data Variant { graph: Graph, numbers: List<Size?> }
 
