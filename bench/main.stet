@@ -2,7 +2,7 @@
 
 import random { Rng }
 import ../graphdistance { Costs, Graph, Limit, compare, rank, select }
-import ../tests/samples { variant }
+import ../tests/samples { variant, with_hydrogens }
 
 const atoms: List<Text> = ["C", "C", "C", "C", "C", "C", "C", "N", "O", "O"]
 const bonds: List<Text> = ["-", "-", "-", "="]
@@ -17,18 +17,6 @@ fn molecule(edit rng: Rng, size: Size) -> Graph {
     }
 
     if node >= 5 and rng.chance(0.125) { graph.add_edge(node - 5, node, "-") }
-  }
-
-  graph
-}
-
-// Gives each atom hydrogens until it has four neighbors.
-fn with_hydrogens(take graph: Graph) -> Graph {
-  for node in 0..graph.nodes.size {
-    for _ in graph.edges.count((ends, _) => ends.0 == node or ends.1 == node)..4 {
-      hydrogen = graph.add_node("H")
-      graph.add_edge(node, hydrogen, "-")
-    }
   }
 
   graph

@@ -28,6 +28,15 @@ test "a directed graph isn't compared with an undirected one" {
   expect compare(Graph(:directed), Graph(:undirected), Costs {}, 0) fails MixedDirections {}
 }
 
+test "labels are compared byte for byte, and may be empty" {
+  first = Graph(:undirected, ["\u{e9}", "c", ""], [(0, 1, ""), (1, 2, "x")])
+  second = Graph(:undirected, ["e\u{301}", "C", ""], [(0, 1, ""), (1, 2, "x")])
+  comparison = compare(first, second, Costs {}, 100)
+  expect comparison.bounds() == exactly(2)
+  expect comparison.alignment().edits
+    == [:relabel_node(0, "\u{e9}", "e\u{301}"), :relabel_node(1, "c", "C")]
+}
+
 test "the bounds hold the true distance at every step, tighten, and meet" (seed: u32) {
   var rng = random.new(seed)
   for _ in 0..3 {

@@ -2,7 +2,7 @@
 
 import random
 import ../graphdistance { Costs, Graph, Prices, compare, select }
-import ./checks { expect_distance_both_ways }
+import ./checks { exactly, expect_distance_both_ways }
 import ./samples
 
 // A first job, two stages of so many parallel jobs, and a last job.
@@ -29,6 +29,18 @@ test "22 jobs in stages are exactly 118 from a chain with shortcuts, both ways" 
 test "24 jobs in stages are exactly 140 from a plain chain, both ways" {
   set_time_limit(300s)
   expect_distance_both_ways(stages(11), in_a_row(24), 140)
+}
+
+test "a path and a star of one size are as far both ways, but take other steps" {
+  path = samples.chain(:undirected, List.filled(7, "node"), "edge")
+  var star = Graph(:undirected, List.filled(7, "node"))
+  for point in 1..=6 { star.add_edge(0, point, "edge") }
+  costs = Costs { edges: Prices { add: 2, remove: 5 } }
+
+  var there = compare(path, star, costs, 0), back = compare(star, path, costs, 0)
+  expect "{there.bounds()}" == "14 to 28"
+  expect there.refine(1000) == 36 and there.bounds() == exactly(28)
+  expect back.refine(1000) == 12 and back.bounds() == exactly(28)
 }
 
 // If they have as many nodes and as many edges, the order still matters, as README.md says.

@@ -4,6 +4,7 @@ import random
 import tasks { Limits }
 import ../graphdistance { Bounds, Comparison, Costs, Graph, Prices, compare, rank, select }
 import ./checks { exactly }
+import ./drugs
 import ./samples
 
 // Eight tasks in a row, from this one on.
@@ -85,4 +86,17 @@ test "once prices are handed over, no call needs room for a copy of one of their
   // It still has them all, and a collection's are read as ever.
   expect selection.comparison(0).turned_around().costs.edges == many.edges
   expect ranking.costs == many and selection.costs == many
+}
+
+test "editing a copy of a comparison's prices changes nothing else" {
+  methylamine = drugs.small_collection()[0]
+  selection = select(drugs.ethanol(), [methylamine], Costs {}, limit: 5, budget: 100)
+  comparison = selection.comparison(0)
+  expect comparison.bounds() == exactly(3)
+
+  var dearer = copy comparison.costs.value
+  dearer.nodes.relabel = 10
+  expect compare(drugs.ethanol(), methylamine, dearer, 100).bounds() == exactly(6)
+  expect comparison.turned_around().bounds() == exactly(3)
+  expect selection.costs.nodes.relabel == 1 and selection.comparison(0).costs.nodes.relabel == 1
 }

@@ -1,5 +1,5 @@
 import random { Rng }
-import ../graphdistance { Bounds, Costs, Graph, Limit, MixedDirections, Ranking, rank }
+import ../graphdistance { Bounds, Costs, Graph, Limit, MixedDirections, Ranking, rank, select }
 import ./checks { exactly, indexes }
 import ./drugs
 import ./model
@@ -113,6 +113,23 @@ test "a limit cuts short the ranking of the small collection" {
   expect indexes(two.nearest()) == [2, 1] and two.is_exact()
   five = rank(drugs.ethanol(), drugs.small_collection(), Costs {}, count: 5, budget: 100, limit: 2)
   expect indexes(five.nearest()) == [2, 1, 4, 3] and five.is_exact()
+}
+
+fn carbons(count: Size) -> Graph {
+  samples.chain(:undirected, List.filled(count, "C"), "single")
+}
+
+test "of 100 chains, a ranking and a selection list the same 41 within a limit" {
+  collection = List.filled_by(100, index => carbons(1 + 37 * index % 100))
+  ranking = rank(carbons(50), collection, Costs {}, count: 100, budget: 100_000, limit: 40)
+  nearest = ranking.nearest()
+  expect ranking.is_exact() and nearest.size == 41
+  ends = nearest[..5] + nearest[39..]
+  expect indexes(ends) == [77, 4, 50, 23, 31, 17, 37]
+  expect ends.map(found => found.bounds) == [0, 2, 2, 4, 4, 40, 40].map(far => exactly(far))
+
+  within = indexes(select(carbons(50), collection, Costs {}, limit: 40, budget: 100_000).within())
+  expect within == indexes(nearest).sorted() and within[..4] == [1, 4, 7, 9]
 }
 
 fn nearest_to_ciprofloxacin(budget: Size, limit: Limit?) -> Ranking {

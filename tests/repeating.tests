@@ -6,25 +6,25 @@ import ./checks { expect_distance_both_ways, expect_sound_edits, indexes }
 import ./model
 import ./samples
 
-// Each branch goes from the start through a build and a test to the end. With `has_lint`, the first
-// has one more step between those two. `last_label` is on the edge between the last one's.
-fn workflow(branches: Size, has_lint: Bool, last_label: Str = "next") -> Graph {
+// Each branch goes from the start through a build and a test to the end. The first `lints` of
+// them have one more step between those two. `last_label` is on the edge between the last one's.
+fn workflow(branches: Size, lints: Size, last_label: Str = "next") -> Graph {
   var made = Graph(:directed, ["start", "end"])
   for branch in 0..branches {
     build = made.add_node("build")
     check = made.add_node("test")
     made.add_edge(0, build, "next")
-    if branch > 0 or not has_lint {
+    if branch >= lints {
       made.add_edge(build, check, if branch == branches - 1 { last_label } else { "next" })
     }
 
     made.add_edge(check, 1, "next")
   }
 
-  if has_lint {
+  for branch in 0..lints {
     lint = made.add_node("lint")
-    made.add_edge(2, lint, "next")
-    made.add_edge(lint, 3, "next")
+    made.add_edge(2 * branch + 2, lint, "next")
+    made.add_edge(lint, 2 * branch + 3, "next")
   }
 
   made
@@ -43,17 +43,21 @@ fn floor_plan(first_bath_from: Size) -> Graph {
 
 test "a step that's put into one of many like branches is exactly 4 away" {
   branches = each(12, 20)
-  plain = workflow(branches, has_lint: false)
-  linted = workflow(branches, has_lint: true)
+  plain = workflow(branches, lints: 0)
+  linted = workflow(branches, lints: 1)
   expect_distance_both_ways(plain, linted, 4)
 
   selection = select(plain, [linted, plain], Costs {}, limit: 3, budget: 1_000_000)
   expect selection.is_exact() and indexes(selection.within()) == [1]
 }
 
+test "a step that's put into three of 12 like branches is settled in 5,000 steps" {
+  expect_distance_both_ways(workflow(12, lints: 0), workflow(12, lints: 3), 12, budget: 5000)
+}
+
 test "a branch that only looks like the others is told from them" {
-  retrying = workflow(12, has_lint: false, last_label: "retry")
-  linted = workflow(12, has_lint: true)
+  retrying = workflow(12, lints: 0, last_label: "retry")
+  linted = workflow(12, lints: 1)
   expect_distance_both_ways(retrying, linted, 4)
 
   edits = compare(retrying, linted, Costs {}, 1_000_000).alignment().edits
@@ -67,6 +71,15 @@ test "a branch that only looks like the others is told from them" {
 
 test "a door that's moved between two of many like rooms is exactly 2 away" {
   expect_distance_both_ways(floor_plan(first_bath_from: 1), floor_plan(first_bath_from: 3), 2)
+}
+
+test "with their hydrogens, neopentane and pentane are exactly 8 apart" {
+  carbons = List.filled(5, "C")
+  star = Graph(:undirected, carbons, [(0, 1, "-"), (0, 2, "-"), (0, 3, "-"), (0, 4, "-")])
+  neopentane = samples.with_hydrogens(star)
+  pentane = samples.with_hydrogens(samples.chain(:undirected, carbons, "-"))
+  expect [neopentane, pentane].all(graph => graph.nodes.size == 17 and graph.edges.size == 16)
+  expect_distance_both_ways(neopentane, pentane, 8, budget: 1000)
 }
 
 // Ten to sixteen like parts of any shape, which may come in like groups.

@@ -88,6 +88,18 @@ pub fn molecule(edit rng: Rng, size: Size) -> Graph {
   made
 }
 
+// Gives each atom hydrogens until it has four neighbors.
+pub fn with_hydrogens(take graph: Graph) -> Graph {
+  for node in 0..graph.nodes.size {
+    for _ in graph.edges.count((ends, _) => ends.0 == node or ends.1 == node)..4 {
+      hydrogen = graph.add_node("H")
+      graph.add_edge(node, hydrogen, "-")
+    }
+  }
+
+  graph
+}
+
 // Copies of a part, each joined in the same way to a hub, and maybe to a second one.
 pub fn like_parts(edit rng: Rng, part: Graph, count: Size) -> Graph {
   has_end = rng.chance(0.5)
