@@ -6,11 +6,11 @@ import ./correspondences { are_inverse, inverse }
 import ./costs { Costs }
 import ./distances { Pair }
 import ./graphs { Graph }
+import ./pair_tables { PairTables }
 import ./problems { Problem }
 import ./relaxations { Relaxation }
 import ./savings
 import ./searches { Search }
-import ./tiers { Tier, tiers_of }
 
 // No edit turns a directed graph into an undirected one, or the other way around.
 pub data MixedDirections {}
@@ -24,15 +24,14 @@ pub type Comparison {
   pub readonly second: Graph,
   // The tables may be far larger than the graphs, so all that's made from this shares them.
   pub readonly costs: Frozen<Costs>,
-  problem: Problem,
-  tiers: List<Tier>,
+  tables: PairTables,
   search: Search,
   relaxation: Relaxation,
   // The search that this was turned around from. If prices differ by direction, it may know more
   // about its own direction than this one can.
   turned_from: Search? = none,
 }
-  claim @problem.is_for(@first, @second, @costs) and @search.is_right_for(@problem)
+  claim @tables.problem.is_for(@first, @second, @costs) and @search.is_right_for(@tables.problem)
   claim if @turned_from is some(earlier) { earlier.has_findings_for(@pair().turned_around()) }
 
 pub fn start(take first: Graph, take second: Graph, take costs: Costs) -> Comparison
@@ -51,11 +50,10 @@ fn assign(take first: Graph, take second: Graph, take costs: Frozen<Costs>) -> C
   require first.direction == second.direction
   claim identical(result.pair(), Pair { first, second, costs }) and result.steps() == 0
 
-  problem = Problem(first, second, costs)
-  tiers = tiers_of(first, second, costs)
+  tables = PairTables(first, second, costs)
   var relaxation = Relaxation()
-  search = Search(problem, edit relaxation)
-  Comparison { first, second, costs, problem, tiers, search, relaxation }
+  search = Search(tables.problem, edit relaxation)
+  Comparison { first, second, costs, tables, search, relaxation }
 }
 
 // Carries on a search that was begun for these graphs and costs. If this were `pub`, every program
@@ -69,14 +67,15 @@ internal fn resume(
   proved require first.direction == second.direction,
     search.is_right_for(Problem(first, second, costs))
 
-  problem = Problem(first, second, costs)
-  tiers = tiers_of(first, second, costs)
-  Comparison { first, second, costs, problem, tiers, search, relaxation: Relaxation() }
+  tables = PairTables(first, second, costs)
+  Comparison { first, second, costs, tables, search, relaxation: Relaxation() }
 }
 
 pub fn Comparison.bounds(self) -> Bounds {
   // No correspondence costs less than the lower bound, and one costs exactly the upper bound.
-  claim @pair().has_bounds(result) by { searches.bounds_are_true(@search, @problem, @pair()) }
+  claim @pair().has_bounds(result) by {
+    searches.bounds_are_true(@search, @tables.problem, @pair())
+  }
 
   @search.bounds
 }
@@ -92,7 +91,7 @@ pub fn Comparison.refine(edit self, budget: Size) -> Size {
 
   var spent: Size = 0
   while spent < budget and not @search.bounds.is_exact() {
-    @search.step(@problem, @tiers, edit @relaxation)
+    @search.step(@tables, edit @relaxation)
     spent += 1
   }
 
@@ -117,7 +116,7 @@ pub fn Comparison.refine_toward(edit self, limit: Limit, budget: Size) -> Size {
 
   var spent: Size = 0
   while spent < budget and @verdict(limit) == :open {
-    @search.step(@problem, @tiers, edit @relaxation)
+    @search.step(@tables, edit @relaxation)
     spent += 1
   }
 
@@ -164,7 +163,7 @@ pub fn Comparison.turned_around(self) -> Comparison {
   if @turned_from is some(earlier) { back.recall(earlier) }
   back.match_as(self)
   back.bound_by(self)
-  proof searches.findings_outlast_tables(@search, @problem, @pair())
+  proof searches.findings_outlast_tables(@search, @tables.problem, @pair())
   Comparison { ..back, turned_from: @search }
 }
 
@@ -173,7 +172,7 @@ fn Comparison.recall(edit self, earlier: Search) {
   proved require earlier.has_findings_for(@pair())
   claim @is_tighter_than(old self) and @bounds().is_within(earlier.bounds)
 
-  @search.take_best(@problem, earlier, earlier.best)
+  @search.take_best(@tables.problem, earlier, earlier.best)
   @search.take_lower(earlier, earlier.bounds.lower)
 }
 
@@ -188,13 +187,13 @@ fn Comparison.match_as(edit self, there: Comparison) {
   }
 
   matched = inverse(there.correspondence(), @first.nodes.size)
-  partners = @problem.partners(matched)
-  proof problems.price_is_cost(@problem, @pair(), partners, matched)
+  partners = @tables.problem.partners(matched)
+  proof problems.price_is_cost(@tables.problem, @pair(), partners, matched)
   proof if savings.never_gains_by_turning(@pair()) {
     savings.way_back_saves_no_more(@pair(), matched, there.correspondence())
   }
 
-  @search.take_best(@problem, there.search, partners)
+  @search.take_best(@tables.problem, there.search, partners)
 }
 
 // Prices may differ by direction, so the other direction's lower bound needn't be true of this one.
@@ -210,20 +209,20 @@ fn Comparison.bound_by(edit self, there: Comparison) {
   }
 
   if not savings.are_no_greater_back(there.first, there.second, @costs) { return }
-  most_saved = there.problem.rebuild_cost - there.bounds().lower
-  lower = @problem.rebuild_cost - most_saved
+  most_saved = there.tables.problem.rebuild_cost - there.bounds().lower
+  lower = @tables.problem.rebuild_cost - most_saved
   proof savings.floor_turns_around(there.pair(), there.bounds().lower)
-  proof searches.floor_is_true(@problem, @pair(), lower)
+  proof searches.floor_is_true(@tables.problem, @pair(), lower)
   @search.take_lower(there.search, lower)
 }
 
 // The best correspondence so far, without its edits.
 internal fn Comparison.correspondence(self) -> List<Size?> {
-  claim @problem.restates(@search.best, result)
+  claim @tables.problem.restates(@search.best, result)
   claim @pair().allows(result) and @pair().cost(result) == @bounds().upper
 
-  correspondence = @problem.correspondence(@search.best)
-  proof problems.price_is_cost(@problem, @pair(), @search.best, correspondence)
+  correspondence = @tables.problem.correspondence(@search.best)
+  proof problems.price_is_cost(@tables.problem, @pair(), @search.best, correspondence)
   correspondence
 }
 

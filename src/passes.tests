@@ -1,6 +1,6 @@
 import random
+import ./pair_tables { PairTables }
 import ./searches { Search }
-import ./tiers { tiers_of }
 import /tests/model
 import /tests/samples
 
@@ -84,14 +84,11 @@ test "whatever the mix of prices, a search keeps up with passes that take one bo
   costs = samples.molecule_costs(edit rng, each(1, 100), 0.2)
   first = samples.molecule(edit rng, rng.between(20, 30))
   second = samples.molecule(edit rng, rng.between(20, 30))
-  problem = Problem(first, second, costs)
-  tiers = tiers_of(first, second, costs)
-  goal = one_bound_at_a_time(problem, 100)
+  tables = PairTables(first, second, costs)
+  goal = one_bound_at_a_time(tables.problem, 100)
 
-  var search = Search(problem, edit relaxation)
-  while search.bounds.lower < goal and search.steps < 5000 {
-    search.step(problem, tiers, edit relaxation)
-  }
+  var search = Search(tables.problem, edit relaxation)
+  while search.bounds.lower < goal and search.steps < 5000 { search.step(tables, edit relaxation) }
 
   expect search.bounds.lower >= goal
 }
@@ -102,11 +99,10 @@ test "prices with many digits don't make a search crawl" {
   costs = samples.molecule_costs(edit rng, each(1000, 100_000_000), 0.0)
   first = samples.molecule(edit rng, 12)
   second = samples.molecule(edit rng, 12)
-  problem = Problem(first, second, costs)
-  tiers = tiers_of(first, second, costs)
-  var search = Search(problem, edit relaxation)
+  tables = PairTables(first, second, costs)
+  var search = Search(tables.problem, edit relaxation)
   while not search.bounds.is_exact() and search.steps < 5000 {
-    search.step(problem, tiers, edit relaxation)
+    search.step(tables, edit relaxation)
   }
 
   expect search.bounds.is_exact()

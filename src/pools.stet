@@ -6,10 +6,10 @@ import ./comparisons { Comparison, MixedDirections }
 import ./costs { Costs }
 import ./distances { Pair }
 import ./graphs { Graph }
+import ./pair_tables { PairTables }
 import ./problems { Problem }
 import ./relaxations { Relaxation }
 import ./searches { Search }
-import ./tiers { Tier, tiers_of }
 
 // The graphs take turns of this many steps, so that a hard one can't starve the rest. It's enough
 // to make building a graph's tables a small part of its turn.
@@ -32,8 +32,7 @@ pub type Pool {
   claim if @turn is some(turn) { turn.index < @searches.size }
 
 // Only the graph that's being refined has its tables in memory.
-type Turn { index: Size, problem: Problem, tiers: List<Tier>, steps_left: Size }
-  where steps_left > 0
+type Turn { index: Size, tables: PairTables, steps_left: Size } where steps_left > 0
 
 // Makes each graph's first assignment.
 pub fn start(query: Graph, collection: [Graph], costs: Costs) -> Pool fails MixedDirections {
@@ -122,9 +121,9 @@ internal fn Pool.step(
 
   turn = @turn.take() else try @next_turn(query, collection, wants_budget)
   index = turn.index
-  @searches[index].step(turn.problem, turn.tiers, edit @relaxation)
+  @searches[index].step(turn.tables, edit @relaxation)
   spec pair = Pair { first: query, second: collection[index], costs: @costs }
-  proof searches.bounds_are_true(@searches[index], turn.problem, pair)
+  proof searches.bounds_are_true(@searches[index], turn.tables.problem, pair)
   if turn.steps_left > 1 { @turn = Turn { ..turn, steps_left: turn.steps_left - 1 } }
   index
 }
@@ -161,12 +160,8 @@ fn Pool.next_turn(
 
     if wants_budget(index, @searches[index].bounds) {
       @waiting.push_back(index)
-      return Turn {
-        index,
-        problem: Problem(query, collection[index], @costs),
-        tiers: tiers_of(query, collection[index], @costs),
-        steps_left: turn_steps,
-      }
+      tables = PairTables(query, collection[index], @costs)
+      return Turn { index, tables, steps_left: turn_steps }
     }
 
     @passed_over.push(index)
@@ -193,7 +188,7 @@ pub spec fn Pool.is_right_for(self, query: Graph, collection: [Graph]) -> Bool {
         and Pair { first: query, second: graph, costs: @costs }.has_bounds(@searches[index].bounds)
     })
     and if @turn is some(turn) {
-      turn.problem.is_for(query, collection[turn.index], @costs)
-        and identical(turn.problem, Problem(query, collection[turn.index], @costs))
+      turn.tables.problem.is_for(query, collection[turn.index], @costs)
+        and identical(turn.tables.problem, Problem(query, collection[turn.index], @costs))
     }
 }

@@ -4,10 +4,10 @@
 import ./bounds { Bounds }
 import ./choices { is_floor }
 import ./distances { Pair }
+import ./pair_tables { PairTables }
 import ./passes { Pass }
 import ./problems { Problem }
 import ./relaxations { Relaxation }
-import ./tiers { Tier }
 import ./walks { Walk }
 
 // One step in so many is the walk's, and the rest are branch and bound's. The walk gets fewer once
@@ -36,20 +36,20 @@ pub fn Search.new(problem: Problem, edit relaxation: Relaxation) -> Search {
 }
 
 // Spends one unit of budget.
-pub fn Search.step(edit self, problem: Problem, tiers: [Tier], edit relaxation: Relaxation) {
+pub fn Search.step(edit self, tables: PairTables, edit relaxation: Relaxation) {
   claim @bounds.is_within(old @bounds) and @steps == old @steps + 1
-  claim if (old self).is_right_for(problem) { @is_right_for(problem) }
+  claim if (old self).is_right_for(tables.problem) { @is_right_for(tables.problem) }
 
   period = if @is_idle() { idle_walk_period } else { eager_walk_period }
-  if @steps % period == 0 { @wander(problem, tiers) } else { @branch(problem, edit relaxation) }
+  if @steps % period == 0 { @wander(tables) } else { @branch(tables.problem, edit relaxation) }
   @steps += 1
 }
 
 fn Search.is_idle(self) -> Bool { @steps > least_patience + 8 * @improved_at }
 
-fn Search.wander(edit self, problem: Problem, tiers: [Tier]) {
-  @walk.step(problem, tiers, @best, @bounds.upper - @bounds.lower)
-  @offer(problem, @walk.partners)
+fn Search.wander(edit self, tables: PairTables) {
+  @walk.step(tables.problem, tables.tiers, @best, @bounds.upper - @bounds.lower)
+  @offer(tables.problem, @walk.partners)
 }
 
 fn Search.branch(edit self, problem: Problem, edit relaxation: Relaxation) {
