@@ -10,7 +10,7 @@ import ./pair_tables { PairTables }
 import ./problems { Problem }
 import ./relaxations { Relaxation }
 import ./savings
-import ./searches { Search }
+import ./searches { Findings, Search }
 
 // No edit turns a directed graph into an undirected one, or the other way around.
 pub data MixedDirections {}
@@ -27,12 +27,12 @@ pub type Comparison {
   tables: PairTables,
   search: Search,
   relaxation: Relaxation,
-  // The search that this was turned around from. If prices differ by direction, it may know more
-  // about its own direction than this one can.
-  turned_from: Search? = none,
+  // What the comparison that this was turned around from had found. If prices differ by direction,
+  // that may be more than this one could tell it back.
+  turned_from: Findings? = none,
 }
   claim @tables.problem.is_for(@first, @second, @costs) and @search.is_right_for(@tables.problem)
-  claim if @turned_from is some(earlier) { earlier.has_findings_for(@pair().turned_around()) }
+  claim if @turned_from is some(earlier) { earlier.are_right_for(@pair().turned_around()) }
 
 pub fn start(take first: Graph, take second: Graph, take costs: Costs) -> Comparison
     fails MixedDirections {
@@ -164,22 +164,22 @@ pub fn Comparison.turned_around(self) -> Comparison {
   back.match_as(self)
   back.bound_by(self)
   proof searches.findings_outlast_tables(@search, @tables.problem, @pair())
-  Comparison { ..back, turned_from: @search }
+  Comparison { ..back, turned_from: @search.findings() }
 }
 
 // Takes both bounds from an earlier search in the same direction.
-fn Comparison.recall(edit self, earlier: Search) {
-  proved require earlier.has_findings_for(@pair())
-  claim @is_tighter_than(old self) and @bounds().is_within(earlier.bounds)
+fn Comparison.recall(edit self, earlier: Findings) {
+  proved require earlier.are_right_for(@pair())
+  claim @has_learned_for_free(old self) and @bounds().is_within(earlier.bounds)
 
-  @search.take_best(@tables.problem, earlier, earlier.best)
-  @search.take_lower(earlier, earlier.bounds.lower)
+  @search.take_best(@tables.problem, earlier.best, earlier.patience)
+  @search.take_lower(earlier.bounds.lower, earlier.pace)
 }
 
 // Matches the same nodes as the comparison in the other direction, unless that's dearer.
 fn Comparison.match_as(edit self, there: Comparison) {
   proved require identical(@pair(), there.pair().turned_around())
-  claim @is_tighter_than(old self)
+  claim @has_learned_for_free(old self)
   claim are_inverse(there.correspondence(), @correspondence())
     or @bounds().upper < @pair().cost(inverse(there.correspondence(), @first.nodes.size))
   claim if savings.never_gains_by_turning(@pair()) {
@@ -193,7 +193,7 @@ fn Comparison.match_as(edit self, there: Comparison) {
     savings.way_back_saves_no_more(@pair(), matched, there.correspondence())
   }
 
-  @search.take_best(@tables.problem, there.search, partners)
+  @search.take_best(@tables.problem, partners, there.search.patience)
 }
 
 // Prices may differ by direction, so the other direction's lower bound needn't be true of this one.
@@ -202,7 +202,7 @@ fn Comparison.match_as(edit self, there: Comparison) {
 // stands, and the bound just moves by the difference in what it costs to rebuild the graph.
 fn Comparison.bound_by(edit self, there: Comparison) {
   proved require identical(@pair(), there.pair().turned_around())
-  claim @is_tighter_than(old self)
+  claim @has_learned_for_free(old self)
   claim @bounds().upper == (old self).bounds().upper and @search.best == (old self).search.best
   claim if savings.never_gains_by_turning(there.pair()) {
     @bounds().lower >= there.bounds().lower + savings.shift(there.pair())
@@ -213,7 +213,7 @@ fn Comparison.bound_by(edit self, there: Comparison) {
   lower = @tables.problem.rebuild_cost - most_saved
   proof savings.floor_turns_around(there.pair(), there.bounds().lower)
   proof searches.floor_is_true(@tables.problem, @pair(), lower)
-  @search.take_lower(there.search, lower)
+  @search.take_lower(lower, there.search.pace())
 }
 
 // The best correspondence so far, without its edits.
@@ -233,8 +233,8 @@ pub spec fn Comparison.steps(self) -> Int { @search.steps }
 
 pub spec fn Comparison.bounds_turned_from(self) -> Bounds? { @turned_from?.bounds }
 
-// It's about the same pair, has spent no more, and knows no less.
-spec fn Comparison.is_tighter_than(self, before: Comparison) -> Bool {
+// It's about the same pair and knows no less, but has spent no step.
+spec fn Comparison.has_learned_for_free(self, before: Comparison) -> Bool {
   identical(@pair(), before.pair())
     and @steps() == before.steps()
     and @bounds().is_within(before.bounds())

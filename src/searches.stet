@@ -4,6 +4,7 @@
 import ./bounds { Bounds }
 import ./choices { is_floor }
 import ./distances { Pair }
+import ./paces { Pace }
 import ./pair_tables { PairTables }
 import ./passes { Pass }
 import ./problems { Problem }
@@ -22,8 +23,11 @@ pub type Search {
   pass: Pass,
   walk: Walk = Walk(),
   pub readonly steps: Int = 0,
-  improved_at: Int = 0,  // The step that found `best`, or an earlier search's if that's later.
+  pub readonly patience: Int = least_patience,  // The last step at which the walk is eager.
 }
+
+// What a search has learned about its pair, which a new search of that pair can start from.
+pub data Findings { bounds: Bounds, best: List<Size?>, patience: Int, pace: Pace }
 
 // Starts from the assignment of all the nodes' neighborhoods.
 pub fn Search.new(problem: Problem, edit relaxation: Relaxation) -> Search {
@@ -45,7 +49,7 @@ pub fn Search.step(edit self, tables: PairTables, edit relaxation: Relaxation) {
   @steps += 1
 }
 
-fn Search.is_idle(self) -> Bool { @steps > least_patience + 8 * @improved_at }
+fn Search.is_idle(self) -> Bool { @steps > @patience }
 
 fn Search.wander(edit self, tables: PairTables) {
   @walk.step(tables.problem, tables.tiers, @best, @bounds.upper - @bounds.lower)
@@ -66,12 +70,18 @@ fn Search.offer(edit self, problem: Problem, partners: [Size?]) {
   if cost >= @bounds.upper { return }
   @bounds = Bounds { ..@bounds, upper: cost }
   @best = partners
-  @improved_at = max(@improved_at, @steps)
+  @patience = max(@patience, least_patience + 8 * @steps)
 }
 
-// Keeps an earlier search's correspondence, restated for this problem, unless it has a cheaper one.
-// The walk gets as long to better it as it had there, or it would give up almost at once.
-pub fn Search.take_best(edit self, problem: Problem, earlier: Search, partners: [Size?]) {
+pub fn Search.pace(self) -> Pace { @pass.pace }
+
+pub fn Search.findings(self) -> Findings {
+  Findings { bounds: @bounds, best: @best, patience: @patience, pace: @pace() }
+}
+
+// Keeps a correspondence that was found elsewhere, unless it has a cheaper one. The walk gets the
+// patience that it had there, or it would give up almost at once.
+pub fn Search.take_best(edit self, problem: Problem, partners: [Size?], patience: Int) {
   claim @bounds.is_within(old @bounds) and @steps == old @steps
 
   spec is_sound = (old self).is_right_for(problem) and problem.allows(partners)
@@ -79,12 +89,12 @@ pub fn Search.take_best(edit self, problem: Problem, earlier: Search, partners: 
   claim if is_sound { @best == partners or @bounds.upper < problem.price(partners) }
 
   if problem.cost(partners) == @bounds.upper { @best = partners } else { @offer(problem, partners) }
-  @improved_at = earlier.improved_at
+  @patience = patience
 }
 
-// Keeps an earlier search's lower bound, restated for this problem, unless it has a higher one. The
-// pace comes too, since learning that again from long passes would cost more than starting anew.
-pub fn Search.take_lower(edit self, earlier: Search, lower: Int) {
+// Keeps a lower bound that was found elsewhere, unless it has a higher one. The pace that reached
+// it comes too, since learning that again from long passes would cost more than starting anew.
+pub fn Search.take_lower(edit self, lower: Int, pace: Pace) {
   claim @bounds == Bounds { ..old @bounds, lower: max(lower, old @bounds.lower) }
   claim @best == old @best and @steps == old @steps
   claim every problem: Problem {
@@ -93,41 +103,38 @@ pub fn Search.take_lower(edit self, earlier: Search, lower: Int) {
 
   if lower < @bounds.lower { return }
   @bounds = Bounds { ..@bounds, lower }
-  @pass = Pass(lower, @bounds.upper, earlier.pass.pace)
+  @pass = Pass(lower, @bounds.upper, pace)
 }
 
 // The bounds are true of this problem, and the search can carry on with it.
 pub spec fn Search.is_right_for(self, problem: Problem) -> Bool {
   opaque
 
-  is_floor(problem, [], @bounds.lower)
-    and problem.allows(@best)
-    and problem.price(@best) == @bounds.upper
+  are_true(problem, @bounds, @best)
     and @pass.is_ready(problem, @bounds.upper)
     and @walk.suits(problem)
 }
 
-// The bounds and the best correspondence are true of any tables for this pair.
-pub spec fn Search.has_findings_for(self, pair: Pair) -> Bool {
+// They're true of any tables for this pair.
+pub spec fn Findings.are_right_for(self, pair: Pair) -> Bool {
   every problem: Problem {
-    if problem.is_for(pair.first, pair.second, pair.costs) {
-      is_floor(problem, [], @bounds.lower)
-        and problem.allows(@best)
-        and problem.price(@best) == @bounds.upper
-    }
+    if problem.is_for(pair.first, pair.second, pair.costs) { are_true(problem, @bounds, @best) }
   }
+}
+
+// Nothing costs less than the lower bound, and the best correspondence costs the upper bound.
+spec fn are_true(problem: Problem, known: Bounds, best: [Size?]) -> Bool {
+  is_floor(problem, [], known.lower) and problem.allows(best) and problem.price(best) == known.upper
 }
 
 pub proof fn findings_outlast_tables(search: Search, own: Problem, pair: Pair) {
   require own.is_for(pair.first, pair.second, pair.costs), search.is_right_for(own)
-  claim search.has_findings_for(pair)
+  claim search.findings().are_right_for(pair)
 
   bounds_are_true(search, own, pair)
   prove every problem: Problem {
     if problem.is_for(pair.first, pair.second, pair.costs) {
-      is_floor(problem, [], search.bounds.lower)
-        and problem.allows(search.best)
-        and problem.price(search.best) == search.bounds.upper
+      are_true(problem, search.bounds, search.best)
     }
   } by {
     problems.prices_agree(own, problem, pair, search.best)

@@ -8,10 +8,15 @@ test "the walk is as patient with a correspondence that it's given as with one t
   tables = PairTables(first, samples.molecule(edit rng, 42), Costs {})
   var earlier = Search(tables.problem, edit relaxation)
   var later = Search(tables.problem, edit relaxation)
-  for _ in 0..300 { earlier.step(tables, edit relaxation) }
+  var found_at = 0
+  for step in 0..300 {
+    upper = earlier.bounds.upper
+    earlier.step(tables, edit relaxation)
+    if earlier.bounds.upper < upper { found_at = step }
+  }
 
-  later.take_best(tables.problem, earlier, earlier.best)
-  for _ in 0..least_patience + 8 * earlier.improved_at {
+  later.take_best(tables.problem, earlier.best, earlier.patience)
+  for _ in 0..least_patience + 8 * found_at {
     expect not later.is_idle()
     later.step(tables, edit relaxation)
   }
