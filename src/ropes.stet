@@ -1,26 +1,26 @@
-// A list of pairs that's quick to edit anywhere, and to search for one that's under a limit.
+// A list of scores that's quick to edit anywhere, and to search for one that beats another.
 //
 // It's a tree of short lists. `sorted.SortedSet` can't find an item by its position, or search by
 // anything but its own order.
 
-pub type Item = (Int, Size)
+import ./scores { Score }
 
 const most_in_one_list = 32
 
 pub type Rope {
   pub readonly size: Size,
-  pub readonly items: ProofOnly<List<Item>>,
+  pub readonly items: ProofOnly<List<Score>>,
   parts: Parts,
-  least: Item,
+  least: Score,
 }
   claim @size == @items.size and @items == @parts.items()
   claim every item in @items { @least <= item }
   claim @size == 0 or @items.has(@least)
   claim @parts.are_filled()
 
-type Parts = short(List<Item>) | halves(Rope, Rope)
+type Parts = short(List<Score>) | halves(Rope, Rope)
 
-pub fn Rope.new(items: [Item]) -> Rope {
+pub fn Rope.new(items: [Score]) -> Rope {
   claim result.items == items
   decreases items.size
 
@@ -29,7 +29,7 @@ pub fn Rope.new(items: [Item]) -> Rope {
   joined(:halves(Rope(items[..middle]), Rope(items[middle..])))
 }
 
-pub fn Rope.at(self, position: Size) -> Item {
+pub fn Rope.at(self, position: Size) -> Score {
   require position < @size
   claim result == @items[position]
   claim never panics
@@ -51,7 +51,7 @@ pub fn Rope.at(self, position: Size) -> Item {
   }
 }
 
-pub fn Rope.first_items(self, count: Size) -> List<Item> {
+pub fn Rope.first_items(self, count: Size) -> List<Score> {
   require count <= @size
   claim result == @items[..count]
 
@@ -65,22 +65,22 @@ pub fn Rope.first_items(self, count: Size) -> List<Item> {
   }
 }
 
-// Whether any item from this position on is less than the limit.
-pub fn Rope.has_under(self, start: Size, limit: Item) -> Bool {
-  claim result == @holds_under(start, limit)
+// Whether any item from this position on is less than the rival.
+pub fn Rope.has_less_than(self, start: Size, rival: Score) -> Bool {
+  claim result == @holds_less_than(start, rival)
   claim never panics
 
   var rope: read Rope = self, at = start
   while at < rope.size {
-    invariant rope.holds_under(at, limit) == @holds_under(start, limit)
+    invariant rope.holds_less_than(at, rival) == @holds_less_than(start, rival)
     decreases rope.size
 
     match rope.parts {
-      :short(list) => return list[at..].any(item => item < limit)
+      :short(list) => return list[at..].any(item => item < rival)
       :halves(front, back) => if at >= front.size {
         at -= front.size
         rope = back
-      } else if back.least < limit {
+      } else if back.least < rival {
         return true
       } else {
         rope = front
@@ -91,7 +91,7 @@ pub fn Rope.has_under(self, start: Size, limit: Item) -> Bool {
   false
 }
 
-pub fn Rope.inserted(take self, position: Size, item: Item) -> Rope {
+pub fn Rope.inserted(take self, position: Size, item: Score) -> Rope {
   require position <= @size
   claim result.items == old @items[..position] + [item] + old @items[position..]
 
@@ -136,14 +136,14 @@ fn joined(take parts: Parts) -> Rope {
   claim result.items == parts.items()
 
   (size, least) = match parts {
-    :short(list) => (list.size, list.min() else (Int.max_value(), 0))
+    :short(list) => (list.size, list.min() else Score { distance: Int.max_value(), index: 0 })
     :halves(front, back) => (front.size + back.size, min(front.least, back.least))
   }
 
   Rope { size, items: proof_only(parts.items()), parts, least }
 }
 
-spec fn Parts.items(self) -> [Item] {
+spec fn Parts.items(self) -> [Score] {
   match self {
     :short(list) => list
     :halves(front, back) => front.items + back.items
@@ -154,6 +154,6 @@ spec fn Parts.are_filled(self) -> Bool {
   if self is :halves(front, back) { front.size > 0 and back.size > 0 }
 }
 
-pub spec fn Rope.holds_under(self, start: Size, limit: Item) -> Bool {
-  any position in start..@size { @items[position] < limit }
+pub spec fn Rope.holds_less_than(self, start: Size, rival: Score) -> Bool {
+  any position in start..@size { @items[position] < rival }
 }

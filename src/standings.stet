@@ -1,17 +1,16 @@
 // What the bounds on a collection's distances say about which of its graphs are nearest.
-//
-// Graphs go by their index in the collection, and the lower index wins a tie. That makes an exact
-// ranking the same whatever budget it was found with.
 
 part proofs/standings
 
 import ./bounds { Bounds, Limit, Verdict }
-import ./ropes { Item, Rope }
+import ./ropes { Rope }
+import ./scores { Score, at_best, at_worst }
 
 pub type Standings {
   pub readonly bounds: List<Bounds>,
-  // Each graph's lower bound and index, in order of upper bound. It's asked about at every turn, so
-  // no question may read all of it.
+  // The graphs are sorted by their scores at worst, but each is held as its score at best. So one
+  // search of the rope tells whether any graph that's further back could still overtake another.
+  // It's asked about at every turn, so no question may read all of it.
   order: Rope,
   pub readonly places: Size,  // So many were asked for, and the first so many are the leaders.
   pub readonly limit: Limit?,
@@ -22,8 +21,8 @@ pub fn Standings.new(take all: List<Bounds>, count: Size, limit: Limit? = none) 
   claim result.bounds == old all and result.places == min(count, old all.size)
   claim result.limit == limit
 
-  var items = List<Item>.filled_by(all.size, index => (all[index].lower, index))
-  items.sort_by(((_, index)) => (all[index].upper, index))
+  var items = List.filled_by(all.size, index => at_best(all, index))
+  items.sort_by(best => at_worst(all, best.index))
   Standings { places: min(count, all.size), bounds: all, order: Rope(items), limit }
 }
 
@@ -39,8 +38,13 @@ pub fn Standings.listed(self) -> List<Size> {
   claim result == @leaders_within() and every index in result { index < @bounds.size }
 
   // One more graph at the limit would come after all those that are within it.
-  within = if @limit is some(limit) { @position(@bounds.size, limit) } else { @places }
-  @order.first_items(min(within, @places)).map(item => item.1)
+  within = if @limit is some(limit) {
+    @position(Score { distance: limit, index: @bounds.size })
+  } else {
+    @places
+  }
+
+  @order.first_items(min(within, @places)).map(item => item.index)
 }
 
 pub fn Standings.tighten(edit self, index: Size, tighter: Bounds) {
@@ -48,7 +52,7 @@ pub fn Standings.tighten(edit self, index: Size, tighter: Bounds) {
   claim @bounds == (old @bounds).with_item_at(index, tighter) and @places == old @places
   claim @limit == old @limit
   claim if @last_leader() is some(last) and (old self).last_leader() is some(was) {
-    (@bounds[last].upper, last) <= ((old @bounds)[was].upper, was)
+    at_worst(@bounds, last) <= at_worst(old @bounds, was)
   }
 
   claim every other in 0..@bounds.size {
@@ -58,35 +62,33 @@ pub fn Standings.tighten(edit self, index: Size, tighter: Bounds) {
   }
 
   from = @place_of(index)
-  to = @position(index, tighter.upper)
+  to = @position(Score { distance: tighter.upper, index })
   proof moving_up_keeps_order(@bounds, @order.items, tighter, from, to)
   @bounds[index] = tighter
-  @order = @order.removed(from).inserted(to, (tighter.lower, index))
+  @order = @order.removed(from).inserted(to, at_best(@bounds, index))
 }
 
 fn Standings.place_of(self, index: Size) -> Size {
   require index < @bounds.size
-  claim result < @order.size and @order.items[result].1 == index
+  claim result < @order.size and @order.items[result].index == index
 
-  @position(index, @bounds[index].upper)
+  @position(at_worst(@bounds, index))
 }
 
-// Where a graph belongs in the order, if this is its upper bound.
-fn Standings.position(self, index: Size, upper: Int) -> Size {
+// Where a graph belongs in the order, if this is its score at worst.
+fn Standings.position(self, worst: Score) -> Size {
   claim result <= @order.size
-  claim every at, item in @order.items {
-    (at < result) == ((@bounds[item.1].upper, item.1) < (upper, index))
-  }
+  claim every at, item in @order.items { (at < result) == (at_worst(@bounds, item.index) < worst) }
 
   var low: Size = 0, high = @order.size
   while low < high {
     invariant high <= @order.size and every at, item in @order.items {
-      low <= at < high or (at < low) == ((@bounds[item.1].upper, item.1) < (upper, index))
+      low <= at < high or (at < low) == (at_worst(@bounds, item.index) < worst)
     }
 
     middle = (low + high) / 2
-    other = @order.at(middle).1
-    if (@bounds[other].upper, other) < (upper, index) { low = middle + 1 } else { high = middle }
+    other = @order.at(middle).index
+    if at_worst(@bounds, other) < worst { low = middle + 1 } else { high = middle }
   }
 
   low
@@ -96,7 +98,7 @@ fn Standings.last_leader(self) -> Size? {
   claim result == @leaders().last()
   claim if result is some(last) { last < @bounds.size }
 
-  if @places == 0 { none } else { @order.at(@places - 1).1 }
+  if @places == 0 { none } else { @order.at(@places - 1).index }
 }
 
 // Whether tighter bounds on this graph could help to settle the ranking. Once that's false, it
@@ -120,18 +122,16 @@ fn Standings.overlaps_another(self, index: Size) -> Bool {
   require index < @bounds.size
   claim result == any other in 0..@bounds.size { overlap(@bounds, index, other) }
 
-  upper = @bounds[index].upper
   at = @place_of(index)
-  if @order.has_under(at + 1, (upper, index)) { return true }
+  if @order.has_less_than(at + 1, at_worst(@bounds, index)) { return true }
   if at == 0 { return false }
 
   // Of the graphs before it, the last has the highest upper bound.
-  (_, before) = @order.at(at - 1)
-  not is_surely_nearer(@bounds, before, index)
+  not is_surely_nearer(@bounds, @order.at(at - 1).index, index)
 }
 
 fn is_surely_nearer(all: [Bounds], a: Size, b: Size) -> Bool {
   claim result == (all[a].upper < all[b].lower or all[a].upper == all[b].lower and a < b)
 
-  (all[a].upper, a) < (all[b].lower, b)
+  at_worst(all, a) < at_best(all, b)
 }

@@ -3,7 +3,7 @@
 part of standings
 
 // The graphs with the least upper bounds, in that order, and as many as were asked for.
-pub spec fn Standings.leaders(self) -> [Size] { @order.items[..@places].map(item => item.1) }
+pub spec fn Standings.leaders(self) -> [Size] { @order.items[..@places].map(item => item.index) }
 
 spec fn Standings.leaders_within(self) -> [Size] {
   @leaders()[..@leaders().find_where(leader => @verdict(leader) != :within) else @places]
@@ -62,41 +62,42 @@ spec fn overlap(all: [Bounds], a: Size, b: Size) -> Bool {
   a != b and not is_surely_nearer(all, a, b) and not is_surely_nearer(all, b, a)
 }
 
-spec fn is_order_of(all: [Bounds], items: [Item]) -> Bool {
+// It has each graph's score at best, in order of their scores at worst.
+spec fn is_order_of(all: [Bounds], items: [Score]) -> Bool {
   items.size == all.size
-    and (every item in items { item.1 < all.size and item.0 == all[item.1].lower })
+    and (every item in items { item.index < all.size and item == at_best(all, item.index) })
     and (every index in 0..all.size {
-      any item in items { item.1 == index }
+      any item in items { item.index == index }
     })
     and every later in 0..items.size {
-      every earlier in 0..later { leads(all, items[earlier].1, items[later].1) }
+      every earlier in 0..later {
+        at_worst(all, items[earlier].index) < at_worst(all, items[later].index)
+      }
     }
 }
 
-spec fn leads(all: [Bounds], a: Size, b: Size) -> Bool { (all[a].upper, a) < (all[b].upper, b) }
-
 proof fn moving_up_keeps_order(
   all: [Bounds],
-  items: [Item],
+  items: [Score],
   tighter: Bounds,
   from: Size,
   to: Size,
 ) {
   require is_order_of(all, items), from < items.size, to <= items.size
 
-  spec index = items[from].1
+  spec index = items[from].index
 
   require tighter.upper <= all[index].upper
   require every at, item in items {
-    (at < to) == ((all[item.1].upper, item.1) < (tighter.upper, index))
+    (at < to) == (at_worst(all, item.index) < Score { distance: tighter.upper, index })
   }
 
   spec rest = items.without(from)
-  spec moved = rest[..to] + [(tighter.lower, index)] + rest[to..]
+  spec moved = rest[..to] + [Score { distance: tighter.lower, index }] + rest[to..]
   claim to <= from and is_order_of(all.with_item_at(index, tighter), moved)
 
   prove every at, item in items {
-    moved[if at == from { to } else if to <= at < from { at + 1 } else { at }].1 == item.1
+    moved[if at == from { to } else if to <= at < from { at + 1 } else { at }].index == item.index
   }
 }
 
@@ -105,7 +106,7 @@ proof fn doubt_never_returns(before: Standings, after: Standings, index: Int) {
   require after.limit == before.limit
   require every at, known in after.bounds { known.is_within(before.bounds[at]) }
   require if after.leaders().last() is some(last) and before.leaders().last() is some(was) {
-    (after.bounds[last].upper, last) <= (before.bounds[was].upper, was)
+    at_worst(after.bounds, last) <= at_worst(before.bounds, was)
   }
 
   claim if after.doubts(index) { before.doubts(index) }
