@@ -62,12 +62,11 @@ internal fn resume(
   take first: Graph,
   take second: Graph,
   take costs: Frozen<Costs>,
+  take tables: PairTables,
   take search: Search,
 ) -> Comparison {
-  proved require first.direction == second.direction,
-    search.is_right_for(Problem(first, second, costs))
+  proved require tables.problem.is_for(first, second, costs), search.is_right_for(tables.problem)
 
-  tables = PairTables(first, second, costs)
   Comparison { first, second, costs, tables, search, relaxation: Relaxation() }
 }
 

@@ -15,13 +15,7 @@ pub type Ranking {
   pool: Pool,
   standings: Standings,
 }
-  claim @pool.is_right_for(@query, @collection) and identical(@pool.costs.value, @costs)
-  claim @standings.bounds.size == @collection.size
-  claim every index, search in @pool.searches { search.bounds == @standings.bounds[index] }
-  // No graph that's in doubt leaves the queue, and no other has the turn.
-  claim every index in 0..@collection.size {
-    if @standings.doubts(index) { @pool.is_waiting(index) } else { not @pool.has_turn(index) }
-  }
+  claim @pool.is_about(@query, @collection, @costs) and @pool.serves(@standings)
 
 pub fn start(
   take query: Graph,
@@ -40,8 +34,7 @@ pub fn start(
   }
 
   pool = pools.start(query, collection, costs)
-  table = Standings(pool.searches.map(search => search.bounds), count, limit)
-  Ranking { query, collection, costs, pool, standings: table }
+  Ranking { query, collection, costs, standings: Standings(pool.bounds(), count, limit), pool }
 }
 
 // The graphs with the least upper bounds, nearest first, of those that are within any limit.
@@ -79,7 +72,7 @@ pub fn Ranking.nearest(self) -> List<Match> {
 pub fn Ranking.is_exact(self) -> Bool {
   claim result == @standings.is_exact() by { standings.exact_unless_in_doubt(@standings) }
 
-  not @pool.has_waiting(index => @standings.is_in_doubt(index))
+  @pool.has_settled(@standings)
 }
 
 pub fn Ranking.bounds(self, index: Size) -> Bounds {
@@ -109,47 +102,16 @@ pub fn Ranking.refine(edit self, budget: Size) -> Size {
   // A graph gets no budget if the bounds already show that it's beyond the limit, or that as many
   // as were asked for are nearer.
   claim every index in 0..@collection.size {
-    if (old self).standings.is_ruled_out(index) { @steps_on(index) == (old self).steps_on(index) }
+    if (old self).standings.is_ruled_out(index) {
+      @pool.steps_on(index) == (old @pool).steps_on(index)
+    }
   } by {
     standings.ruled_out_is_not_in_doubt(old @standings, index)
   }
 
   claim terminates
 
-  proof standings.exact_unless_in_doubt(@standings)
-  var spent: Size = 0
-  while spent < budget {
-    decreases budget - spent
-    invariant @has_spent_on_doubts(old self)
-
-    if not @step() { break }
-    spent += 1
-  }
-
-  spent
-}
-
-// Spends one step on a graph that's in doubt, and returns false if there's none.
-fn Ranking.step(edit self) -> Bool {
-  claim @is_tighter_than(old self) and @steps() == (old self).steps() + Int(result)
-  claim result or @is_exact()
-  claim @has_spent_on_doubts(old self)
-
-  // So a graph that's ruled out partway through a call of `refine` gets no more of its budget.
-  claim every index in 0..@collection.size {
-    if (old self).standings.is_ruled_out(index) { @steps_on(index) == (old self).steps_on(index) }
-  }
-
-  index =
-    @pool.step(@query, @collection, (next, _) => @standings.is_in_doubt(next)) else return false
-
-  tighter = @pool.searches[index].bounds
-  if tighter != @standings.bounds[index] {
-    @standings.tighten(index, tighter)
-    if not @standings.is_in_doubt(index) { @pool.end_turn() }
-  }
-
-  true
+  @pool.refine(@query, @collection, edit @standings, budget)
 }
 
 // How much budget has been spent in all.
@@ -165,30 +127,17 @@ pub spec fn Ranking.allows(self, distance: Int) -> Bool {
   if @limit() is some(limit) { distance <= limit } else { true }
 }
 
-spec fn Ranking.steps_on(self, index: Int) -> Int { @pool.steps_on(index) }
-
-// A graph that wasn't in doubt still isn't, and has had no more steps.
-spec fn Ranking.has_spent_on_doubts(self, before: Ranking) -> Bool {
-  every index in 0..@collection.size {
-    before.standings.doubts(index)
-      or not @standings.doubts(index) and @steps_on(index) == before.steps_on(index)
-  }
-}
-
 // It's about the same graphs, count and limit, and no graph's bounds are looser.
 pub spec fn Ranking.is_tighter_than(self, before: Ranking) -> Bool {
-  @is_about(before.query, before.collection, before.costs)
-    and @places() == before.places()
-    and @limit() == before.limit()
-    and every index in 0..@collection.size { @bounds(index).is_within(before.bounds(index)) }
+  @pool.is_tighter_than(before.pool) and @places() == before.places() and @limit() == before.limit()
 }
 
 pub spec fn Ranking.is_about(self, query: Graph, collection: [Graph], costs: Costs) -> Bool {
-  identical(@query, query) and identical(@collection, collection) and identical(@costs, costs)
+  @pool.is_about(query, collection, costs)
 }
 
 pub spec fn Ranking.pair(self, index: Int) -> Pair {
   require 0 <= index < @collection.size
 
-  Pair { first: @query, second: @collection[index], costs: @costs }
+  @pool.pair(index)
 }

@@ -4,6 +4,7 @@ import ./bounds { Bounds, Limit, Verdict }
 import ./comparisons { Comparison, MixedDirections }
 import ./costs { Costs }
 import ./distances { Pair }
+import ./goals { Goal }
 import ./graphs { Graph }
 import ./pools { Match, Pool }
 
@@ -13,16 +14,20 @@ pub type Selection {
   pub readonly costs: Costs,  // The pool has its own, so that callers can have these unfrozen.
   pub readonly limit: Limit,
   pool: Pool,
+  cutoff: Cutoff,
 }
-  claim @pool.is_right_for(@query, @collection) and identical(@pool.costs.value, @costs)
-  // No graph that's open leaves the queue, and no other has the turn.
-  claim every index, search in @pool.searches {
-    if search.bounds.verdict(@limit) == :open {
-      @pool.is_waiting(index)
-    } else {
-      not @pool.has_turn(index)
-    }
-  }
+  claim @pool.is_about(@query, @collection, @costs) and @pool.serves(@cutoff)
+  claim @cutoff.limit == @limit
+
+// The goal of knowing which side of the limit each graph is on.
+type Cutoff { bounds: List<Bounds>, limit: Limit }
+
+Cutoff is Goal {
+  fn wants_budget(self, index: Size) -> Bool { @bounds[index].verdict(@limit) == :open }
+  fn learn(edit self, index: Size, tighter: Bounds) { @bounds[index] = tighter }
+  fn known(self) -> [Bounds] { @bounds }
+  spec fn asks_the_same_as(self, other: Cutoff) -> Bool { @limit == other.limit }
+}
 
 pub fn start(
   take query: Graph,
@@ -36,7 +41,14 @@ pub fn start(
   }
 
   pool = pools.start(query, collection, costs)
-  Selection { query, collection, costs, limit, pool }
+  Selection {
+    query,
+    collection,
+    costs,
+    limit,
+    cutoff: Cutoff { bounds: pool.bounds(), limit },
+    pool,
+  }
 }
 
 // The graphs that are known to be within the limit, in order of index. Some that are still `open`
@@ -69,14 +81,14 @@ fn Selection.matches(self, wanted: Verdict) -> List<Match> {
 pub fn Selection.is_exact(self) -> Bool {
   claim result == every index in 0..@collection.size { @verdict(index) != :open }
 
-  @pool.searches.all(search => search.bounds.verdict(@limit) != :open)
+  @pool.has_settled(@cutoff)
 }
 
 pub fn Selection.bounds(self, index: Size) -> Bounds {
   require index < @collection.size
   claim @pair(index).has_bounds(result)
 
-  @pool.searches[index].bounds
+  @cutoff.bounds[index]
 }
 
 fn Selection.verdict(self, index: Size) -> Verdict {
@@ -104,15 +116,7 @@ pub fn Selection.refine(edit self, budget: Size) -> Size {
   claim @has_spent_on_open_graphs(old self)
   claim terminates
 
-  var spent: Size = 0
-  while spent < budget {
-    decreases budget - spent
-
-    if not @step() { break }
-    spent += 1
-  }
-
-  spent
+  @pool.refine(@query, @collection, edit @cutoff, budget)
 }
 
 // Raises or lowers the limit, and spends no budget. Every graph keeps its bounds and its progress,
@@ -124,20 +128,8 @@ pub fn Selection.set_limit(edit self, limit: Limit) {
 
   if limit == @limit { return }
   @pool.reconsider()
+  @cutoff.limit = limit
   @limit = limit
-}
-
-// Spends one step on a graph that's open, and returns false if there's none.
-fn Selection.step(edit self) -> Bool {
-  claim @is_tighter_than(old self) and @steps() == (old self).steps() + Int(result)
-  claim result == not (old self).is_exact()
-  claim @has_spent_on_open_graphs(old self)
-
-  index =
-    @pool.step(@query, @collection, (_, known) => known.verdict(@limit) == :open) else return false
-
-  if @pool.searches[index].bounds.verdict(@limit) != :open { @pool.end_turn() }
-  true
 }
 
 // How much budget has been spent in all.
@@ -154,9 +146,7 @@ pub spec fn Selection.has_spent_on_open_graphs(self, before: Selection) -> Bool 
 
 // It's about the same graphs and limit, and no graph's bounds are looser.
 pub spec fn Selection.is_tighter_than(self, before: Selection) -> Bool {
-  @is_about(before.query, before.collection, before.costs)
-    and @limit == before.limit
-    and every index in 0..@collection.size { @bounds(index).is_within(before.bounds(index)) }
+  @pool.is_tighter_than(before.pool) and @limit == before.limit
 }
 
 // These are just the graphs that have this verdict, with their bounds, in order of index.
@@ -173,11 +163,11 @@ pub spec fn Selection.lists(self, all: [Match], wanted: Verdict) -> Bool {
 }
 
 pub spec fn Selection.is_about(self, query: Graph, collection: [Graph], costs: Costs) -> Bool {
-  identical(@query, query) and identical(@collection, collection) and identical(@costs, costs)
+  @pool.is_about(query, collection, costs)
 }
 
 pub spec fn Selection.pair(self, index: Int) -> Pair {
   require 0 <= index < @collection.size
 
-  Pair { first: @query, second: @collection[index], costs: @costs }
+  @pool.pair(index)
 }

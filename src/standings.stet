@@ -3,6 +3,7 @@
 part proofs/standings
 
 import ./bounds { Bounds, Limit, Verdict }
+import ./goals { Goal }
 import ./ropes { Rope }
 import ./scores { Score, at_best, at_worst }
 
@@ -24,6 +25,16 @@ pub fn Standings.new(take all: List<Bounds>, count: Size, limit: Limit? = none) 
   var items = List.filled_by(all.size, index => at_best(all, index))
   items.sort_by(best => at_worst(all, best.index))
   Standings { places: min(count, all.size), bounds: all, order: Rope(items), limit }
+}
+
+pub Standings is Goal {
+  fn wants_budget(self, index: Size) -> Bool { @is_in_doubt(index) }
+  fn learn(edit self, index: Size, tighter: Bounds) { @tighten(index, tighter) }
+  fn known(self) -> [Bounds] { @bounds }
+
+  spec fn asks_the_same_as(self, other: Standings) -> Bool {
+    @places == other.places and @limit == other.limit
+  }
 }
 
 // With no limit, every graph is within.
@@ -123,6 +134,13 @@ fn Standings.overlaps_another(self, index: Size) -> Bool {
   claim result == any other in 0..@bounds.size { overlap(@bounds, index, other) }
 
   at = @place_of(index)
+
+  // A later graph overlaps this one just if it could overtake it. An importer's proofs need this.
+  prove every later in at + 1..@order.size {
+    best = @order.items[later]
+    overlap(@bounds, index, best.index) == (best < at_worst(@bounds, index))
+  }
+
   if @order.has_less_than(at + 1, at_worst(@bounds, index)) { return true }
   if at == 0 { return false }
 
