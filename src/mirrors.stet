@@ -1,5 +1,17 @@
-// Tells when one branch of the search mirrors another, because like parts of either graph can trade
-// places without changing any price. Only one of the two then needs to be searched.
+// Keeps the search from trying like parts in every order.
+//
+// A *swap* is a list that gives each node of one graph its *counterpart*, which is itself if it
+// stays. Parts are *like* if a swap of them changes no link and no saving, and so no price. A
+// branch of the search *mirrors* another if such swaps turn one into the other and leave the
+// earlier choices as they are. Only one of the two needs to be searched, and there are two ways to
+// tell:
+// - `Mirrors` handles parts of any size, in either graph. Which swap will do depends on the earlier
+//   choices, so a pass has to guess one and check it against the whole graph, for each branch.
+// - *Twins* are two columns that can swap by themselves. A problem lists those once, and a
+//   relaxation then skips a twin's branch by one lookup, before it's even made.
+//
+// Twins alone would miss parallel branches, which have several nodes. `Mirrors` alone would take
+// about as many steps, but nine times as long on a workflow with stages of 30 parallel jobs.
 
 part proofs/mirrors
 
@@ -12,7 +24,7 @@ import ./swaps { Color, blend }
 // The colors only steer the guesses, and no bound depends on them.
 pub type Mirrors { row_colors: List<Color>, column_colors: List<Color> }
 
-// Nodes go by what they save and not by their labels, so the prices decide which are alike.
+// Nodes go by what they save and not by their labels, so the prices decide which parts are like.
 pub fn Mirrors.new(problem: Problem) -> Mirrors {
   var rows = List<Color>.filled(problem.rows.size, 0)
   var columns = List<Color>.filled(problem.columns.size, 0)
@@ -30,21 +42,21 @@ pub fn Mirrors.new(problem: Problem) -> Mirrors {
   }
 }
 
-// Whether it can show that the second choice leads to nothing cheaper than the first does, when
-// each follows the same earlier ones.
-pub fn Mirrors.are_alike(self, problem: Problem, before: [Choice], a: Choice, b: Choice) -> Bool {
+// Whether it can show that the second choice's branch mirrors the first one's, when each follows
+// the same earlier choices.
+pub fn Mirrors.is_mirror(self, problem: Problem, before: [Choice], a: Choice, b: Choice) -> Bool {
   claim if result { stands_in(problem, before, a, b) }
 
   @colors_of(a) == @colors_of(b)
-    and @can_swap_rows(problem, before, a.row, b.row, a.column)
-    and @can_swap_columns(problem, before, b.row, a.column, b.column)
+    and @finds_row_swap(problem, before, a.row, b.row, a.column)
+    and @finds_column_swap(problem, before, b.row, a.column, b.column)
 }
 
 fn Mirrors.colors_of(self, choice: Choice) -> (Color, Color?) {
   (@row_colors[choice.row], choice.column.map(column => @column_colors[column]))
 }
 
-fn Mirrors.can_swap_rows(
+fn Mirrors.finds_row_swap(
   self,
   problem: Problem,
   before: [Choice],
@@ -58,16 +70,16 @@ fn Mirrors.can_swap_rows(
 
   if a == b { return true }
   kept = before.map(choice => choice.row)
-  images = swaps.guess(problem.rows, @row_colors, a, b, kept) else return false
-  is_sound = images[a] == b
-    and before.all(choice => images[choice.row] == choice.row)
-    and problem.can_move_rows(images)
+  swap = swaps.guess(problem.rows, @row_colors, a, b, kept) else return false
+  is_sound = swap[a] == b
+    and before.all(choice => swap[choice.row] == choice.row)
+    and problem.can_swap_rows(swap)
 
-  proof if is_sound { moved_rows_stand_in(problem, images, before, a, column) }
+  proof if is_sound { swapped_rows_stand_in(problem, swap, before, a, column) }
   is_sound
 }
 
-fn Mirrors.can_swap_columns(
+fn Mirrors.finds_column_swap(
   self,
   problem: Problem,
   before: [Choice],
@@ -82,16 +94,16 @@ fn Mirrors.can_swap_columns(
   if a == b { return true }
   (some(from), some(to)) = (a, b) else return false
   kept = before.filter_map(choice => choice.column)
-  images = swaps.guess(problem.columns, @column_colors, from, to, kept) else return false
-  is_sound = images[to] == from
-    and before.all(choice => choice.column.map(column => images[column]) == choice.column)
-    and problem.can_move_columns(images)
+  swap = swaps.guess(problem.columns, @column_colors, from, to, kept) else return false
+  is_sound = swap[to] == from
+    and before.all(choice => choice.column.map(column => swap[column]) == choice.column)
+    and problem.can_swap_columns(swap)
 
-  proof if is_sound { moved_columns_stand_in(problem, images, before, row, to) }
+  proof if is_sound { swapped_columns_stand_in(problem, swap, before, row, to) }
   is_sound
 }
 
-// What's a floor for the first choice is one for the second.
+// What's a floor for the first choice is one for the second, as it is when that one mirrors it.
 pub spec fn stands_in(problem: Problem, before: [Choice], a: Choice, b: Choice) -> Bool {
   every least: Int {
     if is_floor(problem, before + [a], least) { is_floor(problem, before + [b], least) }

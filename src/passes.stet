@@ -115,7 +115,7 @@ fn Pass.is_mirrored(edit self, problem: Problem, choice: Choice) -> Bool {
   if @finished.is_empty() { return false }
   mirrors = @mirrors.take() else Mirrors(problem)
   found =
-    @finished.any(each => mirrors.are_alike(problem, @path[..each.depth], each.choice, choice))
+    @finished.any(each => mirrors.is_mirror(problem, @path[..each.depth], each.choice, choice))
   @mirrors = mirrors
   found
 }

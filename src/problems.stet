@@ -13,7 +13,7 @@ import ./costs { Costs }
 import ./distances { Pair }
 import ./graphs { Graph }
 import ./savings
-import ./sides { Side, link_of, side_of, swapped }
+import ./sides { Side, counterpart_of, link_of, side_of }
 import ./sums
 import ./tables { Table, divides }
 
@@ -22,8 +22,8 @@ pub type Problem {
   pub readonly columns: Side,
   pub readonly rebuild_cost: Int,
   pub readonly unit: Int,  // Every saving is a multiple of this.
-  // For each column, the last one before it that no correspondence could tell it from, such as
-  // another hydrogen on the same carbon.
+  // For each column, the last one before it that it can swap with while all the rest stay, such as
+  // another hydrogen on the same carbon. See mirrors.stet.
   pub readonly earlier_twins: List<Size?>,
   is_flipped: Bool,     // Whether the rows are the second graph's nodes.
   node_savings: Table,  // These include the nodes' loops.
@@ -35,7 +35,9 @@ pub type Problem {
   claim @unit > 0 and divides_all(@unit, @node_savings) and divides_all(@unit, @link_savings)
   claim @earlier_twins.size == @columns.size
   claim every column, earlier in @earlier_twins {
-    if earlier is some(twin) { twin < column and @are_twins(column, twin) }
+    if earlier is some(twin) {
+      twin < column and are_twins(@columns, @node_savings, column, twin)
+    }
   }
 
 pub fn Problem.new(first: Graph, second: Graph, costs: Costs) -> Problem {
@@ -144,34 +146,36 @@ pub fn Problem.partners(self, correspondence: [Size?]) -> List<Size?> {
   if @is_flipped { inverse(correspondence, @rows.size) } else { copy correspondence }
 }
 
-// Whether no price would change if the rows traded places with their images.
-pub fn Problem.can_move_rows(self, images: [Size]) -> Bool {
-  claim if result { @has_like_rows(images) }
+// Whether no price would change if each row were swapped with its counterpart.
+pub fn Problem.can_swap_rows(self, swap: [Size]) -> Bool {
+  claim if result { @has_like_rows(swap) }
 
-  for row, image in images {
-    if row != image and not @node_savings.has_equal_rows(row, image) { return false }
+  for row, counterpart in swap {
+    if row != counterpart and not @node_savings.has_equal_rows(row, counterpart) { return false }
   }
 
-  @rows.can_move(images)
+  @rows.can_swap(swap)
 }
 
-pub fn Problem.can_move_columns(self, images: [Size]) -> Bool {
-  claim if result { @has_like_columns(images) }
+pub fn Problem.can_swap_columns(self, swap: [Size]) -> Bool {
+  claim if result { @has_like_columns(swap) }
 
-  for column, image in images {
-    if column != image and not @node_savings.has_equal_columns(column, image) { return false }
+  for column, counterpart in swap {
+    if column != counterpart and not @node_savings.has_equal_columns(column, counterpart) {
+      return false
+    }
   }
 
-  @columns.can_move(images)
+  @columns.can_swap(swap)
 }
 
 fn earlier_twin(columns: Side, node_savings: Table, column: Size) -> Size? {
   claim if result is some(twin) {
-    twin < column and are_alike(columns, node_savings, column, twin)
+    twin < column and are_twins(columns, node_savings, column, twin)
   }
 
   for other in reverse 0..column {
-    if columns.can_swap(column, other) and node_savings.has_equal_columns(column, other) {
+    if columns.can_swap_two(column, other) and node_savings.has_equal_columns(column, other) {
       return other
     }
   }
@@ -275,26 +279,27 @@ spec fn Problem.has_sound_links(self) -> Bool {
   }
 }
 
-pub spec fn Problem.has_like_rows(self, images: [Size]) -> Bool {
-  @rows.is_kept_by(images) and every row, image in images {
-    every column in 0..@columns.size { @for_node(image, column) == @for_node(row, column) }
+pub spec fn Problem.has_like_rows(self, swap: [Size]) -> Bool {
+  @rows.is_kept_by(swap) and every row, counterpart in swap {
+    every column in 0..@columns.size { @for_node(counterpart, column) == @for_node(row, column) }
   }
 }
 
-pub spec fn Problem.has_like_columns(self, images: [Size]) -> Bool {
-  @columns.is_kept_by(images) and every column, image in images {
-    every row in 0..@rows.size { @for_node(row, image) == @for_node(row, column) }
+// Each column is its counterpart's counterpart, and saves the same as that, and so do their links.
+pub spec fn Problem.has_like_columns(self, swap: [Size]) -> Bool {
+  swap.size == @columns.size and every x, new_x in swap {
+    swap.get(new_x) == x and every a in 0..@rows.size {
+      @for_node(a, new_x) == @for_node(a, x) and every y, new_y in swap {
+        every b in 0..@rows.size { @for_link(a, b, new_x, new_y) == @for_link(a, b, x, y) }
+      }
+    }
   }
 }
 
-pub spec fn Problem.are_twins(self, a: Int, b: Int) -> Bool {
-  are_alike(@columns, @node_savings, a, b)
-}
-
-spec fn are_alike(columns: Side, node_savings: Table, a: Int, b: Int) -> Bool {
+spec fn are_twins(columns: Side, node_savings: Table, a: Int, b: Int) -> Bool {
   opaque
 
-  columns.mirrors(a, b) and every row in 0..node_savings.height {
+  columns.is_kept_by_two(a, b) and every row in 0..node_savings.height {
     node_savings.value(row, a) == node_savings.value(row, b)
   }
 }

@@ -14,6 +14,7 @@ import ./assignment { Assignment }
 import ./choices as choosing { Choice, are_choices, completes, is_floor }
 import ./correspondences { partner_of }
 import ./free_nodes { FreeNodes }
+import ./mirrors
 import ./neighborhoods { is_enough, keeps_free, most_saved, with_free_row, with_free_rows }
 import ./problems { Problem }
 import ./shares { Shares }
@@ -114,7 +115,7 @@ pub fn Relaxation.branches(self, problem: Problem, upper: Int) -> List<Branch> {
 
     harmless_columns += Int(problem.node_saving(row, column) >= 0)
 
-    // A twin's branch would only mirror the earlier one's.
+    // This branch would mirror its twin's, so it's never made.
     if problem.earlier_twins[column] is some(twin) and @columns.positions[twin] is not none {
       continue
     }

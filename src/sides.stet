@@ -103,39 +103,41 @@ pub fn Side.kind(self, from: Size, to: Size) -> Size {
   @kinds[from * @size + to]
 }
 
-// Whether two nodes can trade places and leave every link as it was.
-pub fn Side.can_swap(self, a: Size, b: Size) -> Bool {
-  claim if result { @mirrors(a, b) }
+// Whether swapping just these two nodes leaves every link as it was. Unlike `can_swap`, it reads
+// only their own links.
+pub fn Side.can_swap_two(self, a: Size, b: Size) -> Bool {
+  claim if result { @is_kept_by_two(a, b) }
 
-  is_alike = @neighbors[a].size == @neighbors[b].size
+  keeps_links = @neighbors[a].size == @neighbors[b].size
     and @neighbors[a].all(near => @kind(b, if near.node == b { a } else { near.node }) == near.kind)
 
   // The second node has as many links, so it has no others.
-  proof if is_alike {
+  proof if keeps_links {
     pigeonhole(
       @neighbors[a],
-      near => swapped(near.node, a, b),
+      near => counterpart_of(near.node, a, b),
       @neighbors[b].map(near => Int(near.node)),
     )
   }
 
-  is_alike
+  keeps_links
 }
 
-// Whether nodes can trade places with their images, all at once, and leave every link as it was.
-pub fn Side.can_move(self, images: [Size]) -> Bool {
-  claim if result { @is_kept_by(images) }
+// Whether swapping every node with its counterpart leaves every link as it was.
+pub fn Side.can_swap(self, swap: [Size]) -> Bool {
+  claim if result { @is_kept_by(swap) }
 
-  if images.size != @size { return false }
-  for node, image in images {
+  if swap.size != @size { return false }
+  for node, counterpart in swap {
     invariant every done in 0..node {
-      images.get(images[done]) == done and every near in @neighbors[done] {
-        @kind_at(images[done], images[near.node]) == near.kind
-      }
+      swap.get(swap[done]) == done
+        and every near in @neighbors[done] { @kind_at(swap[done], swap[near.node]) == near.kind }
     }
 
-    if images[image] != node { return false }
-    if @neighbors[node].any(near => @kind(image, images[near.node]) != near.kind) { return false }
+    if swap[counterpart] != node { return false }
+    if @neighbors[node].any(near => @kind(counterpart, swap[near.node]) != near.kind) {
+      return false
+    }
   }
 
   true
@@ -167,19 +169,20 @@ pub spec fn Side.is_in_order(self) -> Bool {
   every list in @neighbors { is_by_kind(list) }
 }
 
-// The second node's links are the first one's, with the two nodes swapped.
-pub spec fn Side.mirrors(self, a: Int, b: Int) -> Bool {
-  every node in 0..@size { @kind_at(b, swapped(node, a, b)) == @kind_at(a, node) }
-}
-
-// Each node is its image's image, and any two have the same link as their images.
-pub spec fn Side.is_kept_by(self, images: [Size]) -> Bool {
-  images.size == @size and every a, x in images {
-    images.get(x) == a and every b, y in images { @kind_at(x, y) == @kind_at(a, b) }
+// Each node is its counterpart's counterpart, and any two have the same link as their counterparts.
+pub spec fn Side.is_kept_by(self, swap: [Size]) -> Bool {
+  swap.size == @size and every a, x in swap {
+    swap.get(x) == a and every b, y in swap { @kind_at(x, y) == @kind_at(a, b) }
   }
 }
 
-pub spec fn swapped(node: Int, a: Int, b: Int) -> Int {
+// The second node's links are the first one's, with the two nodes swapped.
+pub spec fn Side.is_kept_by_two(self, a: Int, b: Int) -> Bool {
+  every node in 0..@size { @kind_at(b, counterpart_of(node, a, b)) == @kind_at(a, node) }
+}
+
+// A node's counterpart when just these two swap.
+pub spec fn counterpart_of(node: Int, a: Int, b: Int) -> Int {
   if node == a { b } else if node == b { a } else { node }
 }
 

@@ -1,10 +1,10 @@
-// Guesses how like parts of one graph could trade places, such as two parallel branches. A guess
-// may be wrong, so nothing relies on one until it's been checked.
+// Guesses a swap of like parts in one graph, such as two parallel branches. A guess may be wrong,
+// so nothing relies on one until it's been checked. mirrors.stet explains the words.
 
 import splitmix
 import ./sides { Side }
 
-// Nodes that can trade places have the same color, and others seldom do.
+// Nodes that can swap have the same color, and others seldom do.
 pub type Color = u64
 
 // Mixes a number into a color.
@@ -26,49 +26,49 @@ pub fn spread(side: Side, take own_colors: List<Color>) -> List<Color> {
   }
 }
 
-// Returns where each node goes if two trade places and take their parts along, while the kept ones
+// Returns each node's counterpart if these two swap and take their parts along, while the kept ones
 // stay where they are.
 pub fn guess(side: Side, colors: [Color], a: Size, b: Size, kept: [Size]) -> List<Size>? {
-  var images = List<Size?>.filled(side.size, none)
-  for node in kept { images[node] = node }
-  if not fits(side, images, a, b) { return none }
-  images[a] = b
-  images[b] = a
+  var swap = List<Size?>.filled(side.size, none)
+  for node in kept { swap[node] = node }
+  if not fits(side, swap, a, b) { return none }
+  swap[a] = b
+  swap[b] = a
 
   // This goes depth first, so that one choice among like neighbors settles all that hangs on it
   // before the next is made.
   var trail: List<(Size, Size)> = [(a, b)]
-  while trail.last() is some((node, image)) {
-    decreases 2 * images.count(each => each is none) + trail.size
+  while trail.last() is some((node, counterpart)) {
+    decreases 2 * swap.count(each => each is none) + trail.size
 
-    next = side.neighbors[node].first_where(near => images[near.node] is none)?.node else {
+    next = side.neighbors[node].first_where(near => swap[near.node] is none)?.node else {
       _ = trail.pop()
       continue
     }
 
     // A node that both parts share, such as the start of two branches, stays where it is.
-    if fits(side, images, next, next) {
-      images[next] = next
+    if fits(side, swap, next, next) {
+      swap[next] = next
       continue
     }
 
-    like = try side.neighbors[image].first_where(near => {
-      images[near.node] is none
+    like = try side.neighbors[counterpart].first_where(near => {
+      swap[near.node] is none
         and colors[near.node] == colors[next]
-        and fits(side, images, next, near.node)
+        and fits(side, swap, next, near.node)
     })
 
-    images[next] = like.node
-    images[like.node] = next
+    swap[next] = like.node
+    swap[like.node] = next
     trail.push((next, like.node))
   }
 
-  List.filled_by(side.size, node => images[node] else node)
+  List.filled_by(side.size, node => swap[node] else node)
 }
 
-// Whether a node could go here and keep its links to those that have their places.
-fn fits(side: Side, images: [Size?], node: Size, image: Size) -> Bool {
+// Whether a node could have this counterpart and keep its links to those that have theirs.
+fn fits(side: Side, swap: [Size?], node: Size, counterpart: Size) -> Bool {
   side.neighbors[node].all(near => {
-    if images[near.node] is some(other) { side.kind(image, other) == near.kind } else { true }
+    if swap[near.node] is some(other) { side.kind(counterpart, other) == near.kind } else { true }
   })
 }

@@ -118,7 +118,7 @@ fn Walk.try_move(edit self, problem: Problem, row: Size, target: Size?, temperat
   }
 }
 
-// Changes a row's partner, and returns how much more is now saved. Halfway through a swap two rows
+// Changes a row's partner, and returns how much more is now saved. Halfway through a move two rows
 // share a column, which is harmless, since a column has no link to itself.
 fn Walk.reassign(edit self, problem: Problem, row: Size, partner: Size?) -> Int {
   before = replace(edit @partners[row], partner)

@@ -135,7 +135,7 @@ proof fn floor_of_column(
 
   if problem.earlier_twins[column] is some(twin) and relaxation.columns.has(twin) {
     floor_of_column(relaxation, problem, choices, row, twin, found, least)
-    choosing.twin_has_same_floor(problem, choices, row, column, twin, least)
+    mirrors.twin_stands_in(problem, choices, row, column, twin)
   }
 }
 

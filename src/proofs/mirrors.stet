@@ -2,18 +2,18 @@
 
 part of mirrors
 
-proof fn moved_rows_stand_in(
+proof fn swapped_rows_stand_in(
   problem: Problem,
-  images: [Size],
+  swap: [Size],
   before: [Choice],
   row: Size,
   column: Size?,
 ) {
-  require problem.has_like_rows(images), row < images.size
-  require every choice in before { images.get(choice.row) == choice.row }
+  require problem.has_like_rows(swap), row < swap.size
+  require every choice in before { swap.get(choice.row) == choice.row }
 
   spec made = Choice { row, column }
-  spec mirrored = Choice { row: images[row], column }
+  spec mirrored = Choice { row: swap[row], column }
   claim stands_in(problem, before, made, mirrored)
 
   prove every least: Int {
@@ -24,85 +24,105 @@ proof fn moved_rows_stand_in(
       }
     }
   } by {
-    // With its rows moved, it completes the first choice, for the same price.
-    moving_rows_keeps_price(problem, images, partners)
-    choosing.is_above_floor(problem, before + [made], least, move_rows(partners, images))
+    // With its rows swapped, it completes the first choice, for the same price.
+    swapping_rows_keeps_price(problem, swap, partners)
+    choosing.is_above_floor(problem, before + [made], least, swap_rows(partners, swap))
   }
 }
 
-spec fn move_rows(partners: [Size?], images: [Size]) -> List<Size?> {
-  images.map(image => partner_of(partners, image))
+spec fn swap_rows(partners: [Size?], swap: [Size]) -> List<Size?> {
+  swap.map(counterpart => partner_of(partners, counterpart))
 }
 
-proof fn moving_rows_keeps_price(problem: Problem, images: [Size], partners: [Size?]) {
-  require problem.has_like_rows(images), problem.allows(partners)
+proof fn swapping_rows_keeps_price(problem: Problem, swap: [Size], partners: [Size?]) {
+  require problem.has_like_rows(swap), problem.allows(partners)
 
-  spec moved = move_rows(partners, images)
-  claim problem.allows(moved) and problem.price(moved) == problem.price(partners)
+  spec swapped = swap_rows(partners, swap)
+  claim problem.allows(swapped) and problem.price(swapped) == problem.price(partners)
 
-  prove problem.allows(moved)
-  prove every row, image in images {
-    problem.saved_with_all(moved, row) == problem.saved_with_all(partners, image)
+  prove problem.allows(swapped)
+  prove every row, counterpart in swap {
+    problem.saved_with_all(swapped, row) == problem.saved_with_all(partners, counterpart)
   } by {
-    moved_row_saves_the_same(problem, images, partners, row)
+    swapped_row_saves_the_same(problem, swap, partners, row)
   }
 
   reorder_sum(
-    images,
-    row => problem.saved_with_all(moved, row),
+    swap,
+    row => problem.saved_with_all(swapped, row),
     row => problem.saved_with_all(partners, row),
   )
 
   // Each price follows from that sum.
   problems.price_by_pairs(problem, partners)
-  problems.price_by_pairs(problem, moved)
+  problems.price_by_pairs(problem, swapped)
 }
 
-proof fn moved_row_saves_the_same(problem: Problem, images: [Size], partners: [Size?], row: Int) {
-  require problem.has_like_rows(images), problem.allows(partners), 0 <= row < images.size
+proof fn swapped_row_saves_the_same(problem: Problem, swap: [Size], partners: [Size?], row: Int) {
+  require problem.has_like_rows(swap), problem.allows(partners), 0 <= row < swap.size
 
-  spec moved = move_rows(partners, images)
-  claim problem.saved_with_all(moved, row) == problem.saved_with_all(partners, images[row])
+  spec swapped = swap_rows(partners, swap)
+  claim problem.saved_with_all(swapped, row) == problem.saved_with_all(partners, swap[row])
 
-  image = images[row]
+  counterpart = swap[row]
   reorder_sum(
-    images,
-    other => problem.saved(moved, row, other),
-    other => problem.saved(partners, image, other),
+    swap,
+    other => problem.saved(swapped, row, other),
+    other => problem.saved(partners, counterpart, other),
   )
 }
 
-proof fn reorder_sum(images: [Size], by_node: fn(Int) -> Int, by_image: fn(Int) -> Int) {
-  require every node, image in images {
-    images.get(image) == node and by_node(node) == by_image(image)
+proof fn reorder_sum(swap: [Size], by_node: fn(Int) -> Int, by_counterpart: fn(Int) -> Int) {
+  require every node, counterpart in swap {
+    swap.get(counterpart) == node and by_node(node) == by_counterpart(counterpart)
   }
 
-  claim range_list(0, images.size).sum(by_node) == range_list(0, images.size).sum(by_image)
+  claim range_list(0, swap.size).sum(by_node) == range_list(0, swap.size).sum(by_counterpart)
 
-  nodes = range_list(0, images.size)
-  prove every node, image in images { nodes[node] == node and nodes[image] == image }
+  nodes = range_list(0, swap.size)
+  prove every node, counterpart in swap {
+    nodes[node] == node and nodes[counterpart] == counterpart
+  }
+
   sums.equal_by_pairs(
     nodes,
     nodes,
     by_node,
-    by_image,
-    (node, image) => images.get(node) is some(other) and other == image,
+    by_counterpart,
+    (node, counterpart) => swap.get(node) is some(other) and other == counterpart,
   )
 }
 
-proof fn moved_columns_stand_in(
+// Twins are the case in which the swap has just two columns.
+pub proof fn twin_stands_in(
   problem: Problem,
-  images: [Size],
+  before: [Choice],
+  row: Size,
+  column: Size,
+  twin: Size,
+) {
+  require column < problem.columns.size, problem.earlier_twins[column] == twin
+  require every choice in before { choice.column != column and choice.column != twin }
+  claim stands_in(problem, before, Choice { row, column: twin }, Choice { row, column })
+
+  problems.twins_are_like(problem, column, twin)
+  swap = problems.swap_of_two(problem.columns.size, column, twin)
+  swapped_columns_stand_in(problem, swap, before, row, column)
+}
+
+proof fn swapped_columns_stand_in(
+  problem: Problem,
+  swap: [Size],
   before: [Choice],
   row: Size,
   column: Size,
 ) {
-  require problem.has_like_columns(images), column < images.size
+  require problem.has_like_columns(swap), column < swap.size
   require every choice in before {
-    if choice.column is some(kept) { images.get(kept) == kept }
+    if choice.column is some(kept) and kept < swap.size { swap[kept] == kept }
   }
 
-  spec made = Choice { row, column: images[column] }
+  spec made = Choice { row, column: swap[column] }
   spec mirrored = Choice { row, column }
   claim stands_in(problem, before, made, mirrored)
 
@@ -114,25 +134,25 @@ proof fn moved_columns_stand_in(
       }
     }
   } by {
-    // With its columns moved, it completes the first choice, for no higher a price.
-    moving_columns_keeps_price(problem, images, partners)
-    choosing.is_above_floor(problem, before + [made], least, move_columns(partners, images))
+    // With its columns swapped, it completes the first choice, for no higher a price.
+    swapping_columns_keeps_price(problem, swap, partners)
+    choosing.is_above_floor(problem, before + [made], least, swap_columns(partners, swap))
   }
 }
 
-spec fn move_columns(partners: [Size?], images: [Size]) -> List<Size?> {
-  partners.map(partner => if partner is some(column) and column < images.size {
-    some(images[column])
+spec fn swap_columns(partners: [Size?], swap: [Size]) -> List<Size?> {
+  partners.map(partner => if partner is some(column) and column < swap.size {
+    some(swap[column])
   } else {
     none
   })
 }
 
-proof fn moving_columns_keeps_price(problem: Problem, images: [Size], partners: [Size?]) {
-  require problem.has_like_columns(images), problem.allows(partners)
+proof fn swapping_columns_keeps_price(problem: Problem, swap: [Size], partners: [Size?]) {
+  require problem.has_like_columns(swap), problem.allows(partners)
 
-  spec moved = move_columns(partners, images)
-  claim problem.allows(moved) and problem.price(moved) <= problem.price(partners)
+  spec swapped = swap_columns(partners, swap)
+  claim problem.allows(swapped) and problem.price(swapped) <= problem.price(partners)
 
-  problems.saves_no_less(problem, partners, moved)
+  problems.saves_no_less(problem, partners, swapped)
 }

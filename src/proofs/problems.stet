@@ -81,26 +81,31 @@ pub proof fn saves_no_less(problem: Problem, before: [Size?], after: [Size?]) {
   }
 }
 
-pub proof fn twins_save_the_same(
-  problem: Problem,
-  a: Int,
-  b: Int,
-  x: Int,
-  y: Int,
-  column: Int,
-  twin: Int,
-) {
-  require 0 <= a < problem.rows.size, 0 <= b < problem.rows.size
-  require 0 <= x < problem.columns.size, 0 <= y < problem.columns.size
-  require 0 <= twin < column < problem.columns.size, problem.are_twins(column, twin)
+// The swap that leaves every other node where it is.
+pub spec fn swap_of_two(size: Size, a: Size, b: Size) -> List<Size> {
+  List.filled_by(size, node => if node == a { b } else if node == b { a } else { node })
+}
 
-  spec new_x = swapped(x, column, twin)
-  spec new_y = swapped(y, column, twin)
-  claim problem.for_node(a, new_x) == problem.for_node(a, x)
-  claim problem.for_link(a, b, new_x, new_y) == problem.for_link(a, b, x, y)
+pub proof fn twins_are_like(problem: Problem, column: Size, twin: Size) {
+  require column < problem.columns.size, problem.earlier_twins[column] == twin
 
-  link_is_sound(problem, a, b, x, y)
-  link_is_sound(problem, a, b, new_x, new_y)
+  spec swap = swap_of_two(problem.columns.size, column, twin)
+  claim problem.has_like_columns(swap)
+
+  prove every x, new_x in swap { new_x == counterpart_of(x, column, twin) }
+  prove every x, new_x in swap {
+    every y, new_y in swap {
+      every a in 0..problem.rows.size {
+        every b in 0..problem.rows.size {
+          problem.for_link(a, b, new_x, new_y) == problem.for_link(a, b, x, y)
+        }
+      }
+    }
+  } by {
+    // Twins are only compared by their own ends of their links, but the far ends save the same.
+    link_is_sound(problem, a, b, x, y)
+    link_is_sound(problem, a, b, new_x, new_y)
+  }
 }
 
 // So a bound on the saving can be rounded down to a multiple of the unit.
