@@ -66,9 +66,9 @@ spec fn are_plain(prices: Prices) -> Bool {
     and prices.relabel_by_labels.is_empty()
 }
 
-// In an exact ranking, each graph that's listed is truly nearer than every graph that isn't listed
-// before it, or ties and has a lower index.
-pub proof fn an_exact_ranking_goes_by_true_distances(
+// In an exact ranking, each graph that's listed is nearer than every graph that isn't listed before
+// it, or ties and has a lower index.
+pub proof fn an_exact_ranking_is_right(
   ranking: Ranking,
   place: Size,
   other: Size,
@@ -79,12 +79,17 @@ pub proof fn an_exact_ranking_goes_by_true_distances(
   require every found in ranking.nearest()[..=place] { found.index != other }
 
   spec listed = ranking.nearest()[place].index
+  spec is_ahead = near < far or near == far and listed < other
 
-  require ranking.pair(listed).has_distance(near), ranking.pair(other).has_distance(far)
+  // The bounds alone show it, whatever the two distances are within them.
+  claim if near <= ranking.bounds(listed).upper and ranking.bounds(other).lower <= far { is_ahead }
 
-  claim near < far or near == far and listed < other
+  // So it's true of the real distances.
+  claim if ranking.pair(listed).has_distance(near) and ranking.pair(other).has_distance(far) {
+    is_ahead
+  }
 
-  prove near <= ranking.bounds(listed).upper and ranking.bounds(other).lower <= far
+  prove (ranking.bounds(listed).upper, listed) < (ranking.bounds(other).lower, other)
 }
 
 // A ranking lists no graph that's truly beyond its limit. If it's exact and has room, it lists
@@ -97,30 +102,6 @@ pub proof fn a_ranking_keeps_to_its_limit(ranking: Ranking, index: Size, distanc
 
   claim if is_listed { ranking.allows(distance) }
   claim if ranking.is_exact() and has_room and ranking.allows(distance) { is_listed }
-}
-
-// An exact ranking can't mislead. Whatever the distances really are within their bounds, each graph
-// that's listed is nearer than every graph that isn't listed before it, or ties and has a lower
-// index.
-pub proof fn an_exact_ranking_is_right(
-  ranking: Ranking,
-  distances: [Int],
-  place: Size,
-  other: Size,
-) {
-  require ranking.is_exact(), distances.size == ranking.collection.size
-  require every index, distance in distances {
-    ranking.bounds(index).lower <= distance <= ranking.bounds(index).upper
-  }
-
-  require place < ranking.nearest().size, other < distances.size
-  require every found in ranking.nearest()[..=place] { found.index != other }
-
-  spec listed = ranking.nearest()[place].index
-  claim distances[listed] < distances[other]
-    or distances[listed] == distances[other] and listed < other
-
-  prove (ranking.bounds(listed).upper, listed) < (ranking.bounds(other).lower, other)
 }
 
 // A selection calls no graph within that's too far, and a graph that's close enough is either
