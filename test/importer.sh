@@ -13,39 +13,20 @@ cd importer
 stet add "$package" me/graphdistance
 rm -f src/*.tests
 
-# Takes the example's number, and reads what it should print.
-expect_example() {
-  cat > "$scratch/expected"
-  awk -v wanted="$1" '
+# Prints one of the README's blocks, given its language and its number among those.
+block() {
+  awk -v fence="\`\`\`$1" -v wanted="$2" '
     /^```$/ { inside = 0 }
     inside { print }
-    /^```stet$/ { inside = (++seen == wanted) }
-  ' "$package/README.md" > src/main.stet
-
-  stet prove
-  stet run src/main.stet > "$scratch/printed"
-  diff "$scratch/expected" "$scratch/printed"
+    $0 == fence { inside = (++seen == wanted) }
+  ' "$package/README.md"
 }
 
-expect_example 1 <<'END'
-exactly 6
-remove edge 1-2 (single)
-relabel node 1 (C to N)
-remove node 2 (O)
-Nearest:
-1: exactly 1
-END
-
-expect_example 2 <<'END'
-beyond
-Within 1: 2
-Within 2: [1, 2]
-Nearest within 2:
-[2, 1]
-END
-
-expect_example 3 <<'END'
-exactly 2
-add node 2 (ship)
-add edge 0-2 (next)
-END
+# Each example has to print what the README shows after it.
+for example in 1 2 3; do
+  block stet $example > src/main.stet
+  block text $example > "$scratch/shown"
+  stet prove
+  stet run src/main.stet > "$scratch/printed"
+  diff "$scratch/shown" "$scratch/printed"
+done
