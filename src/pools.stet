@@ -57,9 +57,7 @@ pub fn start(query: Graph, collection: [Graph], costs: Costs) -> Pool fails Mixe
   if collection.any(graph => graph.direction != query.direction) { fail MixedDirections {} }
 
   var relaxation = Relaxation(), all = List<Search>()
-  for done, graph in collection {
-    invariant all.size == done
-
+  for graph in collection {
     problem = Problem(query, graph, costs)
     search = Search(problem, edit relaxation)
     proof searches.bounds_are_true(search, problem, Pair { first: query, second: graph, costs })

@@ -54,7 +54,8 @@ pub fn Ranking.nearest(self) -> List<Match> {
     not @allows(@bounds(other).upper) or any found in result { found.index == other }
   }
 
-  // Each one has the least upper bound of the graphs that aren't listed before it.
+  // Each one has the least upper bound of the graphs that aren't listed before it. This spells out
+  // the order without `Score`, so that it checks that too.
   claim result.all_distinct(found => found.index)
   claim every place, found in result {
     every other in 0..@collection.size {
@@ -106,6 +107,7 @@ pub fn Ranking.refine(edit self, budget: Size) -> Size {
       @pool.steps_on(index) == (old @pool).steps_on(index)
     }
   } by {
+    // The pool spends only on graphs that are in doubt.
     standings.ruled_out_is_not_in_doubt(old @standings, index)
   }
 

@@ -26,7 +26,6 @@ proof fn swapped_rows_stand_in(
   } by {
     // With its rows swapped, it completes the first choice, for the same price.
     swapping_rows_keeps_price(problem, swap, partners)
-    choosing.is_above_floor(problem, before + [made], least, swap_rows(partners, swap))
   }
 }
 
@@ -40,7 +39,6 @@ proof fn swapping_rows_keeps_price(problem: Problem, swap: [Size], partners: [Si
   spec swapped = swap_rows(partners, swap)
   claim problem.allows(swapped) and problem.price(swapped) == problem.price(partners)
 
-  prove problem.allows(swapped)
   prove every row, counterpart in swap {
     problem.saved_with_all(swapped, row) == problem.saved_with_all(partners, counterpart)
   } by {
@@ -136,7 +134,6 @@ proof fn swapped_columns_stand_in(
   } by {
     // With its columns swapped, it completes the first choice, for no higher a price.
     swapping_columns_keeps_price(problem, swap, partners)
-    choosing.is_above_floor(problem, before + [made], least, swap_columns(partners, swap))
   }
 }
 

@@ -126,10 +126,12 @@ proof fn exact_leaves_no_doubt(table: Standings, index: Size) {
 
   listed = table.leaders_within()
   if listed.find(index) is some(at) {
+    // A graph that's listed is within the limit, and apart from all the others.
     prove table.verdict(index) == :within
     prove every earlier in 0..at { is_surely_nearer(table.bounds, listed[earlier], index) }
     prove every other in 0..table.bounds.size { not overlap(table.bounds, index, other) }
   } else if listed.size == table.places and listed.last() is some(last) {
+    // Any other is behind the last leader, or else beyond the limit.
     prove table.leaders().last() == last and is_surely_nearer(table.bounds, last, index)
   }
 }
